@@ -1,0 +1,35 @@
+fn stops(track: Track) -> List<Int> { track.pages.map(page => Int(page.stop)) }
+
+test "a page takes as many whole slides as fit" {
+  expect Track([40, 60, 30, 80, 10], 100, true).pages == [
+    Page { first: 0, end: 2, stop: 0 },
+    Page { first: 2, end: 3, stop: 100 },
+    Page { first: 3, end: 5, stop: 130 },
+  ]
+}
+
+test "a row with ends stops flush with its last slide" {
+  expect stops(Track([40, 60, 30, 80, 10], 100, false)) == [0, 100, 120]
+  expect stops(Track([100, 1], 100, false)) == [0, 1]
+}
+
+test "a slide that's wider than the view has a page to itself" (loops: Bool) {
+  expect stops(Track([10, 250, 10, 250], 100, loops)) == [0, 10, 260, 270]
+}
+
+test "a short row has one page, and an empty one has none" (loops: Bool) {
+  expect stops(Track([20, 30], 100, loops)) == [0]
+  expect Track([], 100, loops).pages.is_empty()
+}
+
+test "each slide is found on its page" {
+  track = Track([40, 60, 30, 80, 10], 100, true)
+  expect [0, 1, 2, 3, 4].map(slide => track.page_of(slide)) == [0, 0, 1, 2, 2]
+}
+
+type Small = Int where 1 <= it <= 12
+
+test "no two pages share a stop" (widths: List<Small>, view: Small, loops: Bool) {
+  found = stops(Track(widths.map(width => Int(width)), view, loops))
+  for index in 1..found.size { expect found[index - 1] < found[index] }
+}
