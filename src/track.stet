@@ -9,6 +9,10 @@ pub const max_length = 2_147_483_647
 pub type Width = Int where 1 <= it <= max_length
 pub type Length = Int where 0 <= it <= max_length
 
+// On a loop, a position may be in an earlier or later lap. Callers count from the lap that they're
+// on, so they stay well within this range.
+pub type Position = Int where -16 * max_length <= it <= 16 * max_length
+
 // A run of slides that are shown together.
 pub data Page {
   // The page has the slides from index `first` up to, but not including, `end`.
@@ -17,6 +21,9 @@ pub data Page {
   // How far along the row the view's left edge rests while it shows this page.
   stop: Length,
 }
+
+// One appearance of a slide in the view. `x` is measured from the view's left edge.
+pub data Tile { slide: Size, lap: Int, x: Int }
 
 pub type Track {
   // Slide i lies between edges[i] and edges[i + 1].
@@ -94,6 +101,17 @@ pub fn Track.slide_count(self) -> Size { @edges.size - 1 }
 // The length of the row, which on a loop is one lap.
 pub fn Track.length(self) -> Length { @edges[@slide_count()] }
 
+pub fn Track.width_of(self, slide: Size) -> Width {
+  proved require slide < @slide_count()
+
+  @edges[slide + 1] - @edges[slide]
+}
+
+// Returns the nearest position that the view can take. Only a row with ends limits it.
+pub fn Track.confine(self, position: Position) -> Position {
+  if @loops { position } else { position.clamp(0, max(@length() - @view, 0)) }
+}
+
 // Returns the index of the page that has a slide.
 pub fn Track.page_of(self, slide: Size) -> Size {
   proved require slide < @slide_count()
@@ -103,6 +121,56 @@ pub fn Track.page_of(self, slide: Size) -> Size {
   }
 
   @pages.partition_point(page => page.end <= slide)
+}
+
+// Returns what's in view at a position, from left to right.
+pub fn Track.tiles(self, position: Position) -> List<Tile> {
+  proved require @slide_count() > 0 and @confine(position) == position
+
+  // Each tile is where its slide lies in the row, and some of it can be seen.
+  claim every tile in result { @is_in_view(tile, position) }
+
+  // The tiles fill the view, unless a row with ends runs out.
+  claim result.size > 0 and result[0].x <= 0
+  claim every index in 1..result.size { @adjoins(result[index - 1], result[index]) }
+  claim result.last() is some(last)
+    and (last.x + @width_of(last.slide) >= @view
+      or (not @loops and last.slide == @slide_count() - 1))
+
+  within_lap = position.floor_mod(@length())
+  slide = @edges.partition_point(edge => edge <= within_lap) - 1
+  var tile = Tile { slide, lap: position.floor_div(@length()), x: @edges[slide] - within_lap }
+  var tiles: List<Tile> = [tile]
+  loop {
+    invariant tiles.last() == tile and tiles[0].x <= 0
+    invariant every placed in tiles { @is_in_view(placed, position) }
+    invariant every index in 1..tiles.size { @adjoins(tiles[index - 1], tiles[index]) }
+    decreases @view - tile.x
+
+    x = tile.x + @width_of(tile.slide)
+    is_last = tile.slide == @slide_count() - 1
+    if x >= @view or (is_last and not @loops) { return tiles }
+    tile = if is_last {
+      Tile { slide: 0, lap: tile.lap + 1, x }
+    } else {
+      Tile { slide: tile.slide + 1, lap: tile.lap, x }
+    }
+
+    tiles.push(tile)
+  }
+}
+
+pub spec fn Track.is_in_view(self, tile: Tile, position: Int) -> Bool {
+  tile.slide < @slide_count()
+    and (@loops or tile.lap == 0)
+    and tile.x == tile.lap * @length() + @edges[tile.slide] - position
+    and -@width_of(tile.slide) < tile.x < @view
+}
+
+pub spec fn Track.adjoins(self, left: Tile, right: Tile) -> Bool {
+  left.slide < @slide_count()
+    and right.x == left.x + @width_of(left.slide)
+    and right.slide == if left.slide + 1 < @slide_count() { left.slide + 1 } else { 0 }
 }
 
 spec fn are_edges(edges: [Length]) -> Bool {

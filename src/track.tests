@@ -33,3 +33,20 @@ test "no two pages share a stop" (widths: List<Small>, view: Small, loops: Bool)
   found = stops(Track(widths.map(width => Int(width)), view, loops))
   for index in 1..found.size { expect found[index - 1] < found[index] }
 }
+
+test "the seam of a loop shows the end of one lap and the start of the next" {
+  expect Track([40, 60, 30], 100, true).tiles(-20) == [
+    Tile { slide: 2, lap: -1, x: -10 },
+    Tile { slide: 0, lap: 0, x: 20 },
+    Tile { slide: 1, lap: 0, x: 60 },
+  ]
+}
+
+test "a slide that only touches the view isn't drawn" (loops: Bool) {
+  expect Track([40, 60, 30], 60, loops).tiles(40) == [Tile { slide: 1, lap: 0, x: 0 }]
+}
+
+test "a short row is repeated only if it loops" {
+  expect Track([20, 25], 100, true).tiles(0).map(tile => tile.x) == [0, 20, 45, 65, 90]
+  expect Track([20, 25], 100, false).tiles(0).map(tile => tile.x) == [0, 20]
+}
