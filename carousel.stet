@@ -1,3 +1,152 @@
 // Runs a row of unequal slides that can wrap around endlessly.
+//
+// You report what happens, and then draw what `frame` returns. The package draws nothing and reads
+// no clock.
 
 pub module
+
+must only panic explicitly
+
+import ./src/input { are_valid, check_slides, checked_view }
+import ./src/track { Direction, Position, Track, Width, max_length }
+
+pub type Slide = input.Slide
+pub type Problem = input.Problem
+
+pub data Options {
+  // Whether the first slide follows the last.
+  loops: Bool = false,
+}
+
+// One copy of a slide to draw.
+pub data Placement {
+  id: Text,
+  // The slide's index in the list of slides.
+  index: Size,
+  // Which copy this is. A copy keeps its id and lap as it moves, so the two make a key for it.
+  lap: Int,
+  // The distance from the view's left edge to the slide's.
+  x: Int,
+  width: Int,
+  is_fully_visible: Bool,
+}
+
+// Everything that's needed to draw the carousel.
+pub data Frame {
+  // The copies that are at least partly in view, from left to right.
+  slides: List<Placement>,
+  // The dot to highlight, counting from 0, or none if there are no slides.
+  dot: Size?,
+  dot_count: Size,
+  // Whether each arrow would do anything.
+  has_previous: Bool,
+  has_next: Bool,
+}
+
+pub type Carousel {
+  pub readonly slides: List<Slide>,
+  pub readonly options: Options,
+  track: Track,
+  // The index of the current slide, or 0 if there are none. The current page is the one that has
+  // it.
+  current_index: Size = 0,
+  // The lap that the current slide is in. Positions on the track count from the start of this lap.
+  lap: Int = 0,
+}
+  claim are_valid(@slides) and measures(@track, @slides) and @track.loops == @options.loops
+  claim @current_index < max(@slides.size, 1)
+
+// Makes a carousel that rests on its first slide. The list may be empty.
+export fn Carousel.new(
+  take slides: List<Slide>,
+  view_width: Int,
+  options: Options = Options {},
+) -> Carousel fails Problem {
+  claim succeeds == (are_valid(old slides) and 1 <= view_width <= max_length)
+  claim if succeeds {
+    result.slides == old slides and result.view_width() == view_width and result.options == options
+  }
+
+  view = checked_view(view_width)
+  check_slides(slides)
+  Carousel { track: lay_out(slides, view, options.loops), slides, options }
+}
+
+fn lay_out(slides: [Slide], view: Width, loops: Bool) -> Track {
+  proved require are_valid(slides)
+  claim measures(result, slides) and result.view == view and result.loops == loops
+
+  Track(slides.map(slide => slide.width), view, loops)
+}
+
+export fn Carousel.view_width(self) -> Int { @track.view }
+
+// Returns the current slide's id, or none if there are no slides.
+export fn Carousel.current(self) -> Text? { @slides.get(@current_index)?.id }
+
+// Returns the dot of the page that has the current slide, or none if there are no slides.
+export fn Carousel.dot(self) -> Size? {
+  if @slides.is_empty() { none } else { @track.page_of(@current_index) }
+}
+
+export fn Carousel.dot_count(self) -> Size { @track.pages.size }
+
+// Returns what to draw now.
+export fn Carousel.frame(self) -> Frame {
+  Frame {
+    slides: @placements(),
+    dot: @dot(),
+    dot_count: @dot_count(),
+    has_previous: @can_turn(:backward),
+    has_next: @can_turn(:forward),
+  }
+}
+
+fn Carousel.placements(self) -> List<Placement> {
+  if @slides.is_empty() { return [] }
+  @track.tiles(@position()).map(tile => {
+    slide = @slides[tile.slide]
+    Placement {
+      id: slide.id,
+      index: tile.slide,
+      lap: add_laps(@lap, tile.lap),
+      x: tile.x,
+      width: slide.width,
+      is_fully_visible: tile.x >= 0 and tile.x + slide.width <= @track.view,
+    }
+  })
+}
+
+// Turns to the next page, if there is one.
+export fn Carousel.next(edit self) { @turn(:forward) }
+
+// Turns to the previous page, if there is one.
+export fn Carousel.previous(edit self) { @turn(:backward) }
+
+fn Carousel.can_turn(self, direction: Direction) -> Bool {
+  @dot() is some(dot) and @track.neighbor(dot, direction) is not none
+}
+
+fn Carousel.turn(edit self, direction: Direction) {
+  dot = @dot() else return
+  page = @track.neighbor(dot, direction) else return
+  if direction is :forward and page < dot { @lap = add_laps(@lap, 1) }
+  if direction is :backward and page > dot { @lap = add_laps(@lap, -1) }
+  @current_index = @track.pages[page].first
+}
+
+// Returns where the view is on the track.
+fn Carousel.position(self) -> Position {
+  dot = @dot() else return 0
+  @track.pages[dot].stop
+}
+
+fn add_laps(lap: Int, more: Int) -> Int {
+  lap.checked_add(more) else panic("no carousel runs for 2^63 laps")
+}
+
+// Whether a track has the widths of these slides.
+spec fn measures(row: Track, slides: [Slide]) -> Bool {
+  row.slide_count() == slides.size
+    and every index, slide in slides { row.width_of(index) == slide.width }
+}

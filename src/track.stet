@@ -13,6 +13,8 @@ pub type Length = Int where 0 <= it <= max_length
 // on, so they stay well within this range.
 pub type Position = Int where -16 * max_length <= it <= 16 * max_length
 
+pub type Direction = forward | backward
+
 // A run of slides that are shown together.
 pub data Page {
   // The page has the slides from index `first` up to, but not including, `end`.
@@ -121,6 +123,18 @@ pub fn Track.page_of(self, slide: Size) -> Size {
   }
 
   @pages.partition_point(page => page.end <= slide)
+}
+
+// Returns the page beside this one, or none if there's no other page that way.
+pub fn Track.neighbor(self, page: Size, direction: Direction) -> Size? {
+  proved require page < @pages.size
+
+  last = @pages.size - 1
+  wraps = @loops and last > 0
+  match direction {
+    :forward => if page < last { page + 1 } else if wraps { 0 } else { none }
+    :backward => if page > 0 { page - 1 } else if wraps { last } else { none }
+  }
 }
 
 // Returns what's in view at a position, from left to right.

@@ -1,0 +1,48 @@
+// What callers pass in, and why it may be refused.
+
+import ./track { Width, max_length }
+
+// The id says which slide this is when the list changes. Every length is a whole number of one
+// unit, such as pixels.
+pub data Slide { id: Text, width: Int }
+
+pub type Problem = bad_view_width(Int) | bad_slide_width(Text) | duplicate_id(Text) | row_too_long
+
+Problem is Shown {
+  fn text(self) -> Text {
+    match self {
+      :bad_view_width(width) => "the view's width must be from 1 to {max_length}, not {width}"
+      :bad_slide_width(id) => "the width of slide {id} must be at least 1"
+      :duplicate_id(id) => "two slides have the id {id}"
+      :row_too_long => "the slides' widths add up to more than {max_length}"
+    }
+  }
+}
+
+pub fn checked_view(width: Int) -> Width fails Problem {
+  Width.of(width) else fail :bad_view_width(width)
+}
+
+pub fn check_slides(slides: [Slide]) fails Problem {
+  claim succeeds == are_valid(slides)
+
+  var ids = Set<Str>(), length = 0
+  for index, slide in slides {
+    invariant are_valid(slides[..index]) and length == slides[..index].sum(done => done.width)
+    invariant every id in ids { slides[..index].any(done => done.id == id) }
+
+    if slide.width < 1 { fail :bad_slide_width(slide.id) }
+    if slide.width > max_length - length { fail :row_too_long }
+    if ids.has(slide.id) { fail :duplicate_id(slide.id) }
+    ids.add(slide.id)
+    length += slide.width
+  }
+}
+
+pub spec fn are_valid(slides: [Slide]) -> Bool {
+  (every slide in slides { slide.width >= 1 })
+    and slides.sum(slide => slide.width) <= max_length
+    and every later in 0..slides.size {
+      every earlier in 0..later { slides[earlier].id != slides[later].id }
+    }
+}

@@ -1,0 +1,17 @@
+import carousel { Carousel, Options, Slide }
+
+// Makes slides named a, b, c and so on.
+pub fn lettered(widths: [Int]) -> List<Slide> {
+  List.filled_by(widths.size, index => Slide { id: "{Char(u8(97 + index))}", width: widths[index] })
+}
+
+pub fn looping(widths: [Int]) -> Carousel {
+  Carousel(lettered(widths), 100, Options { loops: true })
+}
+
+pub fn bounded(widths: [Int]) -> Carousel { Carousel(lettered(widths), 100) }
+
+// Describes what's drawn and where, as in "a@0 b@40".
+pub fn picture(strip: Carousel) -> Text {
+  strip.frame().slides.map(placed => "{placed.id}@{placed.x}").join(" ")
+}
