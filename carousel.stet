@@ -8,14 +8,19 @@ pub module
 must only panic explicitly
 
 import ./src/input { are_valid, check_slides, checked_view }
-import ./src/track { Direction, Position, Track, Width, max_length }
+import ./src/motion { Motion, Offset, glide }
+import ./src/track { Direction, Position, Route, Track, Width, max_length }
 
 pub type Slide = input.Slide
 pub type Problem = input.Problem
 
+pub type Span = Duration where it >= 0s
+
 pub data Options {
   // Whether the first slide follows the last.
   loops: Bool = false,
+  // How long the view takes to reach a stop. With 0s, it's there at once.
+  glide_time: Span = 300ms,
 }
 
 // One copy of a slide to draw.
@@ -41,17 +46,19 @@ pub data Frame {
   // Whether each arrow would do anything.
   has_previous: Bool,
   has_next: Bool,
+  // Whether the view has come to rest at the current page's stop.
+  is_resting: Bool,
 }
 
 pub type Carousel {
   pub readonly slides: List<Slide>,
   pub readonly options: Options,
   track: Track,
-  // The index of the current slide, or 0 if there are none. The current page is the one that has
-  // it.
+  // The current slide, or 0 if there are none. The current page is whichever one has this slide.
   current_index: Size = 0,
   // The lap that the current slide is in. Positions on the track count from the start of this lap.
   lap: Int = 0,
+  motion: Motion = :resting,
 }
   claim are_valid(@slides) and measures(@track, @slides) and @track.loops == @options.loops
   claim @current_index < max(@slides.size, 1)
@@ -99,6 +106,7 @@ export fn Carousel.frame(self) -> Frame {
     dot_count: @dot_count(),
     has_previous: @can_turn(:backward),
     has_next: @can_turn(:forward),
+    is_resting: @motion is :resting,
   }
 }
 
@@ -127,19 +135,41 @@ fn Carousel.can_turn(self, direction: Direction) -> Bool {
   @dot() is some(dot) and @track.neighbor(dot, direction) is not none
 }
 
+// Reports the time that has passed since the last tick.
+export fn Carousel.tick(edit self, elapsed: Span) { @motion = @motion.after(elapsed) }
+
 fn Carousel.turn(edit self, direction: Direction) {
-  dot = @dot() else return
-  page = @track.neighbor(dot, direction) else return
-  if direction is :forward and page < dot { @lap = add_laps(@lap, 1) }
-  if direction is :backward and page > dot { @lap = add_laps(@lap, -1) }
-  @current_index = @track.pages[page].first
+  page = @dot() else return
+  route = @track.extend(Route { page, distance: @distance_left() }, direction) else return
+  @follow(route)
 }
+
+// Makes a route's page current, and starts to glide there.
+fn Carousel.follow(edit self, route: Route) {
+  proved require route.page < @track.pages.size
+
+  // Presses can come faster than the view moves. It skips the whole laps that they add up to.
+  distance = route.distance % @track.length()
+  @lap = add_laps(@lap, (@position() + distance).floor_div(@track.length()))
+  if @dot() != route.page { @current_index = @track.pages[route.page].first }
+  rest = @rest_offset()
+  @motion = glide(rest - distance, rest, @options.glide_time)
+}
+
+// Returns how far the view is from the current page's stop. It's positive if the stop is ahead.
+export fn Carousel.distance_left(self) -> Int { @stop() - @position() }
 
 // Returns where the view is on the track.
 fn Carousel.position(self) -> Position {
-  dot = @dot() else return 0
-  @track.pages[dot].stop
+  @track.confine(@track.edges[@current_index] + @motion.offset(@rest_offset()))
 }
+
+// Returns where the view will rest on the track.
+fn Carousel.stop(self) -> Position {
+  if @dot() is some(dot) { @track.pages[dot].stop } else { 0 }
+}
+
+fn Carousel.rest_offset(self) -> Offset { @stop() - @track.edges[@current_index] }
 
 fn add_laps(lap: Int, more: Int) -> Int {
   lap.checked_add(more) else panic("no carousel runs for 2^63 laps")

@@ -24,6 +24,9 @@ pub data Page {
   stop: Length,
 }
 
+// A way to a page's stop. A positive distance is forward.
+pub data Route { page: Size, distance: Position }
+
 // One appearance of a slide in the view. `x` is measured from the view's left edge.
 pub data Tile { slide: Size, lap: Int, x: Int }
 
@@ -135,6 +138,20 @@ pub fn Track.neighbor(self, page: Size, direction: Direction) -> Size? {
     :forward => if page < last { page + 1 } else if wraps { 0 } else { none }
     :backward => if page > 0 { page - 1 } else if wraps { last } else { none }
   }
+}
+
+// Returns the route that carries on to the page beside this route's, if there is one.
+pub fn Track.extend(self, route: Route, direction: Direction) -> Route? {
+  proved require route.page < @pages.size and route.distance.abs() <= 8 * max_length
+
+  page = try @neighbor(route.page, direction)
+  across_seam = match direction {
+    :forward => if page < route.page { @length() } else { 0 }
+    :backward => if page > route.page { -@length() } else { 0 }
+  }
+
+  step = @pages[page].stop - @pages[route.page].stop + across_seam
+  Route { page, distance: route.distance + step }
 }
 
 // Returns what's in view at a position, from left to right.

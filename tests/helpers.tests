@@ -5,11 +5,19 @@ pub fn lettered(widths: [Int]) -> List<Slide> {
   List.filled_by(widths.size, index => Slide { id: "{Char(u8(97 + index))}", width: widths[index] })
 }
 
+// These two reach each stop at once.
 pub fn looping(widths: [Int]) -> Carousel {
-  Carousel(lettered(widths), 100, Options { loops: true })
+  Carousel(lettered(widths), 100, Options { loops: true, glide_time: 0s })
 }
 
-pub fn bounded(widths: [Int]) -> Carousel { Carousel(lettered(widths), 100) }
+pub fn bounded(widths: [Int]) -> Carousel {
+  Carousel(lettered(widths), 100, Options { glide_time: 0s })
+}
+
+// This one takes a second.
+pub fn gliding(widths: [Int], loops: Bool = true) -> Carousel {
+  Carousel(lettered(widths), 100, Options { loops, glide_time: 1s })
+}
 
 // Describes what's drawn and where, as in "a@0 b@40".
 pub fn picture(strip: Carousel) -> Text {

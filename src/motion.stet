@@ -1,0 +1,59 @@
+// How the view moves over time.
+
+import ./track { max_length }
+
+// How far the view's left edge is past the current slide's. Motion is measured from that slide, and
+// not from the start of the row, so that the slide doesn't jump when others come or go. The view is
+// at most a lap from its stop, and that's at most a lap from the slide.
+pub type Offset = Int where -2 * max_length <= it <= 2 * max_length
+
+pub type Motion = resting | gliding(Glide)
+
+pub data Glide { from: Offset, left: Duration, total: Duration } where 0s < left <= total
+
+// Starts a glide to the offset where the view will rest.
+pub fn glide(from: Offset, rest: Offset, time: Duration) -> Motion {
+  claim result.offset(rest) == if time > 0s { from } else { rest }
+
+  if from != rest and time > 0s {
+    :gliding(Glide { from, left: time, total: time })
+  } else {
+    :resting
+  }
+}
+
+// Returns where the view is now, given where it will rest.
+pub fn Motion.offset(self, rest: Offset) -> Offset {
+  match self {
+    :resting => rest
+    :gliding(moving) => moving.offset(rest)
+  }
+}
+
+// The distance that's left shrinks with the cube of the time that's left, so a glide starts fast
+// and ends gently.
+fn Glide.offset(self, rest: Offset) -> Offset {
+  claim min(@from, rest) <= result <= max(@from, rest)
+  claim if @left == @total { result == @from }
+
+  distance = @scaled(@scaled(@scaled((@from - rest).abs())))
+  if @from < rest { rest - distance } else { rest + distance }
+}
+
+// Multiplies a distance by the fraction of the time that's left.
+fn Glide.scaled(self, distance: Size) -> Size {
+  claim result <= distance and if @left == @total { result == distance }
+
+  distance.mul_div(@left.micros(), @total.micros(), :floor) else never
+}
+
+pub fn Motion.after(self, elapsed: Duration) -> Motion {
+  proved require elapsed >= 0s
+
+  :gliding(moving) = self else return self
+  if elapsed < moving.left {
+    :gliding(Glide { ..moving, left: moving.left - elapsed })
+  } else {
+    :resting
+  }
+}

@@ -1,0 +1,45 @@
+import ./helpers { gliding, picture }
+
+test "the dot changes at once, and the view eases after it" {
+  var strip = gliding([80, 80, 80])
+  strip.next()
+  expect strip.dot() == 1 and picture(strip) == "a@0 b@80"
+  strip.tick(500ms)
+  expect picture(strip) == "a@-70 b@10 c@90" and not strip.frame().is_resting
+  strip.tick(500ms)
+  expect picture(strip) == "b@0 c@80" and strip.frame().is_resting
+}
+
+test "a press during a glide carries on from where the view is" {
+  var strip = gliding([80, 80, 80])
+  strip.next()
+  strip.tick(500ms)
+  before = strip.frame().slides
+  strip.next()
+  expect strip.frame().slides == before and strip.distance_left() == 90
+}
+
+test "an arrow moves its own way around a loop of two, even if that's longer" {
+  var strip = gliding([90, 20])
+  strip.next()
+  expect strip.distance_left() == 90
+  strip.tick(1s)
+  strip.previous()
+  expect strip.distance_left() == -90
+}
+
+test "a copy keeps its lap as it crosses the seam" {
+  var strip = gliding([80, 80])
+  strip.previous()
+  strip.tick(100ms)
+  expect strip.frame().slides.map(placed => (placed.index, placed.lap)) == [(1, -1), (0, 0)]
+  strip.tick(1s)
+  expect strip.frame().slides.map(placed => (placed.index, placed.lap)) == [(1, -1), (0, 0)]
+}
+
+test "a burst of presses doesn't spin the row through whole laps" {
+  var strip = gliding([80, 80, 80])
+  before = strip.frame().slides
+  for _ in 0..1000 { strip.next() }
+  expect strip.dot() == 1 and strip.distance_left() == 80 and strip.frame().slides == before
+}
