@@ -131,6 +131,36 @@ export fn Carousel.next(edit self) { @turn(:forward) }
 // Turns to the previous page, if there is one.
 export fn Carousel.previous(edit self) { @turn(:backward) }
 
+// Goes to a dot's page, by the shorter way around if the row loops.
+export fn Carousel.go_to_dot(edit self, dot: Int) fails Problem {
+  claim succeeds == (0 <= dot < old @dot_count())
+  claim if succeeds {
+    @dot() == dot and @takes_shorter_way(old self)
+  } else {
+    identical(self, old self)
+  }
+
+  if not (0 <= dot < @dot_count()) { fail :no_such_dot(dot) }
+  @follow(@track.route_to(dot, @position()))
+}
+
+// Makes a slide current and goes to its page, by the shorter way around if the row loops.
+export fn Carousel.go_to_slide(edit self, id: Str) fails Problem {
+  claim succeeds == (old @slides).any(slide => slide.id == id)
+  claim if succeeds {
+    @current() == id and @takes_shorter_way(old self)
+  } else {
+    identical(self, old self)
+  }
+
+  index = @index_of(id)
+  @move_to(index, @track.route_to(@track.page_of(index), @position()).distance)
+}
+
+fn Carousel.index_of(self, id: Str) -> Size fails Problem {
+  @slides.find_where(slide => slide.id == id) else fail :no_such_slide(id)
+}
+
 fn Carousel.can_turn(self, direction: Direction) -> Bool {
   @dot() is some(dot) and @track.neighbor(dot, direction) is not none
 }
@@ -144,16 +174,29 @@ fn Carousel.turn(edit self, direction: Direction) {
   @follow(route)
 }
 
-// Makes a route's page current, and starts to glide there.
+// A new page's first slide becomes current. A route back to the same page keeps the current slide.
 fn Carousel.follow(edit self, route: Route) {
   proved require route.page < @track.pages.size
 
+  index = if @dot() == route.page { @current_index } else { @track.pages[route.page].first }
+  @move_to(index, route.distance)
+}
+
+// Makes a slide current, and starts to glide to its page's stop, which is this distance away.
+fn Carousel.move_to(edit self, index: Size, distance: Position) {
+  proved require index < @slides.size
+  claim if @track.is_stop(@track.page_of(index), old @position() + distance)
+      and distance.abs() < @track.length() {
+    @destination() == (old self).place() + distance
+      and @place() == if @options.glide_time > 0s { (old self).place() } else { @destination() }
+  }
+
   // Presses can come faster than the view moves. It skips the whole laps that they add up to.
-  distance = route.distance % @track.length()
-  @lap = add_laps(@lap, (@position() + distance).floor_div(@track.length()))
-  if @dot() != route.page { @current_index = @track.pages[route.page].first }
+  travel = distance % @track.length()
+  @lap = add_laps(@lap, (@position() + travel).floor_div(@track.length()))
+  @current_index = index
   rest = @rest_offset()
-  @motion = glide(rest - distance, rest, @options.glide_time)
+  @motion = glide(rest - travel, rest, @options.glide_time)
 }
 
 // Returns how far the view is from the current page's stop. It's positive if the stop is ahead.
@@ -179,4 +222,15 @@ fn add_laps(lap: Int, more: Int) -> Int {
 spec fn measures(row: Track, slides: [Slide]) -> Bool {
   row.slide_count() == slides.size
     and every index, slide in slides { row.width_of(index) == slide.width }
+}
+
+// Where the view is, and where it will rest, counting all the laps so far.
+spec fn Carousel.place(self) -> Int { @lap * @track.length() + @position() }
+spec fn Carousel.destination(self) -> Int { @lap * @track.length() + @stop() }
+
+// Whether the view sets off from where it was before, and on a loop has at most half a lap to go.
+spec fn Carousel.takes_shorter_way(self, before: Carousel) -> Bool {
+  travel = @destination() - before.place()
+  @place() == (if @options.glide_time > 0s { before.place() } else { @destination() })
+    and (not @options.loops or -@track.length() < 2 * travel <= @track.length())
 }

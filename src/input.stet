@@ -6,7 +6,13 @@ import ./track { Width, max_length }
 // unit, such as pixels.
 pub data Slide { id: Text, width: Int }
 
-pub type Problem = bad_view_width(Int) | bad_slide_width(Text) | duplicate_id(Text) | row_too_long
+pub type Problem =
+  | bad_view_width(Int)
+  | bad_slide_width(Text)
+  | duplicate_id(Text)
+  | row_too_long
+  | no_such_dot(Int)
+  | no_such_slide(Text)
 
 Problem is Shown {
   fn text(self) -> Text {
@@ -15,6 +21,8 @@ Problem is Shown {
       :bad_slide_width(id) => "the width of slide {id} must be at least 1"
       :duplicate_id(id) => "two slides have the id {id}"
       :row_too_long => "the slides' widths add up to more than {max_length}"
+      :no_such_dot(dot) => "there is no dot {dot}"
+      :no_such_slide(id) => "no slide has the id {id}"
     }
   }
 }

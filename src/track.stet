@@ -140,6 +140,20 @@ pub fn Track.neighbor(self, page: Size, direction: Direction) -> Size? {
   }
 }
 
+// Returns the shortest route from a position to a page. If both ways around a loop are equally
+// long, it goes forward.
+pub fn Track.route_to(self, page: Size, from: Position) -> Route {
+  proved require page < @pages.size and @confine(from) == from
+  claim result.page == page and @is_stop(page, from + result.distance)
+  claim if @loops { -@length() < 2 * result.distance <= @length() }
+
+  direct = @pages[page].stop - from
+  if not @loops { return Route { page, distance: direct } }
+  ahead = direct.floor_mod(@length())
+  behind = @length() - ahead
+  Route { page, distance: if ahead <= behind { ahead } else { -behind } }
+}
+
 // Returns the route that carries on to the page beside this route's, if there is one.
 pub fn Track.extend(self, route: Route, direction: Direction) -> Route? {
   proved require route.page < @pages.size and route.distance.abs() <= 8 * max_length
@@ -189,6 +203,16 @@ pub fn Track.tiles(self, position: Position) -> List<Tile> {
 
     tiles.push(tile)
   }
+}
+
+// Whether a position is a page's stop, in any lap.
+pub spec fn Track.is_stop(self, page: Int, position: Int) -> Bool {
+  0 <= page < @pages.size
+    and if @loops {
+      position.floor_mod(@length()) == @pages[page].stop
+    } else {
+      position == @pages[page].stop
+    }
 }
 
 pub spec fn Track.is_in_view(self, tile: Tile, position: Int) -> Bool {

@@ -1,0 +1,45 @@
+import ./helpers { gliding, looping, picture }
+
+test "the last dot is one step back on a loop, and the whole way forward otherwise" (loops: Bool) {
+  var strip = gliding([100, 100, 100, 100, 100], loops)
+  strip.go_to_dot(4)
+  expect strip.dot() == 4 and strip.distance_left() == if loops { -100 } else { 400 }
+}
+
+test "the shorter way is measured in distance, and not in dots" {
+  var strip = gliding([900, 100, 100, 100])
+  strip.go_to_dot(1)
+  expect strip.distance_left() == -300
+}
+
+test "a tie goes forward" {
+  var strip = gliding([100, 100, 100, 100])
+  for dot in [2, 0] {
+    strip.go_to_dot(dot)
+    expect strip.distance_left() == 200
+    strip.tick(1s)
+  }
+}
+
+test "a jump during a glide is measured from where the view is" {
+  var strip = gliding([100, 100, 100, 100, 100])
+  strip.go_to_dot(2)
+  strip.go_to_dot(4)
+  expect strip.distance_left() == -100
+}
+
+test "going to a slide shows its page, and that page's dot leaves it current" {
+  var strip = looping([100, 40, 60])
+  strip.go_to_slide("c")
+  expect strip.dot() == 1 and picture(strip) == "b@0 c@40"
+  strip.go_to_dot(1)
+  expect strip.current() == "c"
+}
+
+test "a dot or a slide that isn't there is refused" {
+  var strip = looping([100, 100]), empty = looping([])
+  expect strip.go_to_dot(2) fails :no_such_dot(2)
+  expect strip.go_to_dot(-1) fails :no_such_dot(-1)
+  expect strip.go_to_slide("z") fails :no_such_slide("z")
+  expect empty.go_to_dot(0) fails :no_such_dot(0)
+}
