@@ -7,6 +7,8 @@ pub module
 
 must only panic explicitly
 
+part src/editing
+
 import ./src/input { are_valid, check_slides, checked_view }
 import ./src/motion { Motion, Offset, glide }
 import ./src/track { Direction, Position, Route, Track, Width, max_length }
@@ -212,6 +214,8 @@ fn Carousel.stop(self) -> Position {
   if @dot() is some(dot) { @track.pages[dot].stop } else { 0 }
 }
 
+// These two are `position` and `stop`, measured from the current slide.
+fn Carousel.offset(self) -> Offset { @position() - @track.edges[@current_index] }
 fn Carousel.rest_offset(self) -> Offset { @stop() - @track.edges[@current_index] }
 
 fn add_laps(lap: Int, more: Int) -> Int {

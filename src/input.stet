@@ -11,6 +11,7 @@ pub type Problem =
   | bad_slide_width(Text)
   | duplicate_id(Text)
   | row_too_long
+  | bad_index(Int)
   | no_such_dot(Int)
   | no_such_slide(Text)
 
@@ -21,6 +22,7 @@ Problem is Shown {
       :bad_slide_width(id) => "the width of slide {id} must be at least 1"
       :duplicate_id(id) => "two slides have the id {id}"
       :row_too_long => "the slides' widths add up to more than {max_length}"
+      :bad_index(index) => "a slide can't be inserted at index {index}"
       :no_such_dot(dot) => "there is no dot {dot}"
       :no_such_slide(id) => "no slide has the id {id}"
     }

@@ -1,0 +1,90 @@
+// Changing the slides or the view while the carousel runs.
+
+part of carousel
+
+// Replaces the slides, which may add, remove, reorder or resize any of them. The current slide
+// stays current if its id is still there. Otherwise the next slide that's left takes over, or at
+// the end of a row that doesn't loop, the previous one.
+export fn Carousel.set_slides(edit self, take slides: List<Slide>) fails Problem {
+  claim succeeds == are_valid(old slides)
+  claim if succeeds { @slides == old slides } else { identical(self, old self) }
+  claim if (old slides).any(slide => slide.id == old @current()) { @current() == old @current() }
+
+  check_slides(slides)
+  index = @current_among(slides)
+  @rearrange(slides, @track.view, index)
+}
+
+// Adds a slide at an index, which may be the number of slides to put it last.
+export fn Carousel.insert(edit self, index: Int, take slide: Slide) fails Problem {
+  spec wanted = (old @slides)[..index] + [old slide] + (old @slides)[index..]
+
+  claim succeeds == (0 <= index <= old @slides.size and are_valid(wanted))
+  claim if succeeds { @slides == wanted } else { identical(self, old self) }
+  claim if old @slides.size > 0 { @current() == old @current() }
+
+  if not (0 <= index <= @slides.size) { fail :bad_index(index) }
+  var slides = copy @slides
+  slides.insert(index, slide)
+  @set_slides(slides)
+}
+
+// Removes a slide. If it was the current one, another takes over as in `set_slides`.
+export fn Carousel.remove(edit self, id: Str) fails Problem {
+  claim succeeds == (old @slides).any(slide => slide.id == id)
+  claim if succeeds {
+    @slides == (old @slides).filter(slide => slide.id != id)
+  } else {
+    identical(self, old self)
+  }
+
+  claim if old @current() != id { @current() == old @current() }
+
+  var slides = copy @slides
+  _ = slides.remove(@index_of(id))
+  @set_slides(slides)
+}
+
+// Changes the visible width, and groups the slides again. The current slide stays current.
+export fn Carousel.resize(edit self, view_width: Int) fails Problem {
+  claim succeeds == (1 <= view_width <= max_length)
+  claim if succeeds { @view_width() == view_width } else { identical(self, old self) }
+  claim @slides == old @slides and @current() == old @current()
+
+  @rearrange(@slides, checked_view(view_width), @current_index)
+}
+
+// Returns the index in a new list of the slide that should be current.
+fn Carousel.current_among(self, slides: [Slide]) -> Size {
+  claim result < max(slides.size, 1)
+  claim if slides.any(slide => slide.id == @current()) { slides[result].id == @current() }
+
+  var indexes = Map<Str, Size>()
+  for index, slide in slides { indexes[slide.id] = index }
+  earlier = @slides[..@current_index]
+  heir = @slides[@current_index..].first_where(slide => indexes.has(slide.id))
+    else if @options.loops {
+      earlier.first_where(slide => indexes.has(slide.id))
+    } else {
+      earlier.last_where(slide => indexes.has(slide.id))
+    }
+
+  if heir is some(slide) { indexes.get(slide.id) else never } else { 0 }
+}
+
+// Lays the row out again around the current slide. If that moves its page's stop, the view glides
+// there.
+fn Carousel.rearrange(edit self, take slides: List<Slide>, view: Width, current_index: Size) {
+  proved require are_valid(slides) and current_index < max(slides.size, 1)
+
+  offset = @offset()
+  old_rest = @rest_offset()
+  @track = lay_out(slides, view, @options.loops)
+  @slides = slides
+  @current_index = current_index
+  if @slides.is_empty() {
+    @motion = :resting
+  } else if @rest_offset() != old_rest {
+    @motion = glide(offset, @rest_offset(), @options.glide_time)
+  }
+}

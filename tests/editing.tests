@@ -1,0 +1,79 @@
+import carousel { Slide }
+import ./helpers { bounded, gliding, lettered, looping, picture }
+
+test "adding a page before the current slide moves its dot, but not the picture" (loops: Bool) {
+  var strip = gliding([100, 100, 100], loops)
+  strip.next()
+  strip.tick(1s)
+  strip.insert(0, Slide { id: "new", width: 100 })
+  expect strip.current() == "b" and strip.dot() == 2
+  expect picture(strip) == "b@0" and strip.frame().is_resting
+}
+
+test "when pages regroup, the current slide glides to its new place" {
+  var strip = gliding([50, 50, 50, 50, 50])
+  strip.next()
+  strip.tick(1s)
+  strip.remove("a")
+  expect strip.current() == "c" and picture(strip) == "c@0 d@50"
+  strip.tick(1s)
+  expect strip.current() == "c" and picture(strip) == "b@0 c@50"
+}
+
+test "setting the same slides again doesn't restart a glide" {
+  var strip = gliding([100, 100])
+  strip.next()
+  strip.tick(500ms)
+  strip.set_slides(lettered([100, 100]))
+  strip.tick(500ms)
+  expect strip.frame().is_resting
+}
+
+test "the current slide is followed when the list is reordered and resized" {
+  var strip = looping([100, 100, 100])
+  strip.set_slides(lettered([70, 80, 90]).reversed())
+  expect strip.current() == "a" and picture(strip) == "a@0 c@70"
+}
+
+test "the next slide that's left takes over from a removed one" {
+  var strip = each(looping([100, 100, 100, 100]), bounded([100, 100, 100, 100]))
+  strip.next()
+  strip.set_slides([strip.slides[0], strip.slides[3]])
+  expect strip.current() == "d"
+}
+
+test "the last slide hands over to the first on a loop, and otherwise to the one before" {
+  var strip = each(looping([100, 100, 100]), bounded([100, 100, 100]))
+  strip.go_to_slide("c")
+  strip.remove("c")
+  expect strip.current() == if strip.options.loops { "a" } else { "b" }
+}
+
+test "a carousel can be emptied and filled again" (loops: Bool) {
+  var strip = gliding([100, 100], loops)
+  strip.next()
+  strip.set_slides([])
+  expect strip.current() is none and strip.frame().is_resting
+  strip.insert(0, Slide { id: "new", width: 100 })
+  expect strip.current() == "new" and picture(strip) == "new@0"
+}
+
+test "resizing the view and resizing it back returns to the same page" {
+  var strip = bounded([100, 100, 100])
+  strip.go_to_dot(2)
+  strip.resize(300)
+  expect strip.dot_count() == 1
+  strip.resize(100)
+  expect picture(strip) == "c@0"
+}
+
+test "a refused edit changes nothing" {
+  var strip = looping([100, 100])
+  before = strip.frame()
+  expect strip.insert(3, Slide { id: "c", width: 1 }) fails :bad_index(3)
+  expect strip.insert(0, Slide { id: "b", width: 1 }) fails :duplicate_id("b")
+  expect strip.remove("z") fails :no_such_slide("z")
+  expect strip.set_slides(lettered([5, 0])) fails :bad_slide_width("b")
+  expect strip.resize(0) fails :bad_view_width(0)
+  expect strip.frame() == before
+}
