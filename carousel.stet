@@ -7,15 +7,16 @@ pub module
 
 must only panic explicitly
 
-part src/editing
+part src/dragging, src/editing
 
 import ./src/input { are_valid, check_slides, checked_view }
-import ./src/motion { Motion, Offset, glide }
+import ./src/motion { Drag, Motion, Offset, glide }
 import ./src/track { Direction, Position, Route, Track, Width, max_length }
 
 pub type Slide = input.Slide
 pub type Problem = input.Problem
 
+pub type Positive = Int where it >= 1
 pub type Span = Duration where it >= 0s
 
 pub data Options {
@@ -23,6 +24,8 @@ pub data Options {
   loops: Bool = false,
   // How long the view takes to reach a stop. With 0s, it's there at once.
   glide_time: Span = 300ms,
+  // How far a drag has to go to turn the page. A shorter one springs back.
+  swipe_distance: Positive = 40,
 }
 
 // One copy of a slide to draw.
@@ -64,6 +67,7 @@ pub type Carousel {
 }
   claim are_valid(@slides) and measures(@track, @slides) and @track.loops == @options.loops
   claim @current_index < max(@slides.size, 1)
+  claim if @slides.is_empty() { @motion is :resting }
 
 // Makes a carousel that rests on its first slide. The list may be empty.
 export fn Carousel.new(
@@ -215,7 +219,7 @@ fn Carousel.stop(self) -> Position {
 }
 
 // These two are `position` and `stop`, measured from the current slide.
-fn Carousel.offset(self) -> Offset { @position() - @track.edges[@current_index] }
+fn Carousel.offset(self) -> Int { @position() - @track.edges[@current_index] }
 fn Carousel.rest_offset(self) -> Offset { @stop() - @track.edges[@current_index] }
 
 fn add_laps(lap: Int, more: Int) -> Int {

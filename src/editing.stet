@@ -73,7 +73,7 @@ fn Carousel.current_among(self, slides: [Slide]) -> Size {
 }
 
 // Lays the row out again around the current slide. If that moves its page's stop, the view glides
-// there.
+// there, unless it's being dragged.
 fn Carousel.rearrange(edit self, take slides: List<Slide>, view: Width, current_index: Size) {
   proved require are_valid(slides) and current_index < max(slides.size, 1)
 
@@ -84,7 +84,7 @@ fn Carousel.rearrange(edit self, take slides: List<Slide>, view: Width, current_
   @current_index = current_index
   if @slides.is_empty() {
     @motion = :resting
-  } else if @rest_offset() != old_rest {
+  } else if @rest_offset() != old_rest and @motion is not :dragging(_) {
     @motion = glide(offset, @rest_offset(), @options.glide_time)
   }
 }

@@ -3,13 +3,16 @@
 import ./track { max_length }
 
 // How far the view's left edge is past the current slide's. Motion is measured from that slide, and
-// not from the start of the row, so that the slide doesn't jump when others come or go. The view is
-// at most a lap from its stop, and that's at most a lap from the slide.
+// not from the start of the row, so that the slide doesn't jump when others come or go. A glide
+// starts at most a lap from its stop, and that's at most a lap from the slide.
 pub type Offset = Int where -2 * max_length <= it <= 2 * max_length
 
-pub type Motion = resting | gliding(Glide)
+pub type Motion = resting | gliding(Glide) | dragging(Drag)
 
 pub data Glide { from: Offset, left: Duration, total: Duration } where 0s < left <= total
+
+// `distance` is how far the pointer has moved to the right since it grabbed the row.
+pub data Drag { from: Offset, distance: i32 = 0 }
 
 // Starts a glide to the offset where the view will rest.
 pub fn glide(from: Offset, rest: Offset, time: Duration) -> Motion {
@@ -23,10 +26,11 @@ pub fn glide(from: Offset, rest: Offset, time: Duration) -> Motion {
 }
 
 // Returns where the view is now, given where it will rest.
-pub fn Motion.offset(self, rest: Offset) -> Offset {
+pub fn Motion.offset(self, rest: Offset) -> Int {
   match self {
     :resting => rest
     :gliding(moving) => moving.offset(rest)
+    :dragging(drag) => drag.from - drag.distance
   }
 }
 

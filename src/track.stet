@@ -117,6 +117,13 @@ pub fn Track.confine(self, position: Position) -> Position {
   if @loops { position } else { position.clamp(0, max(@length() - @view, 0)) }
 }
 
+fn Track.slide_at(self, position: Position) -> Size {
+  proved require @slide_count() > 0
+
+  within_lap = position.floor_mod(@length())
+  @edges.partition_point(edge => edge <= within_lap) - 1
+}
+
 // Returns the index of the page that has a slide.
 pub fn Track.page_of(self, slide: Size) -> Size {
   proved require slide < @slide_count()
@@ -154,6 +161,17 @@ pub fn Track.route_to(self, page: Size, from: Position) -> Route {
   Route { page, distance: if ahead <= behind { ahead } else { -behind } }
 }
 
+// Returns the route to whichever stop is nearest.
+pub fn Track.route_to_nearest(self, from: Position) -> Route {
+  proved require @slide_count() > 0 and @confine(from) == from
+  claim @is_stop(result.page, from + result.distance)
+
+  behind = @route_to(@page_of(@slide_at(from)), from)
+  next_page = @neighbor(behind.page, :forward) else return behind
+  ahead = @route_to(next_page, from)
+  if ahead.distance.abs() <= behind.distance.abs() { ahead } else { behind }
+}
+
 // Returns the route that carries on to the page beside this route's, if there is one.
 pub fn Track.extend(self, route: Route, direction: Direction) -> Route? {
   proved require route.page < @pages.size and route.distance.abs() <= 8 * max_length
@@ -182,8 +200,8 @@ pub fn Track.tiles(self, position: Position) -> List<Tile> {
     and (last.x + @width_of(last.slide) >= @view
       or (not @loops and last.slide == @slide_count() - 1))
 
+  slide = @slide_at(position)
   within_lap = position.floor_mod(@length())
-  slide = @edges.partition_point(edge => edge <= within_lap) - 1
   var tile = Tile { slide, lap: position.floor_div(@length()), x: @edges[slide] - within_lap }
   var tiles: List<Tile> = [tile]
   loop {

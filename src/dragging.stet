@@ -1,0 +1,49 @@
+// Moving the row by hand. An arrow or a jump ends a drag, and the rest of that gesture is ignored.
+
+part of carousel
+
+// Starts a drag, when the pointer goes down. A row that's gliding is caught where it is.
+export fn Carousel.grab(edit self) {
+  claim @place() == (old self).place()
+
+  if @slides.is_empty() or @motion is :dragging(_) { return }
+  @motion = :dragging(Drag { from: @offset() })
+}
+
+// Reports how far the pointer is to the right of where it went down, so a negative distance pulls
+// later slides into view. It does nothing unless the row has been grabbed.
+export fn Carousel.drag(edit self, distance: i32) {
+  if edit @motion is :dragging(drag) { drag.distance = distance }
+}
+
+// Ends a drag, when the pointer goes up. A swipe turns the page, and a shorter drag springs back.
+export fn Carousel.release(edit self) {
+  claim @motion is not :dragging(_)
+
+  :dragging(drag) = @motion else return
+  if Int(drag.distance).abs() >= @options.swipe_distance {
+    @follow(@route_after_swipe(drag))
+  } else {
+    @cancel_drag()
+  }
+}
+
+// Ends a drag, and returns to the current page however far it went.
+export fn Carousel.cancel_drag(edit self) {
+  claim @motion is not :dragging(_) and @current() == old @current()
+
+  if @motion is :dragging(_) { @move_to(@current_index, @distance_left()) }
+}
+
+// A swipe ends at the nearest stop. But it should get somewhere, so it goes one further if that's
+// the current page's stop, or isn't past where the row was grabbed.
+fn Carousel.route_after_swipe(self, drag: Drag) -> Route {
+  proved require @slides.size > 0
+
+  direction: Direction = if drag.distance < 0 { :forward } else { :backward }
+  nearest = @track.route_to_nearest(@position())
+  gain = @offset() + nearest.distance - drag.from
+  is_past_grab = if direction is :forward { gain > 0 } else { gain < 0 }
+  if is_past_grab and nearest.distance != @distance_left() { return nearest }
+  @track.extend(nearest, direction) else nearest
+}

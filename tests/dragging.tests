@@ -1,0 +1,100 @@
+import carousel { Carousel, Slide }
+import ./helpers { bounded, gliding, looping, picture }
+
+fn swipe(edit strip: Carousel, distance: i32) {
+  strip.grab()
+  strip.drag(distance)
+  strip.release()
+}
+
+test "the row follows the pointer, across the seam" {
+  var strip = looping([100, 100, 100])
+  strip.grab()
+  strip.drag(-30)
+  expect picture(strip) == "a@-30 b@70"
+  strip.drag(30)
+  expect picture(strip) == "c@-70 a@30" and strip.dot() == 0
+}
+
+test "a swipe turns at least one page, and a shorter drag turns none" {
+  (distance, dot) = each((-39, 0), (39, 0), (-40, 1), (40, 4), (-140, 1), (-160, 2), (260, 2))
+  var strip = looping([100, 100, 100, 100, 100])
+  swipe(edit strip, i32(distance))
+  expect strip.dot() == dot and strip.frame().is_resting
+}
+
+test "a drag of a whole lap stays where it was dropped" {
+  var strip = looping([100, 100])
+  swipe(edit strip, -210)
+  expect strip.dot() == 0 and strip.frame().slides[0].lap == 1
+}
+
+test "a row with ends can't be dragged past them" {
+  var strip = bounded([100, 250])
+  strip.grab()
+  strip.drag(2_147_483_647)
+  expect picture(strip) == "a@0"
+  strip.drag(-2_147_483_648)
+  expect picture(strip) == "b@-150"
+  strip.release()
+  expect picture(strip) == "b@0"
+}
+
+test "a swipe reaches a last page that's closer than a swipe is long" {
+  var strip = bounded([100, 5])
+  swipe(edit strip, -40)
+  expect picture(strip) == "a@-5 b@95"
+}
+
+test "two quick swipes turn two pages" {
+  var strip = gliding([100, 100, 100, 100])
+  swipe(edit strip, -40)
+  strip.tick(each(0s, 100ms, 900ms))
+  swipe(edit strip, -40)
+  expect strip.dot() == 2
+}
+
+test "a tap holds a glide, which then carries on" {
+  var strip = gliding([100, 100])
+  strip.next()
+  strip.tick(500ms)
+  strip.grab()
+  strip.tick(5s)
+  expect picture(strip) == "a@-88 b@12"
+  strip.release()
+  strip.tick(1s)
+  expect picture(strip) == "b@0"
+}
+
+test "a swipe during a long jump counts from where the row was caught" {
+  var strip = gliding([100, 100, 100, 100, 100], loops: false)
+  strip.go_to_dot(4)
+  swipe(edit strip, -40)
+  expect strip.dot() == 1
+}
+
+test "a canceled drag returns to its page" {
+  var strip = looping([100, 100, 100])
+  strip.grab()
+  strip.drag(-120)
+  strip.cancel_drag()
+  expect picture(strip) == "a@0"
+}
+
+test "an arrow ends a drag, and the rest of the gesture is ignored" {
+  var strip = looping([100, 100, 100])
+  strip.grab()
+  strip.next()
+  strip.drag(-120)
+  strip.release()
+  expect picture(strip) == "b@0"
+}
+
+test "the row stays under the pointer when a slide is added" {
+  var strip = looping([50, 50, 50, 50])
+  strip.grab()
+  strip.drag(-10)
+  strip.insert(0, Slide { id: "new", width: 30 })
+  strip.drag(-20)
+  expect picture(strip) == "a@-20 b@30 c@80"
+}
