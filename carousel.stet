@@ -7,7 +7,7 @@ pub module
 
 must only panic explicitly
 
-part src/dragging, src/editing
+part src/autoplay, src/dragging, src/editing
 
 import ./src/input { are_valid, check_slides, checked_view }
 import ./src/motion { Drag, Motion, Offset, glide }
@@ -18,10 +18,13 @@ pub type Problem = input.Problem
 
 pub type Positive = Int where it >= 1
 pub type Span = Duration where it >= 0s
+pub type Interval = Duration where it > 0s
 
 pub data Options {
   // Whether the first slide follows the last.
   loops: Bool = false,
+  // How long each page rests before the carousel advances by itself, or none if it shouldn't.
+  advance_every: Interval? = none,
   // How long the view takes to reach a stop. With 0s, it's there at once.
   glide_time: Span = 300ms,
   // How far a drag has to go to turn the page. A shorter one springs back.
@@ -53,6 +56,7 @@ pub data Frame {
   has_next: Bool,
   // Whether the view has come to rest at the current page's stop.
   is_resting: Bool,
+  autoplay: Autoplay,
 }
 
 pub type Carousel {
@@ -64,10 +68,14 @@ pub type Carousel {
   // The lap that the current slide is in. Positions on the track count from the start of this lap.
   lap: Int = 0,
   motion: Motion = :resting,
+  viewer: Viewer = Viewer {},
+  // How long this page has rested with automatic advance running.
+  waited: Span = 0s,
 }
   claim are_valid(@slides) and measures(@track, @slides) and @track.loops == @options.loops
   claim @current_index < max(@slides.size, 1)
   claim if @slides.is_empty() { @motion is :resting }
+  claim every pub method except [set_pointing, set_focused, set_paused] { @viewer == old @viewer }
 
 // Makes a carousel that rests on its first slide. The list may be empty.
 export fn Carousel.new(
@@ -113,6 +121,7 @@ export fn Carousel.frame(self) -> Frame {
     has_previous: @can_turn(:backward),
     has_next: @can_turn(:forward),
     is_resting: @motion is :resting,
+    autoplay: @autoplay(),
   }
 }
 
@@ -132,7 +141,11 @@ fn Carousel.placements(self) -> List<Placement> {
 }
 
 // Turns to the next page, if there is one.
-export fn Carousel.next(edit self) { @turn(:forward) }
+export fn Carousel.next(edit self) {
+  claim @is_page_after(old self)
+
+  @turn(:forward)
+}
 
 // Turns to the previous page, if there is one.
 export fn Carousel.previous(edit self) { @turn(:backward) }
@@ -171,9 +184,6 @@ fn Carousel.can_turn(self, direction: Direction) -> Bool {
   @dot() is some(dot) and @track.neighbor(dot, direction) is not none
 }
 
-// Reports the time that has passed since the last tick.
-export fn Carousel.tick(edit self, elapsed: Span) { @motion = @motion.after(elapsed) }
-
 fn Carousel.turn(edit self, direction: Direction) {
   page = @dot() else return
   route = @track.extend(Route { page, distance: @distance_left() }, direction) else return
@@ -201,6 +211,7 @@ fn Carousel.move_to(edit self, index: Size, distance: Position) {
   travel = distance % @track.length()
   @lap = add_laps(@lap, (@position() + travel).floor_div(@track.length()))
   @current_index = index
+  @waited = 0s
   rest = @rest_offset()
   @motion = glide(rest - travel, rest, @options.glide_time)
 }
@@ -241,4 +252,10 @@ spec fn Carousel.takes_shorter_way(self, before: Carousel) -> Bool {
   travel = @destination() - before.place()
   @place() == (if @options.glide_time > 0s { before.place() } else { @destination() })
     and (not @options.loops or -@track.length() < 2 * travel <= @track.length())
+}
+
+// Whether the dot has moved on by one. After the last it wraps on a loop, and otherwise stays.
+spec fn Carousel.is_page_after(self, before: Carousel) -> Bool {
+  dot = before.dot() else return @dot() is none
+  @dot() == if dot + 1 < @dot_count() { dot + 1 } else if @options.loops { 0 } else { dot }
 }

@@ -4,7 +4,7 @@ part of carousel
 
 // Starts a drag, when the pointer goes down. A row that's gliding is caught where it is.
 export fn Carousel.grab(edit self) {
-  claim @place() == (old self).place()
+  claim @place() == (old self).place() and (@slides.is_empty() or @motion is :dragging(_))
 
   if @slides.is_empty() or @motion is :dragging(_) { return }
   @motion = :dragging(Drag { from: @offset() })

@@ -11,8 +11,10 @@ export fn Carousel.set_slides(edit self, take slides: List<Slide>) fails Problem
   claim if (old slides).any(slide => slide.id == old @current()) { @current() == old @current() }
 
   check_slides(slides)
+  old_current = @current()
   index = @current_among(slides)
   @rearrange(slides, @track.view, index)
+  if @current() != old_current { @waited = 0s }
 }
 
 // Adds a slide at an index, which may be the number of slides to put it last.

@@ -1,0 +1,98 @@
+import carousel { Carousel, Options, Slide }
+import ./helpers { lettered, looping }
+
+fn playing(loops: Bool = true) -> Carousel {
+  Carousel(lettered([100, 100, 100]), 100, Options { loops, advance_every: 5s, glide_time: 1s })
+}
+
+fn expect_advance_after(edit strip: Carousel, wait: Duration) {
+  before = strip.dot()
+  strip.tick(wait - 1ms)
+  expect strip.dot() == before
+  strip.tick(1ms)
+  expect strip.dot() != before
+}
+
+type Hold = pointed_at | focused | paused | dragging
+
+fn set_hold(edit strip: Carousel, hold: Hold, is_on: Bool) {
+  match hold {
+    :pointed_at => strip.set_pointing(is_on)
+    :focused => strip.set_focused(is_on)
+    :paused => strip.set_paused(is_on)
+    :dragging => if is_on { strip.grab() } else { strip.release() }
+  }
+}
+
+test "it doesn't advance unless it's asked to" {
+  var strip = looping([100, 100])
+  strip.tick(24h)
+  expect strip.dot() == 0 and strip.frame().autoplay == :off
+}
+
+test "each page rests for the whole interval after its glide" {
+  var strip = playing()
+  for dot in [1, 2, 0] {
+    expect_advance_after(edit strip, 5s)
+    expect strip.dot() == dot
+    strip.tick(1s)
+  }
+}
+
+test "a long gap between ticks skips no page" {
+  var strip = playing()
+  strip.tick(24h)
+  strip.tick(24h)
+  expect strip.dot() == 1 and strip.frame().is_resting
+}
+
+test "it yields to the viewer, and then waits a whole interval" {
+  hold = each(Hold.all)
+  var strip = playing()
+  strip.tick(4s)
+  set_hold(edit strip, hold, true)
+  strip.tick(24h)
+  expect strip.dot() == 0 and strip.frame().autoplay.name == hold.name
+  set_hold(edit strip, hold, false)
+  expect_advance_after(edit strip, 5s)
+}
+
+test "ending one hold doesn't end another" (kept: Hold, ended: Hold) {
+  var strip = playing()
+  set_hold(edit strip, kept, true)
+  set_hold(edit strip, ended, true)
+  set_hold(edit strip, ended, false)
+  strip.tick(24h)
+  expect strip.dot() == if kept == ended { 1 } else { 0 }
+}
+
+test "saying again that nobody is there doesn't restart the wait" (hold: Hold) {
+  var strip = playing()
+  strip.tick(4s)
+  set_hold(edit strip, hold, false)
+  expect_advance_after(edit strip, 1s)
+}
+
+test "an arrow restarts the wait" {
+  var strip = playing()
+  strip.tick(4s)
+  strip.previous()
+  strip.tick(1s)
+  expect_advance_after(edit strip, 5s)
+}
+
+test "it stops at the end of a row, until there's more to show" {
+  var strip = playing(loops: false)
+  for _ in 0..10 { strip.tick(5s) }
+  expect strip.dot() == 2 and strip.autoplay() == :finished
+  strip.insert(3, Slide { id: "new", width: 100 })
+  expect_advance_after(edit strip, 5s)
+}
+
+test "an edit restarts the wait only if it removes the current slide" {
+  (id, wait) = each(("a", 5s), ("c", 1s))
+  var strip = playing()
+  strip.tick(4s)
+  strip.remove(id)
+  expect_advance_after(edit strip, wait)
+}
