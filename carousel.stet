@@ -11,6 +11,7 @@ part src/autoplay, src/dragging, src/editing
 
 import ./src/input { are_valid, check_slides, checked_view }
 import ./src/motion { Drag, Motion, Offset, glide }
+import ./src/preload { slides_to_preload }
 import ./src/track { Direction, Position, Route, Track, Width, max_length }
 
 pub type Slide = input.Slide
@@ -29,6 +30,8 @@ pub data Options {
   glide_time: Span = 300ms,
   // How far a drag has to go to turn the page. A shorter one springs back.
   swipe_distance: Positive = 40,
+  // How many pages to preload on each side.
+  preload_pages: Size = 1,
 }
 
 // One copy of a slide to draw.
@@ -48,6 +51,8 @@ pub data Placement {
 pub data Frame {
   // The copies that are at least partly in view, from left to right.
   slides: List<Placement>,
+  // The ids of slides that are out of view but may soon be needed, nearest page first.
+  preload: List<Text>,
   // The dot to highlight, counting from 0, or none if there are no slides.
   dot: Size?,
   dot_count: Size,
@@ -116,6 +121,7 @@ export fn Carousel.dot_count(self) -> Size { @track.pages.size }
 export fn Carousel.frame(self) -> Frame {
   Frame {
     slides: @placements(),
+    preload: @ids_to_preload(),
     dot: @dot(),
     dot_count: @dot_count(),
     has_previous: @can_turn(:backward),
@@ -138,6 +144,12 @@ fn Carousel.placements(self) -> List<Placement> {
       is_fully_visible: tile.x >= 0 and tile.x + slide.width <= @track.view,
     }
   })
+}
+
+fn Carousel.ids_to_preload(self) -> List<Text> {
+  dot = @dot() else return []
+  slides_to_preload(@track, @position(), dot, @options.preload_pages)
+    .map(index => @slides[index].id)
 }
 
 // Turns to the next page, if there is one.

@@ -1,0 +1,46 @@
+// Choosing the slides to load before they come into view.
+
+import ./track { Position, Track }
+
+// Returns the slides that aren't in view at a position, but would be on the current page or within
+// `reach` pages of it, nearest page first. A drag or a long glide takes the view away from that
+// page, so the same is then done for the page that the view is passing.
+pub fn slides_to_preload(
+  row: Track,
+  position: Position,
+  current_page: Size,
+  reach: Size,
+) -> List<Size> {
+  proved require current_page < row.pages.size and row.confine(position) == position
+  claim every slide in result { slide < row.slide_count() }
+
+  var pages = pages_around(row, current_page, reach)
+  passing = row.route_to_nearest(position).page
+  if passing != current_page { pages += pages_around(row, passing, reach) }
+
+  var covered = Set.of(row.tiles(position).map(tile => tile.slide)), slides = List<Size>()
+  for page in pages {
+    for tile in row.tiles(row.pages[page].stop) {
+      if not covered.has(tile.slide) { slides.push(tile.slide) }
+      covered.add(tile.slide)
+    }
+  }
+
+  slides
+}
+
+// Lists a page and its neighbors, alternately ahead and behind. On a loop some may be listed twice.
+fn pages_around(row: Track, center: Size, reach: Size) -> List<Size> {
+  proved require center < row.pages.size
+  claim every page in result { page < row.pages.size }
+
+  count = row.pages.size
+  var pages: List<Size> = [center]
+  for step in 1..=min(reach, count - 1) {
+    for page in [center + step, center - step] {
+      if row.loops or 0 <= page < count { pages.push(page.floor_mod(count)) }
+    }
+  }
+
+  pages
+}
