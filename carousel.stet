@@ -7,7 +7,7 @@ pub module
 
 must only panic explicitly
 
-part src/autoplay, src/dragging, src/editing
+part src/autoplay, src/dragging, src/editing, src/terms
 
 import ./src/input { are_valid, check_slides, checked_view }
 import ./src/motion { Drag, Motion, Offset, glide }
@@ -80,6 +80,7 @@ pub type Carousel {
   claim are_valid(@slides) and measures(@track, @slides) and @track.loops == @options.loops
   claim @current_index < max(@slides.size, 1)
   claim if @slides.is_empty() { @motion is :resting }
+  claim if @motion is :gliding(moving) { moving.total == @options.glide_time }
   claim every pub method except [set_pointing, set_focused, set_paused] { @viewer == old @viewer }
 
 // Makes a carousel that rests on its first slide. The list may be empty.
@@ -119,6 +120,11 @@ export fn Carousel.dot_count(self) -> Size { @track.pages.size }
 
 // Returns what to draw now.
 export fn Carousel.frame(self) -> Frame {
+  claim result.dot == @dot() and result.is_resting == (@motion is :resting)
+  claim every placed in result.slides { @is_true_copy(placed) }
+  claim if @options.loops and @slides.size > 0 { @is_filled_by(result.slides) }
+  claim if result.is_resting { @has_page_shown_by(result.slides) }
+
   Frame {
     slides: @placements(),
     preload: @ids_to_preload(),
@@ -247,27 +253,4 @@ fn Carousel.rest_offset(self) -> Offset { @stop() - @track.edges[@current_index]
 
 fn add_laps(lap: Int, more: Int) -> Int {
   lap.checked_add(more) else panic("no carousel runs for 2^63 laps")
-}
-
-// Whether a track has the widths of these slides.
-spec fn measures(row: Track, slides: [Slide]) -> Bool {
-  row.slide_count() == slides.size
-    and every index, slide in slides { row.width_of(index) == slide.width }
-}
-
-// Where the view is, and where it will rest, counting all the laps so far.
-spec fn Carousel.place(self) -> Int { @lap * @track.length() + @position() }
-spec fn Carousel.destination(self) -> Int { @lap * @track.length() + @stop() }
-
-// Whether the view sets off from where it was before, and on a loop has at most half a lap to go.
-spec fn Carousel.takes_shorter_way(self, before: Carousel) -> Bool {
-  travel = @destination() - before.place()
-  @place() == (if @options.glide_time > 0s { before.place() } else { @destination() })
-    and (not @options.loops or -@track.length() < 2 * travel <= @track.length())
-}
-
-// Whether the dot has moved on by one. After the last it wraps on a loop, and otherwise stays.
-spec fn Carousel.is_page_after(self, before: Carousel) -> Bool {
-  dot = before.dot() else return @dot() is none
-  @dot() == if dot + 1 < @dot_count() { dot + 1 } else if @options.loops { 0 } else { dot }
 }

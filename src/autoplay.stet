@@ -73,7 +73,3 @@ export fn Carousel.tick(edit self, elapsed: Span) {
     if @waited >= interval { @next() }
   }
 }
-
-spec fn Carousel.is_held(self) -> Bool {
-  @viewer.is_pointing or @viewer.is_focused or @viewer.has_paused or @motion is :dragging(_)
-}

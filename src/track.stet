@@ -200,6 +200,11 @@ pub fn Track.tiles(self, position: Position) -> List<Tile> {
     and (last.x + @width_of(last.slide) >= @view
       or (not @loops and last.slide == @slide_count() - 1))
 
+  // No slide of this lap that starts in view is left out.
+  claim every index in 0..@slide_count() {
+    if 0 <= @edges[index] - position < @view { has_tile(result, index, @edges[index] - position) }
+  }
+
   slide = @slide_at(position)
   within_lap = position.floor_mod(@length())
   var tile = Tile { slide, lap: position.floor_div(@length()), x: @edges[slide] - within_lap }
@@ -208,6 +213,12 @@ pub fn Track.tiles(self, position: Position) -> List<Tile> {
     invariant tiles.last() == tile and tiles[0].x <= 0
     invariant every placed in tiles { @is_in_view(placed, position) }
     invariant every index in 1..tiles.size { @adjoins(tiles[index - 1], tiles[index]) }
+    invariant every index in 0..@slide_count() {
+      if 0 <= @edges[index] - position <= tile.x {
+        has_tile(tiles, index, @edges[index] - position)
+      }
+    }
+
     decreases @view - tile.x
 
     x = tile.x + @width_of(tile.slide)
@@ -244,6 +255,10 @@ pub spec fn Track.adjoins(self, left: Tile, right: Tile) -> Bool {
   left.slide < @slide_count()
     and right.x == left.x + @width_of(left.slide)
     and right.slide == if left.slide + 1 < @slide_count() { left.slide + 1 } else { 0 }
+}
+
+spec fn has_tile(tiles: [Tile], slide: Int, x: Int) -> Bool {
+  tiles.any(tile => tile.slide == slide and tile.x == x)
 }
 
 spec fn are_edges(edges: [Length]) -> Bool {

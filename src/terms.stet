@@ -1,0 +1,71 @@
+// The terms that the carousel's claims are written in. None of this is compiled.
+
+part of carousel
+
+// Whether a track has the widths of these slides.
+spec fn measures(row: Track, slides: [Slide]) -> Bool {
+  row.slide_count() == slides.size
+    and every index, slide in slides { row.width_of(index) == slide.width }
+}
+
+// Where the view is, and where it will rest, counting all the laps so far.
+spec fn Carousel.place(self) -> Int { @lap * @track.length() + @position() }
+spec fn Carousel.destination(self) -> Int { @lap * @track.length() + @stop() }
+
+// Whether the view sets off from where it was before, and on a loop has at most half a lap to go.
+spec fn Carousel.takes_shorter_way(self, before: Carousel) -> Bool {
+  travel = @destination() - before.place()
+  @place() == (if @options.glide_time > 0s { before.place() } else { @destination() })
+    and (not @options.loops or -@track.length() < 2 * travel <= @track.length())
+}
+
+// Whether the dot has moved on by one. After the last it wraps on a loop, and otherwise stays.
+spec fn Carousel.is_page_after(self, before: Carousel) -> Bool {
+  dot = before.dot() else return @dot() is none
+  @dot() == if dot + 1 < @dot_count() { dot + 1 } else if @options.loops { 0 } else { dot }
+}
+
+pub spec fn Carousel.is_dragged(self) -> Bool { @motion is :dragging(_) }
+
+spec fn Carousel.is_held(self) -> Bool {
+  @viewer.is_pointing or @viewer.is_focused or @viewer.has_paused or @is_dragged()
+}
+
+// Whether a placement describes one of the slides truly, and some of it is in view.
+spec fn Carousel.is_true_copy(self, placed: Placement) -> Bool {
+  @slides.get(placed.index) is some(slide)
+    and placed.id == slide.id
+    and placed.width == slide.width
+    and -slide.width < placed.x < @view_width()
+    and placed.is_fully_visible == (0 <= placed.x <= @view_width() - slide.width)
+}
+
+// Whether placements cover the view, with the slides in order and no gap or overlap.
+spec fn Carousel.is_filled_by(self, drawn: [Placement]) -> Bool {
+  drawn.last() is some(last)
+    and drawn[0].x <= 0
+    and last.x + last.width >= @view_width()
+    and every at in 1..drawn.size {
+      drawn[at].x == drawn[at - 1].x + drawn[at - 1].width
+        and drawn[at].index == (drawn[at - 1].index + 1) % @slides.size
+    }
+}
+
+// Whether placements show in full each slide of the current page that fits the view.
+spec fn Carousel.has_page_shown_by(self, drawn: [Placement]) -> Bool {
+  every index, slide in @slides {
+    if @dot() == @track.page_of(index) and slide.width <= @view_width() {
+      drawn.any(placed => placed.index == index and placed.is_fully_visible)
+    }
+  }
+}
+
+pub spec fn Carousel.has_layout_of(self, other: Carousel) -> Bool {
+  @slides == other.slides and identical(@track, other.track) and @options == other.options
+}
+
+// How many presses of the next arrow would reach a slide's page, if the row looped.
+pub spec fn Carousel.presses_to(self, index: Size) -> Int {
+  ahead = @track.page_of(index) - (@dot() else 0)
+  if ahead >= 0 { ahead } else { ahead + @dot_count() }
+}
