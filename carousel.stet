@@ -225,7 +225,8 @@ fn Carousel.move_to(edit self, index: Size, distance: Position) {
       and @place() == if @options.glide_time > 0s { (old self).place() } else { @destination() }
   }
 
-  // Presses can come faster than the view moves. It skips the whole laps that they add up to.
+  // Quick presses or a long drag can leave the view laps from its stop. Those look alike, so skip
+  // them.
   travel = distance % @track.length()
   @lap = add_laps(@lap, (@position() + travel).floor_div(@track.length()))
   @current_index = index

@@ -50,3 +50,12 @@ test "a short row is repeated only if it loops" {
   expect Track([20, 25], 100, true).tiles(0).map(tile => tile.x) == [0, 20, 45, 65, 90]
   expect Track([20, 25], 100, false).tiles(0).map(tile => tile.x) == [0, 20]
 }
+
+test "no stop is closer than the nearest" (widths: [Small; 5], view: Small, loops: Bool, at: i8) {
+  track = Track(widths.map(width => Int(width)), view, loops)
+  from = track.confine(at)
+  distance = track.route_to_nearest(from).distance.abs()
+  for closer in from - distance + 1..from + distance {
+    expect not stops(track).has(if loops { closer.floor_mod(track.length()) } else { closer })
+  }
+}

@@ -81,6 +81,14 @@ test "a canceled drag returns to its page" {
   expect picture(strip) == "a@0"
 }
 
+test "a canceled drag doesn't unwind whole laps" {
+  var strip = gliding([100, 100])
+  strip.grab()
+  strip.drag(-630)
+  strip.cancel_drag()
+  expect strip.dot() == 0 and strip.distance_left() == -30
+}
+
 test "an arrow ends a drag, and the rest of the gesture is ignored" {
   var strip = looping([100, 100, 100])
   strip.grab()

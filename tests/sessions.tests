@@ -1,0 +1,184 @@
+// Generated sessions, in which any call can follow any other.
+
+import carousel { Carousel, Options, Slide }
+import ./helpers { lettered }
+import ./model { Model }
+
+type Name = a | b | c | d | e | f | g | h
+type SlideWidth = Int where 1 <= it <= 9
+type ViewWidth = Int where 1 <= it <= 14
+type Pull = i32 where -60 <= it <= 60
+
+type Step =
+  | next
+  | previous
+  | jump(u8)
+  | show(u8)
+  | tick(u8)
+  | drag(Pull)
+  | release
+  | cancel_drag
+  | point(Bool)
+  | add_or_remove(Name, SlideWidth, u8)
+  | reverse_slides
+  | resize(ViewWidth)
+
+data Session {
+  widths: [SlideWidth; 6],
+  count: u8,
+  view: ViewWidth,
+  loops: Bool,
+  glides: Bool,
+  steps: List<Step>,
+}
+
+// Takes each step, and compares the frame with the model after each.
+fn Session.play(self) -> Carousel {
+  slides = lettered(@widths[..6 - @count % 7].map(width => Int(width)))
+  glide_time = if @glides { 100ms } else { 0s }
+  options = Options { loops: @loops, advance_every: 200ms, glide_time, swipe_distance: 3 }
+  var strip = Carousel(slides, @view, options)
+  for step in @steps {
+    apply(edit strip, step)
+    expect_frame_matches_model(strip)
+  }
+
+  strip
+}
+
+fn apply(edit strip: Carousel, step: Step) {
+  count = strip.slides.size
+  match step {
+    :next => strip.next()
+    :previous => strip.previous()
+    :jump(pick) => if count > 0 { strip.go_to_dot(Int(pick) % strip.dot_count()) }
+    :show(pick) => if count > 0 { strip.go_to_slide(strip.slides[Int(pick) % count].id) }
+    :tick(ms) => strip.tick(Duration.from_ms(ms))
+    :drag(distance) => {
+      strip.grab()
+      strip.drag(distance)
+    }
+    :release => strip.release()
+    :cancel_drag => strip.cancel_drag()
+    :point(is_pointing) => strip.set_pointing(is_pointing)
+    :add_or_remove(name, width, pick) => if strip.slides.any(slide => slide.id == name.name) {
+      strip.remove(name.name)
+    } else {
+      strip.insert(Int(pick) % (count + 1), Slide { id: name.name, width })
+    }
+    :reverse_slides => strip.set_slides(strip.slides.reversed())
+    :resize(width) => strip.resize(width)
+  }
+}
+
+fn model_of(strip: Carousel) -> Model {
+  Model { slides: strip.slides, view: strip.view_width(), loops: strip.options.loops }
+}
+
+// Works out where the view is from the first copy that's drawn.
+fn place_of(strip: Carousel) -> Int {
+  row = model_of(strip)
+  drawn = strip.frame().slides
+  first = drawn.first() else return 0
+  first.lap * row.length() + row.start(first.index) - first.x
+}
+
+fn destination_of(strip: Carousel) -> Int { place_of(strip) + strip.distance_left() }
+
+fn settle(edit strip: Carousel) {
+  strip.release()
+  if not strip.frame().is_resting { strip.tick(100ms) }
+}
+
+fn expect_frame_matches_model(strip: Carousel) {
+  row = model_of(strip)
+  frame = strip.frame()
+  place = place_of(strip)
+  expect frame.slides.map(placed => (placed.id, placed.lap, placed.x)) == row.copies_at(place)
+  expect frame.dot_count == row.stops().size and (frame.dot is none) == row.slides.is_empty()
+  expect row.loops or 0 <= place <= row.farthest()
+
+  dot = frame.dot else return
+  expect destination_of(strip).floor_mod(row.length()) == row.stops()[dot]
+  wanted = row.ids_around(dot).difference(row.ids_at(place))
+  listed = Set.of(frame.preload)
+  expect listed.size == frame.preload.size and not listed.has_any(row.ids_at(place))
+  expect listed.has_all(wanted)
+  if frame.is_resting {
+    expect strip.distance_left() == 0 and listed == wanted
+    expect frame.slides.any(placed => placed.id == strip.current())
+  }
+}
+
+test "every frame matches the model" (session: Session) {
+  expect_frame_matches_model(session.play())
+}
+
+test "left alone, automatic advance shows each slide that fits" (session: Session) {
+  var strip = session.play(), seen = Set<Text>()
+  strip.set_pointing(false)
+  strip.release()
+  if not session.loops and strip.dot_count() > 0 { strip.go_to_dot(0) }
+  for _ in 0..2 * strip.dot_count() {
+    for placed in strip.frame().slides {
+      if placed.is_fully_visible { seen.add(placed.id) }
+    }
+
+    strip.tick(1h)
+  }
+
+  expect strip.slides.all(slide => seen.has(slide.id) == (slide.width <= strip.view_width()))
+}
+
+test "an arrow moves its own way, to the very next stop" (session: Session, is_next: Bool) {
+  var strip = session.play()
+  settle(edit strip)
+  from = place_of(strip)
+  is_enabled = if is_next { strip.frame().has_next } else { strip.frame().has_previous }
+  if is_next { strip.next() } else { strip.previous() }
+  to = destination_of(strip)
+  expect (to - from).sign() == if not is_enabled { 0 } else if is_next { 1 } else { -1 }
+  expect model_of(strip).stops_between(from, to) == 0
+}
+
+test "a swipe moves its own way, and coasts past no stop" (session: Session, distance: Pull) {
+  var strip = session.play()
+  settle(edit strip)
+  from = place_of(strip)
+  can_turn = if distance < 0 { strip.frame().has_next } else { strip.frame().has_previous }
+  apply(edit strip, :drag(distance))
+  dropped = place_of(strip)
+  strip.release()
+  to = destination_of(strip)
+  if distance.abs() < 3 {
+    // It springs back, apart from any whole laps that it was dragged.
+    length = model_of(strip).length()
+    expect to == if length == 0 { from } else { from + (dropped - from) / length * length }
+  } else {
+    if can_turn { expect (to - from).sign() == -Int(distance).sign() }
+    expect model_of(strip).stops_between(dropped, to) == 0
+  }
+}
+
+test "the picture doesn't jump when a glide begins" (session: Session, pick: u8) {
+  strip = Session { ..session, glides: true }.play()
+  steps: List<Step> = [:next, :previous, :jump(pick), :show(pick), :release, :cancel_drag]
+  for step in steps {
+    var moved = copy strip
+    apply(edit moved, step)
+    expect moved.frame().slides == strip.frame().slides
+  }
+}
+
+test "a glide only gets closer, and arrives on time" (session: Session) {
+  var strip = session.play()
+  strip.set_pointing(true)
+  strip.release()
+  for _ in 0..10 {
+    before = strip.distance_left()
+    strip.tick(10ms)
+    expect min(before, 0) <= strip.distance_left() <= max(before, 0)
+  }
+
+  expect strip.frame().is_resting
+}
