@@ -1,0 +1,46 @@
+import assert from "node:assert/strict";
+import { test } from "node:test";
+import { Carousel, InvalidArgument } from "../../dist/js/index.js";
+
+const numbered = (widths) => widths.map((width, index) => ({ id: `${index}`, width }));
+
+test("it runs on the fractional milliseconds that a browser gives", () => {
+  const strip = new Carousel(numbered([300, 300]), 400, { loops: true, advanceEvery: 1000 });
+  for (let frame = 0; frame < 90; frame++) strip.tick(1000 / 60);
+  assert.equal(strip.current(), "1");
+  assert.deepEqual(strip.frame().slides.map((placed) => placed.x), [0, 300]);
+});
+
+test("a refused call throws, and leaves the carousel usable", () => {
+  const strip = new Carousel(numbered([300, 300]), 400);
+  assert.throws(() => strip.goToDot(2), { tag: "no_such_dot", message: "there is no dot 2" });
+  assert.throws(() => strip.resize(399.5), InvalidArgument);
+  assert.throws(() => strip.tick(-1), InvalidArgument);
+  assert.equal(strip.current(), "0");
+});
+
+test("the longest row can be dragged as far as a drag goes", () => {
+  const strip = new Carousel(numbered([2 ** 31 - 2, 1]), 2 ** 31 - 2, { loops: true });
+  for (const distance of [-(2 ** 31), 2 ** 31 - 1]) {
+    strip.grab();
+    strip.drag(distance);
+    strip.release();
+    strip.tick(300);
+    assert.equal(strip.frame().slides[0].x, 0);
+  }
+});
+
+for (const count of [2, 200, 100_000]) {
+  test(`one lap shows all of ${count} slides`, () => {
+    const widths = Array.from({ length: count }, (_, index) => 100 + ((index * 7919) % 900));
+    const strip = new Carousel(numbered(widths), 1000, { loops: true });
+    const seen = new Set();
+    for (let page = 0; page < strip.dotCount(); page++) {
+      for (const placed of strip.frame().slides) if (placed.isFullyVisible) seen.add(placed.id);
+      strip.next();
+      strip.tick(300);
+    }
+    assert.equal(seen.size, count);
+    assert.equal(strip.current(), "0");
+  });
+}
