@@ -12,3 +12,16 @@
 4. The carousel never advances by itself while I'm pointing at it, focused inside it or dragging it.
 5. A loop always fills the view, with its slides in order and no gap or overlap.
 6. A call that's refused changes nothing.
+
+## Other rules
+- Pages are grouped from the first slide, and each takes as many whole slides as fit. A page rests with its first slide at the view's left edge, except that a row with ends never scrolls past its last slide.
+- Turning to a page makes its first slide current. The dot changes as a glide begins, and during a drag only on release.
+- An edit leaves the current slide where it is on screen, as far as the row's ends allow. If the pages regroup, the view then glides to the page that has it.
+- If the current slide is removed, the next one that's left takes over. At the end of a row that doesn't loop, the previous one does.
+- A glide is always shorter than a lap. Whole laps that quick presses or a long drag add up to are skipped.
+- A swipe ends at the nearest stop, or one further if that's the current page's stop or isn't past where the row was grabbed. Its speed doesn't matter. A row with ends can't be dragged past them.
+- An arrow or a jump ends a drag, and the rest of that gesture is ignored. So is a second grab during a drag.
+- Automatic advance only counts time at rest, and a tick turns at most one page, however long it was.
+- Its wait starts over after pointing, focus, a pause, a drag, a page turn, a jump or the removal of the current slide.
+- On a row with ends, it stops at the last page, and carries on if more pages are added.
+- The slides to preload are those that aren't drawn, but would be at least partly in view on the current page or its neighbors. While the view moves, so are those around the page that it's passing.
