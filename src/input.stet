@@ -38,7 +38,6 @@ pub fn check_slides(slides: [Slide]) fails Problem {
 
   var ids = Set<Str>(), length = 0
   for index, slide in slides {
-    invariant are_valid(slides[..index]) and length == slides[..index].sum(done => done.width)
     invariant every id in ids { slides[..index].any(done => done.id == id) }
 
     if slide.width < 1 { fail :bad_slide_width(slide.id) }

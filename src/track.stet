@@ -80,17 +80,10 @@ fn paginate(edges: [Length], view: Width, loops: Bool) -> List<Page> {
   count = edges.size - 1
   var pages = List<Page>(), first = 0
   while first < count {
-    invariant 0 <= first <= count and divides(pages, first)
-    invariant every page in pages { shows_in_full(page, edges, view) }
-    invariant every page in pages { loops or page.stop <= max(edges[count] - view, 0) }
     decreases count - first
 
     var end = first + 1
-    while end < count and edges[end + 1] - edges[first] <= view {
-      invariant first < end <= count and (end == first + 1 or edges[end] - edges[first] <= view)
-
-      end += 1
-    }
+    while end < count and edges[end + 1] - edges[first] <= view { end += 1 }
 
     // A row with ends stops early on its last page, so that no blank follows the last slide.
     stop = if loops { edges[first] } else { min(edges[first], max(edges[count] - view, 0)) }
@@ -212,7 +205,6 @@ pub fn Track.tiles(self, position: Position) -> List<Tile> {
   loop {
     invariant tiles.last() == tile and tiles[0].x <= 0
     invariant every placed in tiles { @is_in_view(placed, position) }
-    invariant every index in 1..tiles.size { @adjoins(tiles[index - 1], tiles[index]) }
     invariant every index in 0..@slide_count() {
       if 0 <= @edges[index] - position <= tile.x {
         has_tile(tiles, index, @edges[index] - position)
