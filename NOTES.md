@@ -18,7 +18,7 @@
 - Turning to a page makes its first slide current. The dot changes as a glide begins, and during a drag only on release.
 - An edit leaves the current slide where it is on screen, as far as the row's ends allow. If the pages regroup, the view then glides to the page that has it.
 - If the current slide is removed, the next one that's left takes over. At the end of a row that doesn't loop, the previous one does.
-- A glide is always shorter than a lap. Whole laps that quick presses or a long drag add up to are skipped.
+- If quick presses or a long drag leave the view whole laps from its stop, the glide skips those laps.
 - A swipe ends at the nearest stop, or one further if that's the current page's stop or isn't past where the row was grabbed. Its speed doesn't matter. A row with ends can't be dragged past them.
 - An arrow or a jump ends a drag, and the rest of that gesture is ignored. So is a second grab during a drag.
 - Automatic advance only counts time at rest, and a tick turns at most one page, however long it was.

@@ -60,7 +60,7 @@ A frame has `slides`, `preload`, `dot`, `dot_count`, `has_previous`, `has_next`,
 | `swipe_distance` | 40 | How far a drag has to go to turn the page |
 | `preload_pages` | 1 | How many pages to preload on each side |
 
-Lengths are whole numbers of any one unit, so round fractional pixels or use a finer unit. Count any gap as part of a slide's width. A call fails with a `Problem` if two slides share an id, if a width is less than 1, or if the row or the view is wider than 2,147,483,647.
+Lengths are whole numbers of any one unit, so round fractional pixels or use a finer unit. Count any gap as part of a slide's width. A call fails with a `Problem` if two slides share an id, if a width is less than 1, or if the row or the view is wider than 2,147,483,647. A tick can't be negative, so measure it with a monotonic clock.
 
 A frame's cost goes by what it draws and preloads: about a microsecond in native code, with 200 slides or two million. An edit takes time in proportion to the number of slides, so make many changes with one `set_slides`.
 
@@ -68,10 +68,10 @@ A frame's cost goes by what it draws and preloads: about a microsecond in native
 - Paging forward through one lap, and letting each page come to rest, shows every slide that fits the view in full. A lap starts at any page of a loop, and otherwise at the first (proved.stet).
 - A jump to a dot or a slide on a loop travels at most half a lap from where the view is.
 - Adding, removing, reordering or resizing slides never changes which one is current, as long as it's still there. Nor does resizing the view.
-- A tick never turns the page while the viewer is pointing, focused or dragging, or has paused it. Otherwise it turns to the next page, if there is one, when the wait is up. When the wait starts over is only tested.
+- A tick never turns the page while the viewer is pointing, focused or dragging, or has paused it. Otherwise it turns to the next page, if there is one, when the wait is up. Counting that wait, and starting it over, are only tested.
 - A frame of a loop that has slides fills the view, with the slides in order and no gap or overlap.
-- A call fails only for a bad width, id, index or dot, and then changes nothing.
+- A call fails with a `Problem` only for a bad width, id, index or dot, and then changes nothing.
 - No index is out of range and no sum overflows. The count of laps is checked at run time, and would panic at 2^63.
 
 ## What's only tested
-Examples, and generated sessions that are compared with a plain model, cover the rest: that pages are as full as they can be, which way the arrows move, where a swipe lands, the easing, each copy's `lap`, what's preloaded, and which slide takes over from a removed one. test/hosts.sh tries the JavaScript build. NOTES.md has the finer rules.
+Examples, and generated sessions that are compared with a plain model, cover the rest: that pages are as full as they can be, which way the arrows move, where a swipe lands, the easing, what's preloaded, and which slide takes over from a removed one. test/hosts.sh tries the JavaScript build. NOTES.md has the finer rules.

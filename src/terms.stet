@@ -36,6 +36,7 @@ spec fn Carousel.is_true_copy(self, placed: Placement) -> Bool {
   @slides.get(placed.index) is some(slide)
     and placed.id == slide.id
     and placed.width == slide.width
+    and placed.x == placed.lap * @track.length() + @track.edges[placed.index] - @place()
     and -slide.width < placed.x < @view_width()
     and placed.is_fully_visible == (0 <= placed.x <= @view_width() - slide.width)
 }
