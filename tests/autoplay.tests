@@ -96,3 +96,43 @@ test "an edit restarts the wait only if it removes the current slide" {
   strip.remove(id)
   expect_advance_after(edit strip, wait)
 }
+
+test "it advances under a host that reports everything again on every frame" {
+  var strip = playing()
+  for _ in 0..50 {
+    expect strip.dot() == 0
+    strip.resize(100)
+    strip.set_slides(lettered([100, 100, 100]))
+    for hold in Hold.all { set_hold(edit strip, hold, false) }
+    strip.tick(100ms)
+  }
+
+  expect strip.dot() == 1
+}
+
+test "a new width doesn't restart the wait" {
+  var strip = playing()
+  strip.tick(4s)
+  strip.resize(150)
+  expect_advance_after(edit strip, 1s)
+}
+
+test "a hold leaves the current slide alone, though it isn't its page's first" {
+  hold = each(Hold.all)
+  var strip = looping([50, 50, 100])
+  strip.go_to_slide("b")
+  for is_on in [true, false] {
+    set_hold(edit strip, hold, is_on)
+    expect strip.current() == "b"
+  }
+}
+
+test "of several holds, the one that's reported is the first in Autoplay's list" {
+  holds: List<Hold> = [:paused, :dragging, :focused, :pointed_at]
+  var strip = playing()
+  for hold in holds { set_hold(edit strip, hold, true) }
+  for hold in holds {
+    expect strip.frame().autoplay.name == hold.name
+    set_hold(edit strip, hold, false)
+  }
+}

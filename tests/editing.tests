@@ -1,4 +1,4 @@
-import carousel { Slide }
+import carousel { Carousel, Slide }
 import ./helpers { bounded, gliding, lettered, looping, picture }
 
 test "adding a page before the current slide moves its dot, but not the picture" (loops: Bool) {
@@ -76,4 +76,31 @@ test "a refused edit changes nothing" {
   expect strip.set_slides(lettered([5, 0])) fails :bad_slide_width("b")
   expect strip.resize(0) fails :bad_view_width(0)
   expect strip.frame() == before
+}
+
+test "an edit during a glide carries on from where the view is" (loops: Bool) {
+  var strip = gliding([50, 50, 50, 50, 50, 50], loops)
+  strip.next()
+  strip.tick(500ms)
+  expect picture(strip) == "b@-38 c@12 d@62"
+  strip.remove("a")
+  expect picture(strip) == "b@-38 c@12 d@62"
+  strip.tick(1s)
+  expect strip.current() == "c" and picture(strip) == "b@0 c@50"
+}
+
+fn keys(strip: Carousel) -> Text {
+  strip.frame().slides.map(placed => "{placed.id}{placed.lap}").join(" ")
+}
+
+test "an edit keeps the keys of the copies that are drawn" {
+  var strip = looping([80, 80, 80])
+  for _ in 0..5 { strip.next() }
+  expect keys(strip) == "c1 a2"
+  strip.insert(1, Slide { id: "new", width: 80 })
+  expect keys(strip) == "c1 a2"
+  strip.remove("b")
+  expect keys(strip) == "c1 a2"
+  strip.resize(90)
+  expect keys(strip) == "c1 a2"
 }
