@@ -86,7 +86,15 @@ fn Carousel.rearrange(edit self, take slides: List<Slide>, view: Width, current_
   @current_index = current_index
   if @slides.is_empty() {
     @motion = :resting
-  } else if @rest_offset() != old_rest and @motion is not :dragging(_) {
+    return
+  }
+
+  // A drag or a glide may have run on past an end of the row while the view was held there. If that
+  // end has gone, it starts again from where the view was, so that the view doesn't catch up.
+  would_jump = @position() != @track.confine(@track.edges[current_index] + offset)
+  if edit @motion is :dragging(drag) {
+    if would_jump { drag.from = offset + drag.distance }
+  } else if would_jump or @rest_offset() != old_rest {
     @motion = glide(offset, @rest_offset(), @options.glide_time)
   }
 }

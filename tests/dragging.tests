@@ -106,3 +106,16 @@ test "the row stays under the pointer when a slide is added" {
   strip.drag(-20)
   expect picture(strip) == "a@-20 b@30 c@80"
 }
+
+test "slides that arrive while the row is pulled against its end don't make it jump" {
+  (pull, index, pulled_further) = each((-70, 1, "a@-10 new@90"), (70, 0, "new@-90 a@10"))
+  var strip = bounded([100])
+  strip.grab()
+  strip.drag(i32(pull))
+  strip.insert(index, Slide { id: "new", width: 100 })
+  expect picture(strip) == "a@0"
+  strip.drag(i32(pull + 10 * pull.sign()))
+  expect picture(strip) == pulled_further
+  strip.release()
+  expect picture(strip) == "new@0"
+}

@@ -104,3 +104,12 @@ test "an edit keeps the keys of the copies that are drawn" {
   strip.resize(90)
   expect keys(strip) == "c1 a2"
 }
+
+test "a glide that one edit held at the row's end doesn't jump at the next" {
+  var strip = gliding([100, 100, 100], loops: false)
+  strip.next()
+  strip.remove("a")
+  expect picture(strip) == "b@0"
+  strip.insert(0, Slide { id: "new", width: 100 })
+  expect picture(strip) == "b@0"
+}
