@@ -12,7 +12,8 @@ export fn Carousel.set_slides(edit self, take slides: List<Slide>) fails Problem
 
   check_slides(slides)
   old_current = @current()
-  index = @current_among(slides)
+  (index, crosses_seam) = @current_among(slides)
+  if crosses_seam { @lap = add_laps(@lap, 1) }
   @rearrange(slides, @track.view, index)
   if @current() != old_current { @waited = 0s }
 }
@@ -56,22 +57,26 @@ export fn Carousel.resize(edit self, view_width: Int) fails Problem {
   @rearrange(@slides, checked_view(view_width), @current_index)
 }
 
-// Returns the index in a new list of the slide that should be current.
-fn Carousel.current_among(self, slides: [Slide]) -> Size {
-  claim result < max(slides.size, 1)
-  claim if slides.any(slide => slide.id == @current()) { slides[result].id == @current() }
+// Returns the index in a new list of the slide that should be current, and whether that slide is in
+// the next lap, as it is when the start of a loop takes over from its end.
+fn Carousel.current_among(self, slides: [Slide]) -> (Size, Bool) {
+  claim result.0 < max(slides.size, 1)
+  claim if slides.any(slide => slide.id == @current()) { slides[result.0].id == @current() }
 
   var indexes = Map<Str, Size>()
   for index, slide in slides { indexes[slide.id] = index }
-  earlier = @slides[..@current_index]
-  heir = @slides[@current_index..].first_where(slide => indexes.has(slide.id))
-    else if @options.loops {
-      earlier.first_where(slide => indexes.has(slide.id))
-    } else {
-      earlier.last_where(slide => indexes.has(slide.id))
-    }
+  if @slides[@current_index..].first_where(slide => indexes.has(slide.id)) is some(later) {
+    return (indexes.get(later.id) else never, false)
+  }
 
-  if heir is some(slide) { indexes.get(slide.id) else never } else { 0 }
+  earlier = @slides[..@current_index]
+  heir = if @options.loops {
+    earlier.first_where(slide => indexes.has(slide.id))
+  } else {
+    earlier.last_where(slide => indexes.has(slide.id))
+  }
+
+  if heir is some(slide) { (indexes.get(slide.id) else never, @options.loops) } else { (0, false) }
 }
 
 // Lays the row out again around the current slide. If that moves its page's stop, the view glides

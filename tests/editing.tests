@@ -105,6 +105,14 @@ test "an edit keeps the keys of the copies that are drawn" {
   expect keys(strip) == "c1 a2"
 }
 
+test "the first slide keeps its key when it takes over from the last" {
+  var strip = looping([30, 30, 40, 30])
+  strip.next()
+  expect keys(strip) == "d0 a1 b1 c1"
+  strip.remove("d")
+  expect keys(strip) == "a1 b1 c1"
+}
+
 test "a glide that one edit held at the row's end doesn't jump at the next" {
   var strip = gliding([100, 100, 100], loops: false)
   strip.next()
