@@ -34,7 +34,7 @@ fn Carousel.note_viewer(edit self, viewer: Viewer) {
   @viewer = viewer
 
   // The wait starts over, so that the page isn't snatched away as soon as the viewer lets go.
-  if @autoplay() is not :running { @waited = 0s }
+  if viewer.is_pointing or viewer.is_focused or viewer.has_paused { @waited = 0s }
 }
 
 export fn Carousel.autoplay(self) -> Autoplay {

@@ -136,3 +136,13 @@ test "of several holds, the one that's reported is the first in Autoplay's list"
     set_hold(edit strip, hold, false)
   }
 }
+
+test "saying that nobody is there doesn't restart the wait at the end of a row either" {
+  var strip = playing(loops: false)
+  strip.tick(4s)
+  strip.resize(300)
+  expect strip.autoplay() == :finished
+  set_hold(edit strip, each(Hold.all), false)
+  strip.resize(100)
+  expect_advance_after(edit strip, 1s)
+}
