@@ -42,13 +42,13 @@ pub fn Model.ids_at(self, place: Int) -> Set<Text> {
   Set.of(@copies_at(place).map(found => found.0))
 }
 
-// Returns the ids that are in view on a page, or on one beside it.
-pub fn Model.ids_around(self, dot: Int) -> Set<Text> {
+// Returns the ids that are in view on a page, or on one within `reach` pages of it.
+pub fn Model.ids_around(self, dot: Int, reach: Int) -> Set<Text> {
   stops = @stops()
   var ids = Set<Text>()
   for page, stop in stops {
     apart = (page - dot).abs()
-    if apart <= 1 or (@loops and apart == stops.size - 1) { ids.add_all(@ids_at(stop)) }
+    if apart <= reach or (@loops and stops.size - apart <= reach) { ids.add_all(@ids_at(stop)) }
   }
 
   ids

@@ -1,27 +1,11 @@
 // Generated sessions, in which any call can follow any other.
 
-import carousel { Carousel, Options, Slide }
+import carousel { Carousel, Options }
+import ./calls { Pull, SlideWidth, Step, ViewWidth, perform }
 import ./helpers { lettered }
 import ./model { Model }
 
-type Name = a | b | c | d | e | f | g | h
-type SlideWidth = Int where 1 <= it <= 9
-type ViewWidth = Int where 1 <= it <= 14
-type Pull = i32 where -60 <= it <= 60
-
-type Step =
-  | next
-  | previous
-  | jump(u8)
-  | show(u8)
-  | tick(u8)
-  | drag(Pull)
-  | release
-  | cancel_drag
-  | point(Bool)
-  | add_or_remove(Name, SlideWidth, u8)
-  | reverse_slides
-  | resize(ViewWidth)
+type Reach = Size where it <= 4
 
 data Session {
   widths: [SlideWidth; 6],
@@ -29,6 +13,7 @@ data Session {
   view: ViewWidth,
   loops: Bool,
   glides: Bool,
+  preload_pages: Reach,
   steps: List<Step>,
 }
 
@@ -36,7 +21,14 @@ data Session {
 fn Session.play(self) -> Carousel {
   slides = lettered(@widths[..6 - @count % 7].map(width => Int(width)))
   glide_time = if @glides { 100ms } else { 0s }
-  options = Options { loops: @loops, advance_every: 200ms, glide_time, swipe_distance: 3 }
+  options = Options {
+    loops: @loops,
+    advance_every: 200ms,
+    glide_time,
+    swipe_distance: 3,
+    preload_pages: @preload_pages,
+  }
+
   var strip = Carousel(slides, @view, options)
   for step in @steps {
     apply(edit strip, step)
@@ -47,27 +39,11 @@ fn Session.play(self) -> Carousel {
 }
 
 fn apply(edit strip: Carousel, step: Step) {
-  count = strip.slides.size
-  match step {
-    :next => strip.next()
-    :previous => strip.previous()
-    :jump(pick) => if count > 0 { strip.go_to_dot(Int(pick) % strip.dot_count()) }
-    :show(pick) => if count > 0 { strip.go_to_slide(strip.slides[Int(pick) % count].id) }
-    :tick(ms) => strip.tick(Duration.from_ms(ms))
-    :drag(distance) => {
-      strip.grab()
-      strip.drag(distance)
-    }
-    :release => strip.release()
-    :cancel_drag => strip.cancel_drag()
-    :point(is_pointing) => strip.set_pointing(is_pointing)
-    :add_or_remove(name, width, pick) => if strip.slides.any(slide => slide.id == name.name) {
-      strip.remove(name.name)
-    } else {
-      strip.insert(Int(pick) % (count + 1), Slide { id: name.name, width })
-    }
-    :reverse_slides => strip.set_slides(strip.slides.reversed())
-    :resize(width) => strip.resize(width)
+  for call in step.calls(strip) {
+    before = strip.frame()
+    is_refused = perform(edit strip, call) is not none
+    expect is_refused == (step is :blunder(_))
+    if is_refused { expect strip.frame() == before }
   }
 }
 
@@ -100,7 +76,7 @@ fn expect_frame_matches_model(strip: Carousel) {
 
   dot = frame.dot else return
   expect destination_of(strip).floor_mod(row.length()) == row.stops()[dot]
-  wanted = row.ids_around(dot).difference(row.ids_at(place))
+  wanted = row.ids_around(dot, strip.options.preload_pages).difference(row.ids_at(place))
   listed = Set.of(frame.preload)
   expect listed.size == frame.preload.size and not listed.has_any(row.ids_at(place))
   expect listed.has_all(wanted)
@@ -116,8 +92,7 @@ test "every frame matches the model" (session: Session) {
 
 test "left alone, automatic advance shows each slide that fits" (session: Session) {
   var strip = session.play(), seen = Set<Text>()
-  strip.set_pointing(false)
-  strip.release()
+  apply(edit strip, :walk_away)
   if not session.loops and strip.dot_count() > 0 { strip.go_to_dot(0) }
   for _ in 0..2 * strip.dot_count() {
     for placed in strip.frame().slides {
