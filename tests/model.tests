@@ -10,18 +10,69 @@ pub fn Model.length(self) -> Int { @start(@slides.size) }
 
 pub fn Model.farthest(self) -> Int { max(@length() - @view, 0) }
 
-pub fn Model.stops(self) -> List<Int> {
-  var stops = List<Int>(), room = 0
-  for index, slide in @slides {
+pub fn Model.within_ends(self, place: Int) -> Int {
+  if @loops { place } else { min(max(place, 0), @farthest()) }
+}
+
+pub fn Model.index_of(self, id: Str) -> Size? { @slides.find_where(slide => slide.id == id) }
+
+pub fn Model.pages(self) -> List<List<Slide>> {
+  var pages = List<List<Slide>>(), room = 0
+  for slide in @slides {
     if slide.width > room {
-      stops.push(if @loops { @start(index) } else { min(@start(index), @farthest()) })
+      pages.push([])
       room = @view
     }
 
+    pages[pages.size - 1].push(slide)
     room -= slide.width
   }
 
+  pages
+}
+
+pub fn Model.stops(self) -> List<Int> {
+  var stops = List<Int>(), start = 0
+  for page in @pages() {
+    stops.push(@within_ends(start))
+    start += page.sum(slide => slide.width)
+  }
+
   stops
+}
+
+pub fn Model.dot_of(self, id: Str) -> Size {
+  @pages().find_where(page => page.any(slide => slide.id == id)) else panic("it's in the row")
+}
+
+// Returns the dot of the page that rests at a place, if any does.
+pub fn Model.dot_at(self, place: Int) -> Size? {
+  @stops().find(if @loops { place.floor_mod(@length()) } else { place })
+}
+
+// Lists the stops of a place's lap and the two beside it, from left to right.
+fn Model.stops_near(self, place: Int) -> List<Int> {
+  if not @loops { return @stops() }
+  lap = place.floor_div(@length())
+  [lap - 1, lap, lap + 1].flat_map(near => @stops().map(stop => near * @length() + stop))
+}
+
+pub fn Model.nearest_stop(self, place: Int) -> Int { nearest(@stops_near(place), place) }
+
+pub fn Model.nearest_stop_of(self, dot: Int, place: Int) -> Int {
+  nearest(@stops_near(place).filter(stop => @dot_at(stop) == dot), place)
+}
+
+// A tie goes forward.
+fn nearest(stops: [Int], place: Int) -> Int {
+  stops.min_by(stop => ((stop - place).abs(), -stop)) else panic("there's a stop")
+}
+
+// Returns the stop of the page beside this one, going forward (1) or backward (-1).
+pub fn Model.stop_after(self, stop: Int, way: Int) -> Int? {
+  if @stops().size < 2 { return none }
+  beyond = @stops_near(stop).filter(other => (other - stop).sign() == way)
+  if way > 0 { beyond.min() } else { beyond.max() }
 }
 
 // Returns the id, lap and x of each copy in view. `place` counts from the start of lap 0.
@@ -42,13 +93,16 @@ pub fn Model.ids_at(self, place: Int) -> Set<Text> {
   Set.of(@copies_at(place).map(found => found.0))
 }
 
-// Returns the ids that are in view on a page, or on one within `reach` pages of it.
+// Returns the ids that are in view on a page, or on one within `reach` pages of it. They're added
+// nearest page first, and ahead before behind.
 pub fn Model.ids_around(self, dot: Int, reach: Int) -> Set<Text> {
   stops = @stops()
   var ids = Set<Text>()
-  for page, stop in stops {
-    apart = (page - dot).abs()
-    if apart <= reach or (@loops and stops.size - apart <= reach) { ids.add_all(@ids_at(stop)) }
+  for apart in 0..=reach {
+    for page in [dot + apart, dot - apart] {
+      stop = stops.get(if @loops { page.floor_mod(stops.size) } else { page }) else continue
+      ids.add_all(@ids_at(stop))
+    }
   }
 
   ids

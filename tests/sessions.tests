@@ -1,9 +1,10 @@
 // Generated sessions, in which any call can follow any other.
 
 import carousel { Carousel, Options }
-import ./calls { Pull, SlideWidth, Step, ViewWidth, perform }
+import ./calls { Call, Pull, SlideWidth, Step, ViewWidth, perform }
 import ./helpers { lettered }
 import ./model { Model }
+import ./plain { PlainCarousel }
 
 type Reach = Size where it <= 4
 
@@ -17,19 +18,24 @@ data Session {
   steps: List<Step>,
 }
 
-// Takes each step, and compares the frame with the model after each.
-fn Session.play(self) -> Carousel {
+const interval = 200ms
+
+fn Session.start(self) -> Carousel {
   slides = lettered(@widths[..6 - @count % 7].map(width => Int(width)))
-  glide_time = if @glides { 100ms } else { 0s }
   options = Options {
     loops: @loops,
-    advance_every: 200ms,
-    glide_time,
+    advance_every: interval,
+    glide_time: if @glides { 100ms } else { 0s },
     swipe_distance: 3,
     preload_pages: @preload_pages,
   }
 
-  var strip = Carousel(slides, @view, options)
+  Carousel(slides, @view, options)
+}
+
+// Takes each step, and compares the frame with the model after each.
+fn Session.play(self) -> Carousel {
+  var strip = @start()
   for step in @steps {
     apply(edit strip, step)
     expect_frame_matches_model(strip)
@@ -88,6 +94,36 @@ fn expect_frame_matches_model(strip: Carousel) {
 
 test "every frame matches the model" (session: Session) {
   expect_frame_matches_model(session.play())
+}
+
+// Makes each call on both, and compares all that a host can read after each.
+fn expect_same_after(edit strip: Carousel, edit plain: PlainCarousel, calls: [Call]) {
+  for call in calls {
+    expect perform(edit strip, call) == plain.perform(call)
+    expect strip.current() == plain.current and strip.frame() == plain.frame()
+    expect strip.slides == plain.row.slides and strip.view_width() == plain.row.view
+    expect strip.distance_left() == plain.destination() - plain.place()
+  }
+}
+
+// A host can't read the wait, so this leaves copies of both alone until it's just about up.
+fn expect_same_wait(take strip: Carousel, take plain: PlainCarousel) {
+  expect_same_after(edit strip, edit plain, Step.walk_away.calls(strip))
+  if not strip.frame().is_resting { expect_same_after(edit strip, edit plain, [:tick(100ms)]) }
+  expect_same_after(edit strip, edit plain, [:tick(interval - plain.waited - 1ms), :tick(1ms)])
+}
+
+fn Session.play_beside_plain(self) {
+  var strip = @start(), plain = PlainCarousel(strip.slides, @view, strip.options)
+  expect strip.frame() == plain.frame()
+  for step in @steps {
+    expect_same_after(edit strip, edit plain, step.calls(strip))
+    expect_same_wait(strip, plain)
+  }
+}
+
+test "every call does what it does to a plain carousel" (session: Session) {
+  session.play_beside_plain()
 }
 
 test "left alone, automatic advance shows each slide that fits" (session: Session) {

@@ -1,0 +1,232 @@
+// A slow, plain carousel that follows the rules in NOTES.md, and shares no code with the package.
+// It keeps all of its own state, and measures every place from the start of lap 0.
+
+import carousel { Autoplay, Frame, Options, Placement, Problem, Slide }
+import ./calls { Call }
+import ./model { Model }
+
+type Movement = still | gliding(Int, Duration) | held(Int, Int)
+
+pub type PlainCarousel {
+  pub readonly row: Model,
+  pub readonly options: Options,
+  pub readonly current: Text?,
+  // The lap of the current slide's copy.
+  lap: Int = 0,
+  // A glide has where it began and the time left. A drag has where it began and its distance.
+  movement: Movement = :still,
+  is_pointing: Bool = false,
+  is_focused: Bool = false,
+  is_paused: Bool = false,
+  pub readonly waited: Duration = 0s,
+}
+
+pub fn PlainCarousel.new(slides: [Slide], view: Int, options: Options) -> PlainCarousel {
+  row = Model { slides, view, loops: options.loops }
+  PlainCarousel { row, options, current: slides.first()?.id }
+}
+
+// Makes a call, and returns why it was refused, if it was.
+pub fn PlainCarousel.perform(edit self, call: Call) -> Problem? {
+  if @refusal(call) is some(problem) { return problem }
+  slides = @row.slides
+  match call {
+    :next => @turn(1)
+    :previous => @turn(-1)
+    :go_to_dot(dot) => @go_to_stop(@row.nearest_stop_of(dot, @place()))
+    :go_to_slide(id) => {
+      @go_to_stop(@row.nearest_stop_of(@row.dot_of(id), @place()))
+      @current = id
+    }
+    :tick(elapsed) => @tick(elapsed)
+    :grab => if slides.size > 0 and @movement is not :held(_, _) { @movement = :held(@place(), 0) }
+    :drag(distance) => if @movement is :held(from, _) { @movement = :held(from, distance) }
+    :release => if @movement is :held(from, distance) { @release(from, distance) }
+    :cancel_drag => if @movement is :held(_, _) { @go_to_stop(@destination()) }
+    :set_pointing(is_pointing) => @is_pointing = is_pointing
+    :set_focused(is_focused) => @is_focused = is_focused
+    :set_paused(is_paused) => @is_paused = is_paused
+    :set_slides(new) => @change_row(new, @row.view)
+    :insert(index, slide) => @change_row(slides[..index] + [slide] + slides[index..], @row.view)
+    :remove(id) => @change_row(slides.filter(slide => slide.id != id), @row.view)
+    :resize(view) => @change_row(slides, view)
+  }
+
+  if @is_pointing or @is_focused or @is_paused or @movement is :held(_, _) { @waited = 0s }
+  none
+}
+
+const widest = 2_147_483_647
+
+fn PlainCarousel.refusal(self, call: Call) -> Problem? {
+  slides = @row.slides
+  match call {
+    :go_to_dot(dot) if not (0 <= dot < @row.stops().size) => :no_such_dot(dot)
+    :go_to_slide(id) | :remove(id) if @row.index_of(id) is none => :no_such_slide(id)
+    :insert(index, _) if not (0 <= index <= slides.size) => :bad_index(index)
+    :insert(_, slide) => fault_in(slides + [slide])
+    :set_slides(new) => fault_in(new)
+    :resize(view) if not (1 <= view <= widest) => :bad_view_width(view)
+    else => none
+  }
+}
+
+fn fault_in(slides: [Slide]) -> Problem? {
+  for slide in slides {
+    if slide.width < 1 { return :bad_slide_width(slide.id) }
+    if slides.count(other => other.id == slide.id) > 1 { return :duplicate_id(slide.id) }
+  }
+
+  if slides.sum(slide => slide.width) > widest { :row_too_long } else { none }
+}
+
+fn PlainCarousel.dot(self) -> Size? { @current.map(id => @row.dot_of(id)) }
+
+pub fn PlainCarousel.destination(self) -> Int {
+  dot = @dot() else return 0
+  @lap * @row.length() + @row.stops()[dot]
+}
+
+pub fn PlainCarousel.place(self) -> Int {
+  @row.within_ends(match @movement {
+    :still => @destination()
+    :gliding(from, left) => {
+      var gap = from - @destination()
+      for _ in 0..3 { gap = gap * left.ms() / @options.glide_time.ms() }
+      @destination() + gap
+    }
+    :held(from, distance) => from - distance
+  })
+}
+
+// Returns where the current slide's copy starts.
+fn PlainCarousel.anchor(self) -> Int {
+  id = @current else return 0
+  @lap * @row.length() + @row.start(@row.index_of(id) else panic("it's in the row"))
+}
+
+fn PlainCarousel.glide_from(edit self, from: Int) {
+  time = @options.glide_time
+  @movement = if from == @destination() or time == 0s { :still } else { :gliding(from, time) }
+}
+
+fn PlainCarousel.go_to_stop(edit self, stop: Int) {
+  from = @place()
+  var to = stop
+  while (to - from).abs() >= @row.length() { to -= (to - from).sign() * @row.length() }
+  dot = @row.dot_at(to) else panic("it's a stop")
+  if @dot() != dot { @current = @row.pages()[dot][0].id }
+  @lap = to.floor_div(@row.length())
+  @waited = 0s
+  @glide_from(from)
+}
+
+fn PlainCarousel.turn(edit self, way: Int) {
+  if @row.stop_after(@destination(), way) is some(stop) { @go_to_stop(stop) }
+}
+
+fn PlainCarousel.release(edit self, grabbed: Int, distance: Int) {
+  if distance.abs() < @options.swipe_distance { return @go_to_stop(@destination()) }
+  way = -distance.sign()
+  nearest = @row.nearest_stop(@place())
+  goes_further = nearest == @destination() or (nearest - grabbed).sign() != way
+  @go_to_stop(if goes_further { @row.stop_after(nearest, way) else nearest } else { nearest })
+}
+
+fn PlainCarousel.tick(edit self, elapsed: Duration) {
+  if @movement is :gliding(from, left) {
+    @movement = if left > elapsed { :gliding(from, left - elapsed) } else { :still }
+  } else if @autoplay() is :running {
+    @waited += elapsed
+    if @options.advance_every is some(interval) and @waited >= interval { @turn(1) }
+  }
+}
+
+fn PlainCarousel.change_row(edit self, slides: [Slide], view: Int) {
+  before = copy self
+  @row = Model { ..@row, slides, view }
+  if not slides.any(slide => slide.id == @current) { @hand_over(before.row) }
+
+  // Everything moves along with the current slide, which keeps it still on screen.
+  shift = @anchor() - before.anchor()
+  @movement = match @movement {
+    :gliding(from, left) if slides.size > 0 => :gliding(from + shift, left)
+    :held(from, distance) if slides.size > 0 => :held(from + shift, distance)
+    else => :still
+  }
+
+  if slides.is_empty() { return }
+  place = before.place() + shift
+  has_slipped = @place() != @row.within_ends(place)
+  if @movement is :held(_, distance) {
+    if has_slipped { @movement = :held(place + distance, distance) }
+  } else if has_slipped or @destination() != before.destination() + shift {
+    @glide_from(place)
+  }
+}
+
+// Walks along the old row from the current slide, which has gone, to one that's left.
+fn PlainCarousel.hand_over(edit self, old_row: Model) {
+  count = old_row.slides.size
+  start = old_row.slides.find_where(slide => slide.id == @current) else 0
+  var walk = List<Int>()
+  for at in start..count { walk.push(at) }
+  for step in 0..start {
+    walk.push(if @row.loops { count + step } else { start - 1 - step })
+  }
+
+  @waited = 0s
+  @current = @row.slides.first()?.id
+  if walk.first_where(at => @row.index_of(old_row.slides[at % count].id) is not none) is some(at) {
+    @current = old_row.slides[at % count].id
+    @lap += at / count
+  }
+}
+
+fn PlainCarousel.can_turn(self, way: Int) -> Bool {
+  @row.stop_after(@destination(), way) is not none
+}
+
+fn PlainCarousel.autoplay(self) -> Autoplay {
+  reasons: List<(Autoplay, Bool)> = [
+    (:off, @options.advance_every is none),
+    (:paused, @is_paused),
+    (:dragging, @movement is :held(_, _)),
+    (:focused, @is_focused),
+    (:pointed_at, @is_pointing),
+    (:finished, not @can_turn(1)),
+  ]
+
+  reasons.first_where(reason => reason.1).map(reason => reason.0) else :running
+}
+
+fn PlainCarousel.preload(self) -> List<Text> {
+  dot = @dot() else return []
+  passing = @row.dot_at(@row.nearest_stop(@place())) else panic("it's a stop")
+  drawn = @row.ids_at(@place())
+  var ids = List<Text>()
+  for center in [dot, passing] {
+    for id in @row.ids_around(center, @options.preload_pages) {
+      if not drawn.has(id) { ids.push_unique(id) }
+    }
+  }
+
+  ids
+}
+
+pub fn PlainCarousel.frame(self) -> Frame {
+  Frame {
+    slides: @row.copies_at(@place()).map(((id, lap, x)) => {
+      index = @row.index_of(id) else panic("it's in the row")
+      width = @row.slides[index].width
+      Placement { id, index, lap, x, width, is_fully_visible: 0 <= x <= @row.view - width }
+    }),
+    preload: @preload(),
+    dot: @dot(),
+    dot_count: @row.stops().size,
+    has_previous: @can_turn(-1),
+    has_next: @can_turn(1),
+    is_resting: @movement is :still,
+    autoplay: @autoplay(),
+  }
+}
