@@ -109,7 +109,10 @@ fn expect_same_after(edit strip: Carousel, edit plain: PlainCarousel, calls: [Ca
 // A host can't read the wait, so this leaves copies of both alone until it's just about up.
 fn expect_same_wait(take strip: Carousel, take plain: PlainCarousel) {
   expect_same_after(edit strip, edit plain, Step.walk_away.calls(strip))
-  if not strip.frame().is_resting { expect_same_after(edit strip, edit plain, [:tick(100ms)]) }
+  if not strip.frame().is_resting {
+    expect_same_after(edit strip, edit plain, [:tick(99ms), :tick(1ms)])
+  }
+
   expect_same_after(edit strip, edit plain, [:tick(interval - plain.waited - 1ms), :tick(1ms)])
 }
 
@@ -122,8 +125,34 @@ fn Session.play_beside_plain(self) {
   }
 }
 
-test "every call does what it does to a plain carousel" (session: Session) {
-  session.play_beside_plain()
+test "every call matches the plain carousel" (session: Session) { session.play_beside_plain() }
+
+// In most generated sessions something holds the carousel, so the wait seldom gets going.
+test "steps partway through a wait match the plain carousel" (session: Session) {
+  var steps = List<Step>()
+  for step in session.steps { steps += [:walk_away, :tick(100), :tick(30), step] }
+  Session { ..session, steps }.play_beside_plain()
+}
+
+// Ties and near misses need an exact distance, which generated steps seldom hit.
+test "each swipe at each stage of a glide matches the plain carousel" {
+  loops = each(false, true)
+  first = each(Step.next, :previous, :jump(2), :jump(3))
+  for ms in [0, 10, 30, 60, 100] {
+    for distance in -24..=24 {
+      steps: List<Step> = [:next, :tick(100), first, :tick(u8(ms)), :swipe(i32(distance))]
+      widths: [SlideWidth; 6] = [2, 2, 6, 4, 3, 2]
+      Session {
+        widths,
+        count: 0,
+        view: 4,
+        loops,
+        glides: true,
+        preload_pages: 1,
+        steps,
+      }.play_beside_plain()
+    }
+  }
 }
 
 test "left alone, automatic advance shows each slide that fits" (session: Session) {
