@@ -82,6 +82,12 @@ pub type Carousel {
   claim if @slides.is_empty() { @motion is :resting }
   claim if @motion is :gliding(moving) { moving.total == @options.glide_time }
   claim every pub method except [set_pointing, set_focused, set_paused] { @viewer == old @viewer }
+  // Whatever happens, a slide that has just become current or been let go gets a whole wait.
+  claim if @viewer != Viewer {} { @waited == 0s }
+  claim every pub method {
+    if @current() != old @current() or ((old self).is_held() and not @is_held()) { @waited == 0s }
+  }
+  claim every pub method except [tick] { @waited == old @waited or @waited == 0s }
 
 // Makes a carousel that rests on its first slide. The list may be empty.
 export fn Carousel.new(
@@ -121,6 +127,7 @@ export fn Carousel.dot_count(self) -> Size { @track.pages.size }
 // Returns what to draw now.
 export fn Carousel.frame(self) -> Frame {
   claim result.dot == @dot() and result.is_resting == (@motion is :resting)
+  claim result.autoplay == @autoplay()
   claim every placed in result.slides { @is_true_copy(placed) }
   claim if @options.loops and @slides.size > 0 { @is_filled_by(result.slides) }
   claim if result.is_resting { @has_page_shown_by(result.slides) }

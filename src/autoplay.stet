@@ -11,21 +11,21 @@ data Viewer { is_pointing: Bool = false, is_focused: Bool = false, has_paused: B
 
 // Reports whether a pointer is over the carousel.
 export fn Carousel.set_pointing(edit self, is_pointing: Bool) {
-  claim @viewer == Viewer { ..old @viewer, is_pointing }
+  claim @only_notes(Viewer { ..old @viewer, is_pointing }, old self)
 
   @note_viewer(Viewer { ..@viewer, is_pointing })
 }
 
 // Reports whether the keyboard's focus is inside the carousel.
 export fn Carousel.set_focused(edit self, is_focused: Bool) {
-  claim @viewer == Viewer { ..old @viewer, is_focused }
+  claim @only_notes(Viewer { ..old @viewer, is_focused }, old self)
 
   @note_viewer(Viewer { ..@viewer, is_focused })
 }
 
 // Pauses or resumes automatic advance, as for a pause button or a hidden window.
 export fn Carousel.set_paused(edit self, is_paused: Bool) {
-  claim @viewer == Viewer { ..old @viewer, has_paused: is_paused }
+  claim @only_notes(Viewer { ..old @viewer, has_paused: is_paused }, old self)
 
   @note_viewer(Viewer { ..@viewer, has_paused: is_paused })
 }
@@ -44,6 +44,11 @@ export fn Carousel.autoplay(self) -> Autoplay {
       and @dot() is some(dot)
       and (dot + 1 < @dot_count() or (@options.loops and dot > 0)))
 
+  claim result is :running or @has_reason(result)
+  claim every reason: Autoplay {
+    if @has_reason(reason) { Int(result) <= Int(reason) }
+  }
+
   if @options.advance_every is none { return :off }
   if @viewer.has_paused { return :paused }
   if @motion is :dragging(_) { return :dragging }
@@ -55,16 +60,16 @@ export fn Carousel.autoplay(self) -> Autoplay {
 // Reports the time that has passed since the last tick. This moves a glide along, or else counts
 // toward automatic advance. However long it was, a tick turns at most one page.
 export fn Carousel.tick(edit self, elapsed: Span) {
-  spec is_due = old @autoplay() is :running
-    and old @motion is :resting
-    and (old @options).advance_every is some(interval)
-    and old @waited + elapsed >= interval
+  spec counts = old @autoplay() is :running and old @motion is :resting
+  spec is_due =
+    counts and (old @options).advance_every is some(interval) and old @waited + elapsed >= interval
 
   claim if (old self).is_held() {
     @current() == old @current() and @destination() == (old self).destination()
   }
 
   claim if is_due { @is_page_after(old self) } else { @current() == old @current() }
+  claim @waited == if is_due { 0s } else if counts { old @waited + elapsed } else { old @waited }
 
   if @motion is not :resting {
     @motion = @motion.after(elapsed)

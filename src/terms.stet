@@ -31,6 +31,31 @@ spec fn Carousel.is_held(self) -> Bool {
   @viewer.is_pointing or @viewer.is_focused or @viewer.has_paused or @is_dragged()
 }
 
+// Whether one of the reasons for automatic advance not to run applies.
+spec fn Carousel.has_reason(self, reason: Autoplay) -> Bool {
+  match reason {
+    :running => false
+    :off => @options.advance_every is none
+    :paused => @viewer.has_paused
+    :dragging => @is_dragged()
+    :focused => @viewer.is_focused
+    :pointed_at => @viewer.is_pointing
+    :finished => not @has_page_beside(:forward)
+  }
+}
+
+spec fn Carousel.has_page_beside(self, direction: Direction) -> Bool {
+  dot = @dot() else return false
+  if @options.loops { return @dot_count() > 1 }
+  if direction is :forward { dot + 1 < @dot_count() } else { dot > 0 }
+}
+
+// Whether nothing has changed but the viewer, and the wait if the viewer is there.
+spec fn Carousel.only_notes(self, viewer: Viewer, before: Carousel) -> Bool {
+  waited = if viewer == Viewer {} { before.waited } else { 0s }
+  identical(self, Carousel { ..before, viewer, waited })
+}
+
 // Whether a placement describes one of the slides truly, and some of it is in view.
 spec fn Carousel.is_true_copy(self, placed: Placement) -> Bool {
   @slides.get(placed.index) is some(slide)
