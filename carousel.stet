@@ -82,6 +82,9 @@ pub type Carousel {
   claim if @slides.is_empty() { @motion is :resting }
   claim if @motion is :gliding(moving) { moving.total == @options.glide_time }
   claim every pub method except [set_pointing, set_focused, set_paused] { @viewer == old @viewer }
+  claim every pub method { @options == old @options }
+  claim every pub method except [resize] { @view_width() == old @view_width() }
+  claim every pub method except [set_slides, insert, remove] { @slides == old @slides }
   // Whatever happens, a slide that has just become current or been let go gets a whole wait.
   claim if @viewer != Viewer {} { @waited == 0s }
   claim every pub method {

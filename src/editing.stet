@@ -8,8 +8,8 @@ part of carousel
 export fn Carousel.set_slides(edit self, take slides: List<Slide>) fails Problem {
   claim succeeds == are_valid(old slides)
   claim if succeeds { @slides == old slides } else { identical(self, old self) }
-  claim if (old slides).any(slide => slide.id == old @current()) { @current() == old @current() }
-  claim if @current() == old @current() { @waited == old @waited }
+  claim if (old slides).any(slide => slide.id == old @current()) { @keeps_current(old self) }
+  claim if old @slides.size > 0 and @slides.size > 0 { @stays_in_place(old self) }
 
   check_slides(slides)
   old_current = @current()
@@ -25,7 +25,7 @@ export fn Carousel.insert(edit self, index: Int, take slide: Slide) fails Proble
 
   claim succeeds == (0 <= index <= old @slides.size and are_valid(wanted))
   claim if succeeds { @slides == wanted } else { identical(self, old self) }
-  claim if old @slides.size > 0 { @current() == old @current() and @waited == old @waited }
+  claim if old @slides.size > 0 { @keeps_current(old self) }
 
   if not (0 <= index <= @slides.size) { fail :bad_index(index) }
   var slides = copy @slides
@@ -42,7 +42,7 @@ export fn Carousel.remove(edit self, id: Str) fails Problem {
     identical(self, old self)
   }
 
-  claim if old @current() != id { @current() == old @current() and @waited == old @waited }
+  claim if old @current() != id { @keeps_current(old self) }
 
   var slides = copy @slides
   _ = slides.remove(@index_of(id))
@@ -53,7 +53,7 @@ export fn Carousel.remove(edit self, id: Str) fails Problem {
 export fn Carousel.resize(edit self, view_width: Int) fails Problem {
   claim succeeds == (1 <= view_width <= max_length)
   claim if succeeds { @view_width() == view_width } else { identical(self, old self) }
-  claim @slides == old @slides and @current() == old @current() and @waited == old @waited
+  claim @keeps_current(old self)
 
   @rearrange(@slides, checked_view(view_width), @current_index)
 }

@@ -12,6 +12,35 @@ spec fn measures(row: Track, slides: [Slide]) -> Bool {
 spec fn Carousel.place(self) -> Int { @lap * @track.length() + @position() }
 spec fn Carousel.destination(self) -> Int { @lap * @track.length() + @stop() }
 
+// How far a copy of a slide is from the view's left edge.
+spec fn Carousel.x_of(self, index: Size, lap: Int) -> Int {
+  lap * @track.length() + @track.edges[index] - @place()
+}
+
+// Whether an edit has left the current slide's copy where it was on screen, as far as the row's
+// ends allow, and hasn't ended a drag. Without glides, a view that isn't held is at its stop at
+// once.
+spec fn Carousel.stays_in_place(self, before: Carousel) -> Bool {
+  was = before.x_of(before.current_index, before.lap)
+  at_start = @track.edges[@current_index]
+  at_end = at_start - max(@track.length() - @view_width(), 0)
+  wanted = if @options.loops { was } else { min(max(was, at_end), at_start) }
+  @is_dragged() == before.is_dragged()
+    and if @is_dragged() or @options.glide_time > 0s {
+      @x_of(@current_index, @lap) == wanted
+    } else {
+      @place() == @destination()
+    }
+}
+
+// Whether an edit has kept the current slide, along with its key, its place and its wait.
+spec fn Carousel.keeps_current(self, before: Carousel) -> Bool {
+  @current() == before.current()
+    and @lap == before.lap
+    and @waited == before.waited
+    and (@slides.is_empty() or @stays_in_place(before))
+}
+
 // Whether the view sets off from where it was before, and on a loop has at most half a lap to go.
 spec fn Carousel.takes_shorter_way(self, before: Carousel) -> Bool {
   travel = @destination() - before.place()
@@ -61,7 +90,7 @@ spec fn Carousel.is_true_copy(self, placed: Placement) -> Bool {
   @slides.get(placed.index) is some(slide)
     and placed.id == slide.id
     and placed.width == slide.width
-    and placed.x == placed.lap * @track.length() + @track.edges[placed.index] - @place()
+    and placed.x == @x_of(placed.index, placed.lap)
     and -slide.width < placed.x < @view_width()
     and placed.is_fully_visible == (0 <= placed.x <= @view_width() - slide.width)
 }
