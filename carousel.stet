@@ -122,6 +122,11 @@ export fn Carousel.current(self) -> Text? { @slides.get(@current_index)?.id }
 
 // Returns the dot of the page that has the current slide, or none if there are no slides.
 export fn Carousel.dot(self) -> Size? {
+  claim (result is none) == @slides.is_empty()
+  claim if result is some(dot) {
+    @track.pages.get(dot) is some(page) and page.first <= @current_index < page.end
+  }
+
   if @slides.is_empty() { none } else { @track.page_of(@current_index) }
 }
 
@@ -130,7 +135,9 @@ export fn Carousel.dot_count(self) -> Size { @track.pages.size }
 // Returns what to draw now.
 export fn Carousel.frame(self) -> Frame {
   claim result.dot == @dot() and result.is_resting == (@motion is :resting)
-  claim result.autoplay == @autoplay()
+  claim result.autoplay == @autoplay() and result.dot_count == @dot_count()
+  claim result.has_next == @has_page_beside(:forward)
+  claim result.has_previous == @has_page_beside(:backward)
   claim every placed in result.slides { @is_true_copy(placed) }
   claim if @options.loops and @slides.size > 0 { @is_filled_by(result.slides) }
   claim if result.is_resting { @has_page_shown_by(result.slides) }
@@ -170,13 +177,17 @@ fn Carousel.ids_to_preload(self) -> List<Text> {
 
 // Turns to the next page, if there is one.
 export fn Carousel.next(edit self) {
-  claim @is_page_after(old self)
+  claim @has_turned(:forward, old self)
 
   @turn(:forward)
 }
 
 // Turns to the previous page, if there is one.
-export fn Carousel.previous(edit self) { @turn(:backward) }
+export fn Carousel.previous(edit self) {
+  claim @has_turned(:backward, old self)
+
+  @turn(:backward)
+}
 
 // Goes to a dot's page, by the shorter way around if the row loops.
 export fn Carousel.go_to_dot(edit self, dot: Int) fails Problem {

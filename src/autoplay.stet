@@ -68,7 +68,7 @@ export fn Carousel.tick(edit self, elapsed: Span) {
     @current() == old @current() and @destination() == (old self).destination()
   }
 
-  claim if is_due { @is_page_after(old self) } else { @current() == old @current() }
+  claim if is_due { @has_turned(:forward, old self) } else { @current() == old @current() }
   claim @waited == if is_due { 0s } else if counts { old @waited + elapsed } else { old @waited }
 
   if @motion is not :resting {

@@ -41,17 +41,34 @@ spec fn Carousel.keeps_current(self, before: Carousel) -> Bool {
     and (@slides.is_empty() or @stays_in_place(before))
 }
 
+// Whether the view is still where it was before. Without glides, it's at its stop at once.
+spec fn Carousel.sets_off_from(self, before: Carousel) -> Bool {
+  @place() == if @options.glide_time > 0s { before.place() } else { @destination() }
+}
+
 // Whether the view sets off from where it was before, and on a loop has at most half a lap to go.
 spec fn Carousel.takes_shorter_way(self, before: Carousel) -> Bool {
   travel = @destination() - before.place()
-  @place() == (if @options.glide_time > 0s { before.place() } else { @destination() })
+  @sets_off_from(before)
     and (not @options.loops or -@track.length() < 2 * travel <= @track.length())
 }
 
-// Whether the dot has moved on by one. After the last it wraps on a loop, and otherwise stays.
-spec fn Carousel.is_page_after(self, before: Carousel) -> Bool {
-  dot = before.dot() else return @dot() is none
-  @dot() == if dot + 1 < @dot_count() { dot + 1 } else if @options.loops { 0 } else { dot }
+// Whether the view has set off for the page beside, whose first slide is now current. From rest, it
+// goes in the given direction and by less than a lap. If there's no such page, nothing has changed.
+spec fn Carousel.has_turned(self, direction: Direction, before: Carousel) -> Bool {
+  if not before.has_page_beside(direction) { return identical(self, before) }
+  from = before.dot() else return false
+  last = @dot_count() - 1
+  travel = @destination() - before.destination()
+  (dot, progress) = match direction {
+    :forward => (if from < last { from + 1 } else { 0 }, travel)
+    :backward => (if from > 0 { from - 1 } else { last }, -travel)
+  }
+
+  @dot() == dot
+    and @current_index == @track.pages[dot].first
+    and not @is_dragged()
+    and if before.motion is :resting { 0 < progress < @track.length() and @sets_off_from(before) }
 }
 
 pub spec fn Carousel.is_dragged(self) -> Bool { @motion is :dragging(_) }

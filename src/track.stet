@@ -40,9 +40,8 @@ pub type Track {
   claim are_edges(@edges)
   claim divides(@pages, @edges.size - 1)
   claim every page in @pages { shows_in_full(page, @edges, @view) }
-  claim every page in @pages {
-    @loops or page.stop <= max(@edges[@edges.size - 1] - @view, 0)
-  }
+  claim every page in @pages { is_full(page, @edges, @view) }
+  claim every page in @pages { rests_at_its_start(page, @edges, @view, @loops) }
 
 pub fn Track.new(widths: [Int], view: Width, loops: Bool) -> Track {
   proved require (every width in widths { width >= 1 }) and widths.sum() <= max_length
@@ -75,7 +74,8 @@ fn paginate(edges: [Length], view: Width, loops: Bool) -> List<Page> {
   proved require are_edges(edges)
   claim divides(result, edges.size - 1)
   claim every page in result { shows_in_full(page, edges, view) }
-  claim every page in result { loops or page.stop <= max(edges[edges.size - 1] - view, 0) }
+  claim every page in result { is_full(page, edges, view) }
+  claim every page in result { rests_at_its_start(page, edges, view, loops) }
 
   count = edges.size - 1
   var pages = List<Page>(), first = 0
@@ -277,4 +277,17 @@ spec fn shows_in_full(page: Page, edges: [Length], view: Int) -> Bool {
     and page.stop <= edges[page.first]
     and (edges[page.end] <= page.stop + view
       or (page.end == page.first + 1 and page.stop == edges[page.first]))
+}
+
+// Whether the slide after a page, if there is one, wouldn't fit on it.
+spec fn is_full(page: Page, edges: [Length], view: Int) -> Bool {
+  page.first < page.end < edges.size
+    and (page.end == edges.size - 1 or edges[page.end + 1] - edges[page.first] > view)
+}
+
+// Whether a page rests with its first slide at the view's left edge, or as near as the ends allow.
+spec fn rests_at_its_start(page: Page, edges: [Length], view: Int, loops: Bool) -> Bool {
+  start = edges.get(page.first) else return false
+  farthest = max(edges[edges.size - 1] - view, 0)
+  page.stop == if loops or start <= farthest { start } else { farthest }
 }
