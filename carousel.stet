@@ -10,7 +10,7 @@ must only panic explicitly
 part src/autoplay, src/dragging, src/editing, src/terms
 
 import ./src/input { are_valid, check_slides, checked_view }
-import ./src/motion { Drag, Motion, Offset, glide }
+import ./src/motion { Drag, Motion, Offset, glide, time_closes_in }
 import ./src/preload { slides_to_preload }
 import ./src/track { Direction, Position, Route, Track, Width, max_length }
 
@@ -193,7 +193,7 @@ export fn Carousel.previous(edit self) {
 export fn Carousel.go_to_dot(edit self, dot: Int) fails Problem {
   claim succeeds == (0 <= dot < old @dot_count())
   claim if succeeds {
-    @dot() == dot and @takes_shorter_way(old self)
+    @dot() == dot and @takes_shorter_way(old self) and not @is_dragged() and @waited == 0s
   } else {
     identical(self, old self)
   }
@@ -206,7 +206,7 @@ export fn Carousel.go_to_dot(edit self, dot: Int) fails Problem {
 export fn Carousel.go_to_slide(edit self, id: Str) fails Problem {
   claim succeeds == (old @slides).any(slide => slide.id == id)
   claim if succeeds {
-    @current() == id and @takes_shorter_way(old self)
+    @current() == id and @takes_shorter_way(old self) and not @is_dragged() and @waited == 0s
   } else {
     identical(self, old self)
   }

@@ -68,10 +68,17 @@ export fn Carousel.tick(edit self, elapsed: Span) {
     @current() == old @current() and @destination() == (old self).destination()
   }
 
-  claim if is_due { @has_turned(:forward, old self) } else { @current() == old @current() }
+  claim if (old self).is_dragged() { identical(self, old self) }
+  claim if is_due {
+    @has_turned(:forward, old self)
+  } else {
+    @current() == old @current() and @has_closed_in(old self)
+  }
+
   claim @waited == if is_due { 0s } else if counts { old @waited + elapsed } else { old @waited }
 
   if @motion is not :resting {
+    proof time_closes_in(@motion, elapsed, @rest_offset())
     @motion = @motion.after(elapsed)
   } else if @autoplay() is :running and @options.advance_every is some(interval) {
     @waited += elapsed

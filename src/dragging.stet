@@ -5,6 +5,7 @@ part of carousel
 // Starts a drag, when the pointer goes down. A row that's gliding is caught where it is.
 export fn Carousel.grab(edit self) {
   claim @place() == (old self).place() and (@slides.is_empty() or @motion is :dragging(_))
+  claim @current() == old @current() and @destination() == (old self).destination()
 
   if @slides.is_empty() or @motion is :dragging(_) { return }
   @motion = :dragging(Drag { from: @offset() })
@@ -13,12 +14,16 @@ export fn Carousel.grab(edit self) {
 // Reports how far the pointer is to the right of where it went down, so a negative distance pulls
 // later slides into view. It does nothing unless the row has been grabbed.
 export fn Carousel.drag(edit self, distance: i32) {
+  claim if (old self).is_dragged() { @is_dragged() } else { identical(self, old self) }
+  claim @current() == old @current() and @destination() == (old self).destination()
+
   if edit @motion is :dragging(drag) { drag.distance = distance }
 }
 
 // Ends a drag, when the pointer goes up. A swipe turns the page, and a shorter drag springs back.
 export fn Carousel.release(edit self) {
   claim @motion is not :dragging(_)
+  claim if not (old self).is_dragged() { identical(self, old self) }
 
   :dragging(drag) = @motion else return
   if Int(drag.distance).abs() >= @options.swipe_distance {
@@ -31,6 +36,7 @@ export fn Carousel.release(edit self) {
 // Ends a drag, and returns to the current page however far it went.
 export fn Carousel.cancel_drag(edit self) {
   claim @motion is not :dragging(_) and @current() == old @current()
+  claim if not (old self).is_dragged() { identical(self, old self) }
 
   if @motion is :dragging(_) { @move_to(@current_index, @distance_left()) }
 }

@@ -61,3 +61,24 @@ pub fn Motion.after(self, elapsed: Duration) -> Motion {
     :resting
   }
 }
+
+// As time passes, the view neither backs away from where it will rest nor passes it.
+pub proof fn time_closes_in(motion: Motion, elapsed: Duration, rest: Offset) {
+  require elapsed >= 0s
+
+  spec was = motion.offset(rest)
+
+  claim min(was, rest) <= motion.after(elapsed).offset(rest) <= max(was, rest)
+
+  if motion is :gliding(early) and motion.after(elapsed) is :gliding(late) {
+    gap = (early.from - rest).abs()
+    scales_less(early, late, gap, gap)
+    scales_less(early, late, early.scaled(gap), late.scaled(gap))
+    scales_less(early, late, early.scaled(early.scaled(gap)), late.scaled(late.scaled(gap)))
+  }
+}
+
+proof fn scales_less(early: Glide, late: Glide, long: Size, short: Size) {
+  require late.total == early.total and late.left <= early.left and short <= long
+  claim late.scaled(short) <= early.scaled(long)
+}

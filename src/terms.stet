@@ -53,6 +53,13 @@ spec fn Carousel.takes_shorter_way(self, before: Carousel) -> Bool {
     and (not @options.loops or -@track.length() < 2 * travel <= @track.length())
 }
 
+// Whether the view is bound for the same stop as before, and hasn't backed away from it or passed
+// it.
+spec fn Carousel.has_closed_in(self, before: Carousel) -> Bool {
+  goal = before.destination()
+  @destination() == goal and min(before.place(), goal) <= @place() <= max(before.place(), goal)
+}
+
 // Whether the view has set off for the page beside, whose first slide is now current. From rest, it
 // goes in the given direction and by less than a lap. If there's no such page, nothing has changed.
 spec fn Carousel.has_turned(self, direction: Direction, before: Carousel) -> Bool {
