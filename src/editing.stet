@@ -10,6 +10,12 @@ export fn Carousel.set_slides(edit self, take slides: List<Slide>) fails Problem
   claim if succeeds { @slides == old slides } else { identical(self, old self) }
   claim if (old slides).any(slide => slide.id == old @current()) { @keeps_current(old self) }
   claim if old @slides.size > 0 and @slides.size > 0 { @stays_in_place(old self) }
+  claim every index, slide in old @slides {
+    if succeeds and (old self).is_heir(index, old slides) {
+      @current() == slide.id
+        and @lap == old @lap + if @options.loops and index < old @current_index { 1 } else { 0 }
+    }
+  }
 
   check_slides(slides)
   old_current = @current()
@@ -63,21 +69,47 @@ export fn Carousel.resize(edit self, view_width: Int) fails Problem {
 fn Carousel.current_among(self, slides: [Slide]) -> (Size, Bool) {
   claim result.0 < max(slides.size, 1)
   claim if slides.any(slide => slide.id == @current()) { slides[result.0].id == @current() }
+  claim every index, slide in @slides {
+    if @is_heir(index, slides) {
+      slides[result.0].id == slide.id and result.1 == (@options.loops and index < @current_index)
+    }
+  }
 
   var indexes = Map<Str, Size>()
-  for index, slide in slides { indexes[slide.id] = index }
-  if @slides[@current_index..].first_where(slide => indexes.has(slide.id)) is some(later) {
-    return (indexes.get(later.id) else never, false)
+  for index, slide in slides {
+    invariant every id, at in indexes { at < index and slides[at].id == id }
+    invariant every done in 0..index { indexes.has(slides[done].id) }
+
+    indexes[slide.id] = index
+  }
+
+  prove every slide in @slides {
+    indexes.has(slide.id) == slides.any(other => other.id == slide.id)
+  }
+
+  heir = @heir(indexes) else return (0, false)
+  (indexes.get(@slides[heir].id) else never, @options.loops and heir < @current_index)
+}
+
+// Returns the old index of the slide that should be current, given the new index of each id.
+fn Carousel.heir(self, indexes: Map<Str, Size>) -> Size? {
+  claim if result is some(heir) { heir < @slides.size and indexes.has(@slides[heir].id) }
+  claim every index, slide in @slides {
+    if indexes.has(slide.id) {
+      result is some(heir) and (heir == index or @rank_as_heir(heir) < @rank_as_heir(index))
+    }
+  }
+
+  if @slides[@current_index..].find_where(slide => indexes.has(slide.id)) is some(ahead) {
+    return @current_index + ahead
   }
 
   earlier = @slides[..@current_index]
-  heir = if @options.loops {
-    earlier.first_where(slide => indexes.has(slide.id))
+  if @options.loops {
+    earlier.find_where(slide => indexes.has(slide.id))
   } else {
-    earlier.last_where(slide => indexes.has(slide.id))
+    earlier.find_last_where(slide => indexes.has(slide.id))
   }
-
-  if heir is some(slide) { (indexes.get(slide.id) else never, @options.loops) } else { (0, false) }
 }
 
 // Lays the row out again around the current slide. If that moves its page's stop, the view glides

@@ -41,6 +41,23 @@ spec fn Carousel.keeps_current(self, before: Carousel) -> Bool {
     and (@slides.is_empty() or @stays_in_place(before))
 }
 
+// Whether the slide at an index is the one to be current once the slides are replaced. It's the
+// first that's left, going on from the current slide, and then around a loop or else back.
+spec fn Carousel.is_heir(self, index: Size, slides: [Slide]) -> Bool {
+  index < @slides.size
+    and slides.any(slide => slide.id == @slides[index].id)
+    and every other, rival in @slides {
+      if @rank_as_heir(other) < @rank_as_heir(index) {
+        not slides.any(slide => slide.id == rival.id)
+      }
+    }
+}
+
+spec fn Carousel.rank_as_heir(self, index: Size) -> Int {
+  if index >= @current_index { return index - @current_index }
+  if @options.loops { @slides.size - @current_index + index } else { @slides.size - 1 - index }
+}
+
 // Whether the view is still where it was before. Without glides, it's at its stop at once.
 spec fn Carousel.sets_off_from(self, before: Carousel) -> Bool {
   @place() == if @options.glide_time > 0s { before.place() } else { @destination() }
