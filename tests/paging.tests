@@ -1,4 +1,4 @@
-import carousel { Carousel, Placement, Slide }
+import carousel { Carousel, Placement, Problem, Slide }
 import ./helpers { bounded, lettered, looping, picture }
 
 test "a new carousel shows its first page, and the start of the next" {
@@ -63,4 +63,16 @@ test "widths that can't be laid out are refused" {
 
 test "two slides can't share an id" {
   expect Carousel(lettered([10, 20]) + [Slide { id: "a", width: 5 }], 100) fails :duplicate_id("a")
+}
+
+fn message(problem: Problem) -> Text { "{problem}" }
+
+test message {
+  :bad_view_width(0)    => "the view's width must be from 1 to 2147483647, not 0"
+  :bad_slide_width("a") => "the width of slide a must be at least 1"
+  :duplicate_id("a")    => "two slides have the id a"
+  :row_too_long         => "the slides' widths add up to more than 2147483647"
+  :bad_index(-1)        => "a slide can't be inserted at index -1"
+  :no_such_dot(3)       => "there is no dot 3"
+  :no_such_slide("z")   => "no slide has the id z"
 }
