@@ -15,13 +15,14 @@
 
 ## Other rules
 - Pages are grouped from the first slide, and each takes as many whole slides as fit. A page rests with its first slide at the view's left edge, except that a row with ends never scrolls past its last slide.
-- Turning to a page makes its first slide current. The dot changes as a glide begins, and during a drag only on release.
-- An edit leaves the current slide where it is on screen, as far as the row's ends allow. If the pages regroup, the view then glides to the page that has it.
-- If the current slide is removed, the next one that's left takes over. At the end of a row that doesn't loop, the previous one does.
+- Turning to a page makes its first slide current, but a jump or a drag that ends on the current page keeps the current slide. The dot changes as a glide begins, and during a drag only on release.
+- An edit leaves the current slide where it is on screen, as far as the row's ends allow. If the pages regroup, the view then glides to the page that has it. A drag carries on from there, even if it was pulling against an end that has now gone.
+- Adding, removing or resizing slides, or resizing the view, doesn't change the key (id and lap) of the current slide's copy.
+- If the current slide is removed, the next one that's left takes over, and takes its place on screen. At the end of a row that doesn't loop, the previous one does. If none is left, the first of the new slides does.
 - If quick presses or a long drag leave the view whole laps from its stop, the glide skips those laps.
-- A swipe ends at the nearest stop, or one further if that's the current page's stop or isn't past where the row was grabbed. Its speed doesn't matter. A row with ends can't be dragged past them.
-- An arrow or a jump ends a drag, and the rest of that gesture is ignored. So is a second grab during a drag.
+- A swipe ends at the nearest stop, or one further if that's the current page's stop or isn't past where the row was grabbed. Of two stops that are equally near, it takes the later. Its speed doesn't matter. A row with ends can't be dragged past them.
+- An arrow or a jump ends a drag, and the rest of that gesture is ignored. So is a second grab during a drag. An arrow that has no page to turn to does nothing, even during a drag.
 - Automatic advance only counts time at rest, and a tick turns at most one page, however long it was.
-- Its wait starts over after pointing, focus, a pause, a drag, a page turn, a jump or the removal of the current slide.
+- Its wait starts over after pointing, focus, a pause, a drag, a page turn, a jump or the removal of the current slide. No other edit restarts it, and nor does a report that nobody is there, so a host may report its width, slides and viewer on every frame.
 - On a row with ends, it stops at the last page, and carries on if more pages are added.
 - The slides to preload are those that aren't drawn, but would be at least partly in view on the current page or its neighbors. While the view moves, so are those around the page that it's passing.

@@ -65,13 +65,40 @@ Lengths are whole numbers of any one unit, so round fractional pixels or use a f
 A frame's cost goes by what it draws and preloads: about a microsecond in native code, with 200 slides or two million. An edit takes time in proportion to the number of slides, so make many changes with one `set_slides`.
 
 ## What's proved
+The proofs are about what the Stet code returns, for any slides and any order of calls. They stop at the frame, so they say nothing of what a host draws, or of the JavaScript that's generated.
+
+**Paging and jumping**
 - Paging forward through one lap, and letting each page come to rest, shows every slide that fits the view in full. A lap starts at any page of a loop, and otherwise at the first (proved.stet).
+- Each page has as many whole slides as fit, and rests with its first slide at the view's left edge, as far as the row's ends allow.
+- An arrow turns to the page beside the current one, and makes its first slide current. From rest, it moves the view its own way and by less than a lap. If there's no such page, the frame says so and the arrow changes nothing.
 - A jump to a dot or a slide on a loop travels at most half a lap from where the view is.
-- Adding, removing, reordering or resizing slides never changes which one is current, as long as it's still there. Nor does resizing the view.
-- A tick never turns the page while the viewer is pointing, focused or dragging, or has paused it. Otherwise it turns to the next page, if there is one, when the wait is up. Counting that wait, and starting it over, are only tested.
+- Ticks never take a glide away from its stop, or past it.
 - A frame of a loop that has slides fills the view, with the slides in order and no gap or overlap.
+
+**Edits**
+- Adding, removing, reordering or resizing slides never changes which one is current, as long as it's still there. Nor does resizing the view.
+- Such an edit keeps the key of that slide's copy, and leaves it where it is on screen as far as the row's ends allow, even during a glide or a drag. With a `glide_time` of 0s, a view that isn't being dragged goes to its stop at once instead.
+- If the current slide is removed, the next one that's left takes over, or at the end of a row that doesn't loop, the previous one.
+
+**Automatic advance**
+- A tick never turns the page while the viewer is pointing, focused or dragging, or has paused it. Otherwise it turns to the next page, if there is one, when the wait is up.
+- The wait is the time that has been ticked at rest while automatic advance was running. It starts over when the viewer lets go, at a jump, and whenever the current slide changes. An edit that keeps the current slide leaves it alone, and so does a report that nobody is there.
+- Pointing, focus and a pause change nothing else, and `autoplay` gives the first reason that applies, of `off`, `paused`, `dragging`, `focused`, `pointed_at` and `finished`.
+
+**Refusals and limits**
 - A call fails with a `Problem` only for a bad width, id, index or dot, and then changes nothing.
-- No index is out of range and no sum overflows. The count of laps is checked at run time, and would panic at 2^63.
+- No index is out of range and no sum overflows, apart from the count of laps below.
+
+## What's checked at run time
+The count of laps would panic at 2^63. A negative tick or an option that's out of range is stopped where it's passed in.
 
 ## What's only tested
-Examples, and generated sessions that are compared with a plain model, cover the rest: that pages are as full as they can be, which way the arrows move, where a swipe lands, the easing, what's preloaded, and which slide takes over from a removed one. test/hosts.sh tries the JavaScript build. NOTES.md has the finer rules.
+- How the row follows the pointer, and where a swipe or a canceled drag lands.
+- How far an arrow moves the view when it's pressed during a glide or a drag, and the skipping of whole laps.
+- The easing, and that an edit doesn't restart a glide needlessly.
+- Where a new carousel starts, and which slide is current after a jump to a dot, or after all the slides are replaced.
+- That a row with ends draws every slide that's partly in view.
+- What's preloaded, and in what order.
+- Which `Problem` a refused call gives, and its message.
+
+Besides examples, generated sessions make every kind of call, good and bad, on the package and on a plain carousel that keeps its own state (tests/plain.tests). They compare the whole frame and the current slide after each call, and the wait after each step. Those sessions have at most eight narrow slides. test/hosts.sh tries the JavaScript build, with the widest row and with 100,000 slides. NOTES.md has the finer rules.
