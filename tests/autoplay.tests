@@ -146,3 +146,10 @@ test "saying that nobody is there doesn't restart the wait at the end of a row e
   strip.resize(100)
   expect_advance_after(edit strip, 1s)
 }
+
+test "an edit that pushes the view to its stop doesn't put off the next advance" {
+  var strip = Carousel(lettered([50, 50, 100]), 100, Options { advance_every: 5s })
+  strip.go_to_slide("b")
+  strip.remove("a")
+  expect_advance_after(edit strip, 5s)
+}

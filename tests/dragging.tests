@@ -119,3 +119,13 @@ test "slides that arrive while the row is pulled against its end don't make it j
   strip.release()
   expect picture(strip) == "new@0"
 }
+
+test "the row follows the pointer at once after an edit pushes the view back" {
+  var strip = bounded([100, 50, 50])
+  strip.next()
+  strip.grab()
+  strip.remove("c")
+  expect picture(strip) == "a@-50 b@50"
+  strip.drag(30)
+  expect picture(strip) == "a@-20 b@80"
+}

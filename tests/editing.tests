@@ -121,3 +121,22 @@ test "a glide that one edit held at the row's end doesn't jump at the next" {
   strip.insert(0, Slide { id: "new", width: 100 })
   expect picture(strip) == "b@0"
 }
+
+test "an edit that pushes the view to its stop leaves it at rest" {
+  var strip = gliding([100, 100, 100], loops: false)
+  strip.go_to_dot(2)
+  strip.tick(1s)
+  strip.resize(150)
+  expect picture(strip) == "b@-50 c@50" and strip.frame().is_resting
+}
+
+test "a glide goes straight on when an edit pushes the view back" {
+  var strip = gliding([100; 20], loops: false)
+  strip.go_to_dot(19)
+  strip.tick(1s)
+  strip.go_to_dot(0)
+  strip.set_slides(lettered([100, 100]))
+  expect picture(strip) == "b@0"
+  strip.tick(500ms)
+  expect picture(strip) == "a@-12 b@88"
+}
