@@ -81,6 +81,12 @@ pub type Carousel {
   claim @current_index < max(@slides.size, 1)
   claim if @slides.is_empty() { @motion is :resting }
   claim if @motion is :gliding(moving) { moving.total == @options.glide_time }
+  // The row never sticks, unless the pointer itself has pulled it against an end.
+  claim every pub method except [drag] {
+    if (old self).is_dragged() or (old self).slack() == 0 {
+      @slack() == 0 or (@is_dragged() and @slack() == (old self).slack())
+    }
+  }
   claim every pub method except [set_pointing, set_focused, set_paused] { @viewer == old @viewer }
   claim every pub method { @options == old @options }
   claim every pub method except [resize] { @view_width() == old @view_width() }
@@ -102,6 +108,8 @@ export fn Carousel.new(
   claim if succeeds {
     result.slides == old slides and result.view_width() == view_width and result.options == options
   }
+
+  claim if succeeds { result.slack() == 0 }
 
   view = checked_view(view_width)
   check_slides(slides)

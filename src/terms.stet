@@ -12,6 +12,10 @@ spec fn measures(row: Track, slides: [Slide]) -> Bool {
 spec fn Carousel.place(self) -> Int { @lap * @track.length() + @position() }
 spec fn Carousel.destination(self) -> Int { @lap * @track.length() + @stop() }
 
+// How far a drag or a glide has run on past an end of the row. The view stands still until that
+// much has been taken back.
+spec fn Carousel.slack(self) -> Int { @motion.offset(@rest_offset()) - @offset() }
+
 // How far a copy of a slide is from the view's left edge.
 spec fn Carousel.x_of(self, index: Size, lap: Int) -> Int {
   lap * @track.length() + @track.edges[index] - @place()
