@@ -16,7 +16,7 @@
 ## Other rules
 - Pages are grouped from the first slide, and each takes as many whole slides as fit. A page rests with its first slide at the view's left edge, except that a row with ends never scrolls past its last slide.
 - Turning to a page makes its first slide current, but a jump or a drag that ends on the current page keeps the current slide. The dot changes as a glide begins, and during a drag only on release.
-- An edit leaves the current slide where it is on screen, as far as the row's ends allow. If the pages regroup, the view then glides to the page that has it. A drag carries on from there, even if it was pulling against an end that has now gone.
+- An edit leaves the current slide where it is on screen, as far as the row's ends allow. If the pages regroup, the view then glides to the page that has it. A drag or a glide carries on from there at once, even if an end has just pushed the view back, or one that it was pulling against has gone.
 - Adding, removing or resizing slides, or resizing the view, doesn't change the key (id and lap) of the current slide's copy.
 - If the current slide is removed, the next one that's left takes over, and takes its place on screen. At the end of a row that doesn't loop, the previous one does. If none is left, the first of the new slides does.
 - If quick presses or a long drag leave the view whole laps from its stop, the glide skips those laps.

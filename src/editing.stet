@@ -127,12 +127,14 @@ fn Carousel.rearrange(edit self, take slides: List<Slide>, view: Width, current_
     return
   }
 
-  // A drag or a glide may have run on past an end of the row while the view was held there. If that
-  // end has gone, it starts again from where the view was, so that the view doesn't catch up.
-  would_jump = @position() != @track.confine(@track.edges[current_index] + offset)
+  // The view stays where it was, unless an end of the row pushes it back. If an end has just pushed
+  // it or let it go, a drag or a glide starts again from there, so that it doesn't stick or jump.
+  start = @track.edges[current_index]
+  kept = @track.confine(start + offset) - start
+  is_displaced = @offset() != offset
   if edit @motion is :dragging(drag) {
-    if would_jump { drag.from = offset + drag.distance }
-  } else if would_jump or @rest_offset() != old_rest {
-    @motion = glide(offset, @rest_offset(), @options.glide_time)
+    if is_displaced { drag.from = kept + drag.distance }
+  } else if is_displaced or @rest_offset() != old_rest {
+    @motion = glide(kept, @rest_offset(), @options.glide_time)
   }
 }

@@ -156,8 +156,8 @@ fn PlainCarousel.change_row(edit self, slides: [Slide], view: Int) {
   }
 
   if slides.is_empty() { return }
-  place = before.place() + shift
-  has_slipped = @place() != @row.within_ends(place)
+  place = @row.within_ends(before.place() + shift)
+  has_slipped = @place() != before.place() + shift
   if @movement is :held(_, distance) {
     if has_slipped { @movement = :held(place + distance, distance) }
   } else if has_slipped or @destination() != before.destination() + shift {
