@@ -10,12 +10,7 @@ export fn Carousel.set_slides(edit self, take slides: List<Slide>) fails Problem
   claim if succeeds { @slides == old slides } else { identical(self, old self) }
   claim if (old slides).any(slide => slide.id == old @current()) { @keeps_current(old self) }
   claim if old @slides.size > 0 and @slides.size > 0 { @stays_in_place(old self) }
-  claim every index, slide in old @slides {
-    if succeeds and (old self).is_heir(index, old slides) {
-      @current() == slide.id
-        and @lap == old @lap + if @options.loops and index < old @current_index { 1 } else { 0 }
-    }
-  }
+  claim if succeeds { @follows_heir(old self) }
 
   check_slides(slides)
   old_current = @current()
@@ -49,6 +44,7 @@ export fn Carousel.remove(edit self, id: Str) fails Problem {
   }
 
   claim if old @current() != id { @keeps_current(old self) }
+  claim if succeeds and @slides.size > 0 { @follows_heir(old self) and @stays_in_place(old self) }
 
   var slides = copy @slides
   _ = slides.remove(@index_of(id))

@@ -45,6 +45,17 @@ spec fn Carousel.keeps_current(self, before: Carousel) -> Bool {
     and (@slides.is_empty() or @stays_in_place(before))
 }
 
+// Whether an edit has made the right one of the old slides current, in the right lap, if any is
+// left.
+spec fn Carousel.follows_heir(self, before: Carousel) -> Bool {
+  every index, slide in before.slides {
+    if before.is_heir(index, @slides) {
+      @current() == slide.id
+        and @lap == before.lap + if @options.loops and index < before.current_index { 1 } else { 0 }
+    }
+  }
+}
+
 // Whether the slide at an index is the one to be current once the slides are replaced. It's the
 // first that's left, going on from the current slide, and then around a loop or else back.
 spec fn Carousel.is_heir(self, index: Size, slides: [Slide]) -> Bool {
