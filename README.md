@@ -44,7 +44,7 @@ console.log(strip.current()); // rug
 |-|-|
 | Time passes | `tick(elapsed)`, and then draw `frame()` |
 | An arrow or a dot is pressed | `next()`, `previous()`, `go_to_dot(dot)` |
-| A slide has to be seen, as when it gets the focus | `go_to_slide(id)` |
+| A slide has to be seen, as when the keyboard focuses it | `go_to_slide(id)`. It ends a drag, so skip it when the focus comes from the pointer |
 | The pointer goes down, moves and goes up | `grab()`, `drag(distance since the grab)`, and `release()` or `cancel_drag()` |
 | The pointer or the focus comes or goes | `set_pointing(is_pointing)`, `set_focused(is_focused)` |
 | A pause button is pressed | `set_paused(is_paused)` |
@@ -77,7 +77,9 @@ The proofs are about what the Stet code returns, for any slides and any order of
 
 **Edits**
 - Adding, removing, reordering or resizing slides never changes which one is current, as long as it's still there. Nor does resizing the view.
-- Such an edit keeps the key of that slide's copy, and leaves it where it is on screen as far as the row's ends allow, even during a glide or a drag. With a `glide_time` of 0s, a view that isn't being dragged goes to its stop at once instead.
+- Such an edit leaves that slide where it is, with the same key, as far as the row's ends allow. With a `glide_time` of 0s, a view that isn't being dragged goes to its stop at once instead.
+- That holds for one copy: the one on the page where the view will rest. If a drag or a glide has it out of view, an edit can shift everything that's drawn, including another copy of the same slide.
+- No edit leaves a drag or a glide running on past an end of the row, where the view would stick.
 - If the current slide is removed, the next one that's left takes over, or at the end of a row that doesn't loop, the previous one.
 
 **Automatic advance**
@@ -95,7 +97,7 @@ The count of laps would panic at 2^63. A negative tick or an option that's out o
 ## What's only tested
 - How the row follows the pointer, and where a swipe or a canceled drag lands.
 - How far an arrow moves the view when it's pressed during a glide or a drag, and the skipping of whole laps.
-- The easing, and that an edit doesn't restart a glide needlessly.
+- The easing, that a glide ends on time, and that an edit doesn't restart a glide needlessly.
 - Where a new carousel starts, and which slide is current after a jump to a dot, or after all the slides are replaced.
 - That a row with ends draws every slide that's partly in view.
 - What's preloaded, and in what order.
