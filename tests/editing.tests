@@ -1,5 +1,5 @@
 import carousel { Carousel, Slide }
-import ./helpers { bounded, gliding, lettered, looping, picture }
+import ./helpers { bounded, gliding, keys, lettered, looping, picture }
 
 test "adding a page before the current slide moves its dot, but not the picture" (loops: Bool) {
   var strip = gliding([100, 100, 100], loops)
@@ -87,10 +87,6 @@ test "an edit during a glide carries on from where the view is" (loops: Bool) {
   expect picture(strip) == "b@-38 c@12 d@62"
   strip.tick(1s)
   expect strip.current() == "c" and picture(strip) == "b@0 c@50"
-}
-
-fn keys(strip: Carousel) -> Text {
-  strip.frame().slides.map(placed => "{placed.id}{placed.lap}").join(" ")
 }
 
 test "an edit keeps the keys of the copies that are drawn" {

@@ -23,3 +23,8 @@ pub fn gliding(widths: [Int], loops: Bool = true) -> Carousel {
 pub fn picture(strip: Carousel) -> Text {
   strip.frame().slides.map(placed => "{placed.id}@{placed.x}").join(" ")
 }
+
+// Lists the id and lap of each copy that's drawn, as in "b0 a1".
+pub fn keys(strip: Carousel) -> Text {
+  strip.frame().slides.map(placed => "{placed.id}{placed.lap}").join(" ")
+}
