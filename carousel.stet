@@ -146,6 +146,7 @@ export fn Carousel.frame(self) -> Frame {
   claim result.autoplay == @autoplay() and result.dot_count == @dot_count()
   claim result.has_next == @has_page_beside(:forward)
   claim result.has_previous == @has_page_beside(:backward)
+  claim result.slides == @placements()
   claim every placed in result.slides { @is_true_copy(placed) }
   claim if @options.loops and @slides.size > 0 { @is_filled_by(result.slides) }
   claim if result.is_resting { @has_page_shown_by(result.slides) }

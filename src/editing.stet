@@ -11,6 +11,7 @@ export fn Carousel.set_slides(edit self, take slides: List<Slide>) fails Problem
   claim if (old slides).any(slide => slide.id == old @current()) { @keeps_current(old self) }
   claim if old @slides.size > 0 and @slides.size > 0 { @stays_in_place(old self) }
   claim if succeeds { @follows_heir(old self) }
+  claim @keeps_something_seen(old self, (old self).placements())
 
   check_slides(slides)
   old_current = @current()
@@ -27,6 +28,7 @@ export fn Carousel.insert(edit self, index: Int, take slide: Slide) fails Proble
   claim succeeds == (0 <= index <= old @slides.size and are_valid(wanted))
   claim if succeeds { @slides == wanted } else { identical(self, old self) }
   claim if old @slides.size > 0 { @keeps_current(old self) }
+  claim @keeps_something_seen(old self, (old self).placements())
 
   if not (0 <= index <= @slides.size) { fail :bad_index(index) }
   var slides = copy @slides
@@ -45,6 +47,7 @@ export fn Carousel.remove(edit self, id: Str) fails Problem {
 
   claim if old @current() != id { @keeps_current(old self) }
   claim if succeeds and @slides.size > 0 { @follows_heir(old self) and @stays_in_place(old self) }
+  claim @keeps_something_seen(old self, (old self).placements())
 
   var slides = copy @slides
   _ = slides.remove(@index_of(id))
@@ -56,6 +59,7 @@ export fn Carousel.resize(edit self, view_width: Int) fails Problem {
   claim succeeds == (1 <= view_width <= max_length)
   claim if succeeds { @view_width() == view_width } else { identical(self, old self) }
   claim @keeps_current(old self)
+  claim @keeps_something_seen(old self, (old self).placements())
 
   @rearrange(@slides, checked_view(view_width), @current_index)
 }

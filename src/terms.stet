@@ -21,17 +21,38 @@ spec fn Carousel.x_of(self, index: Size, lap: Int) -> Int {
   lap * @track.length() + @track.edges[index] - @place()
 }
 
+// Whether a copy of a slide is at an x, or as near to it as the row's ends allow.
+spec fn Carousel.has_copy_at(self, index: Size, lap: Int, x: Int) -> Bool {
+  at_start = @track.edges[index]
+  at_end = at_start - max(@track.length() - @view_width(), 0)
+  @x_of(index, lap) == if @options.loops { x } else { min(max(x, at_end), at_start) }
+}
+
+// Whether a copy that was drawn before an edit still has its id, lap and x.
+spec fn Carousel.keeps_copy(self, placed: Placement) -> Bool {
+  any index, slide in @slides {
+    slide.id == placed.id and @has_copy_at(index, placed.lap, placed.x)
+  }
+}
+
+spec fn Carousel.has_slide_of(self, placed: Placement) -> Bool {
+  @slides.any(slide => slide.id == placed.id)
+}
+
+// Whether an edit during a drag or a glide has kept one of the copies that were drawn, if it could.
+spec fn Carousel.keeps_something_seen(self, before: Carousel, drawn: [Placement]) -> Bool {
+  if before.motion is not :resting and drawn.any(placed => @has_slide_of(placed)) {
+    drawn.any(placed => @keeps_copy(placed))
+  }
+}
+
 // Whether an edit has left the current slide's copy where it was on screen, as far as the row's
 // ends allow, and hasn't ended a drag. Without glides, a view that isn't held is at its stop at
 // once.
 spec fn Carousel.stays_in_place(self, before: Carousel) -> Bool {
-  was = before.x_of(before.current_index, before.lap)
-  at_start = @track.edges[@current_index]
-  at_end = at_start - max(@track.length() - @view_width(), 0)
-  wanted = if @options.loops { was } else { min(max(was, at_end), at_start) }
   @is_dragged() == before.is_dragged()
     and if @is_dragged() or @options.glide_time > 0s {
-      @x_of(@current_index, @lap) == wanted
+      @has_copy_at(@current_index, @lap, before.x_of(before.current_index, before.lap))
     } else {
       @place() == @destination()
     }
