@@ -77,8 +77,8 @@ The proofs are about what the Stet code returns, for any slides and any order of
 
 **Edits**
 - Adding, removing, reordering or resizing slides never changes which one is current, as long as it's still there. Nor does resizing the view.
-- Such an edit leaves that slide where it is, with the same key, as far as the row's ends allow. With a `glide_time` of 0s, a view that isn't being dragged goes to its stop at once instead.
-- That holds for one copy: the one on the page where the view will rest. If a drag or a glide has it out of view, an edit can shift everything that's drawn, including another copy of the same slide.
+- At rest, such an edit leaves that slide where it is, with the same key, as far as the row's ends allow. With a `glide_time` of 0s, the view goes to its stop at once instead.
+- During a drag or a glide, an edit leaves one of the drawn copies where it is, with the same key, if any survives and as far as the row's ends allow. It's the current slide's copy if that's among them, and otherwise the leftmost.
 - No edit leaves a drag or a glide running on past an end of the row, where the view would stick.
 - If the current slide is removed, the next one that's left takes over, or at the end of a row that doesn't loop, the previous one.
 

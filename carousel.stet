@@ -12,7 +12,7 @@ part src/autoplay, src/dragging, src/editing, src/terms
 import ./src/input { are_valid, check_slides, checked_view }
 import ./src/motion { Drag, Motion, Offset, glide, time_closes_in }
 import ./src/preload { slides_to_preload }
-import ./src/track { Direction, Position, Route, Track, Width, max_length }
+import ./src/track { Direction, Position, Route, Tile, Track, Width, horizon, max_length }
 
 pub type Slide = input.Slide
 pub type Problem = input.Problem
@@ -81,6 +81,11 @@ pub type Carousel {
   claim @current_index < max(@slides.size, 1)
   claim if @slides.is_empty() { @motion is :resting }
   claim if @motion is :gliding(moving) { moving.total == @options.glide_time }
+  claim if @motion is :gliding(_) { is_on_track(@motion, @track, @current_index) }
+  // However edits move a drag, the pointer can still come back from past an end.
+  claim if @motion is :dragging(drag) and not @track.loops {
+    -max_length - 1 <= @track.edges[@current_index] + drag.from <= @track.farthest() + max_length
+  }
   // The row never sticks, unless the pointer itself has pulled it against an end.
   claim every pub method except [drag] {
     if (old self).is_dragged() or (old self).slack() == 0 {
@@ -164,6 +169,15 @@ export fn Carousel.frame(self) -> Frame {
 }
 
 fn Carousel.placements(self) -> List<Placement> {
+  claim every placed in result {
+    @is_true_copy(placed)
+      and (placed.lap - @lap).abs() <= if @track.loops { 18 * max_length } else { 0 }
+  }
+
+  claim every later in 0..result.size {
+    every earlier in 0..later { result[earlier].x < result[later].x }
+  }
+
   if @slides.is_empty() { return [] }
   @track.tiles(@position()).map(tile => {
     slide = @slides[tile.slide]
@@ -241,6 +255,7 @@ fn Carousel.turn(edit self, direction: Direction) {
 // A new page's first slide becomes current. A route back to the same page keeps the current slide.
 fn Carousel.follow(edit self, route: Route) {
   proved require route.page < @track.pages.size
+  proved require @track.loops or @track.is_stop(route.page, @position() + route.distance)
 
   index = if @dot() == route.page { @current_index } else { @track.pages[route.page].first }
   @move_to(index, route.distance)
@@ -249,6 +264,7 @@ fn Carousel.follow(edit self, route: Route) {
 // Makes a slide current, and starts to glide to its page's stop, which is this distance away.
 fn Carousel.move_to(edit self, index: Size, distance: Position) {
   proved require index < @slides.size
+  proved require @track.loops or @track.is_stop(@track.page_of(index), @position() + distance)
   claim if @track.is_stop(@track.page_of(index), old @position() + distance)
       and distance.abs() < @track.length() {
     @destination() == (old self).place() + distance
@@ -261,8 +277,7 @@ fn Carousel.move_to(edit self, index: Size, distance: Position) {
   @lap = add_laps(@lap, (@position() + travel).floor_div(@track.length()))
   @current_index = index
   @waited = 0s
-  rest = @rest_offset()
-  @motion = glide(rest - travel, rest, @options.glide_time)
+  @motion = glide(travel, @options.glide_time)
 }
 
 // Returns how far the view is from the current page's stop. It's positive if the stop is ahead.
@@ -281,6 +296,10 @@ fn Carousel.stop(self) -> Position {
 // These two are `position` and `stop`, measured from the current slide.
 fn Carousel.offset(self) -> Int { @position() - @track.edges[@current_index] }
 fn Carousel.rest_offset(self) -> Offset { @stop() - @track.edges[@current_index] }
+
+// Returns how far a drag or a glide has run on past an end of the row. The view stands still until
+// that much has been taken back.
+fn Carousel.slack(self) -> Int { @motion.offset(@rest_offset()) - @offset() }
 
 fn add_laps(lap: Int, more: Int) -> Int {
   lap.checked_add(more) else panic("no carousel runs for 2^63 laps")

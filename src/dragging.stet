@@ -42,7 +42,8 @@ export fn Carousel.cancel_drag(edit self) {
 }
 
 // A swipe ends at the nearest stop. But it should get somewhere, so it goes one further if that's
-// the current page's stop, or isn't past where the row was grabbed.
+// the current page's stop, or isn't past where the row was grabbed. If the current slide only took
+// over during the drag, reaching its page does count as getting somewhere.
 fn Carousel.route_after_swipe(self, drag: Drag) -> Route {
   proved require @slides.size > 0
 
@@ -50,6 +51,7 @@ fn Carousel.route_after_swipe(self, drag: Drag) -> Route {
   nearest = @track.route_to_nearest(@position())
   gain = @offset() + nearest.distance - drag.from
   is_past_grab = if direction is :forward { gain > 0 } else { gain < 0 }
-  if is_past_grab and nearest.distance != @distance_left() { return nearest }
+  is_same_page = nearest.distance == @distance_left() and not drag.has_lost_current
+  if is_past_grab and not is_same_page { return nearest }
   @track.extend(nearest, direction) else nearest
 }

@@ -9,16 +9,21 @@ export fn Carousel.set_slides(edit self, take slides: List<Slide>) fails Problem
   claim succeeds == are_valid(old slides)
   claim if succeeds { @slides == old slides } else { identical(self, old self) }
   claim if (old slides).any(slide => slide.id == old @current()) { @keeps_current(old self) }
-  claim if old @slides.size > 0 and @slides.size > 0 { @stays_in_place(old self) }
   claim if succeeds { @follows_heir(old self) }
+  claim @holds_picture(old self, (old self).placements())
   claim @keeps_something_seen(old self, (old self).placements())
 
   check_slides(slides)
+  indexes = index_by_id(slides)
+  (index, crosses_seam) = @current_among(slides, indexes)
+  lap = if crosses_seam { add_laps(@lap, 1) } else { @lap }
+  held = @copy_to_hold(@placements().filter(placed => indexes.has(placed.id)))
   old_current = @current()
-  (index, crosses_seam) = @current_among(slides)
-  if crosses_seam { @lap = add_laps(@lap, 1) }
-  @rearrange(slides, @track.view, index)
-  if @current() != old_current { @waited = 0s }
+  @rearrange(slides, @track.view, index, lap, held)
+  if @current() != old_current {
+    @waited = 0s
+    if edit @motion is :dragging(drag) { drag.has_lost_current = true }
+  }
 }
 
 // Adds a slide at an index, which may be the number of slides to put it last.
@@ -28,6 +33,7 @@ export fn Carousel.insert(edit self, index: Int, take slide: Slide) fails Proble
   claim succeeds == (0 <= index <= old @slides.size and are_valid(wanted))
   claim if succeeds { @slides == wanted } else { identical(self, old self) }
   claim if old @slides.size > 0 { @keeps_current(old self) }
+  claim @holds_picture(old self, (old self).placements())
   claim @keeps_something_seen(old self, (old self).placements())
 
   if not (0 <= index <= @slides.size) { fail :bad_index(index) }
@@ -46,7 +52,8 @@ export fn Carousel.remove(edit self, id: Str) fails Problem {
   }
 
   claim if old @current() != id { @keeps_current(old self) }
-  claim if succeeds and @slides.size > 0 { @follows_heir(old self) and @stays_in_place(old self) }
+  claim if succeeds { @follows_heir(old self) }
+  claim @holds_picture(old self, (old self).placements())
   claim @keeps_something_seen(old self, (old self).placements())
 
   var slides = copy @slides
@@ -59,21 +66,15 @@ export fn Carousel.resize(edit self, view_width: Int) fails Problem {
   claim succeeds == (1 <= view_width <= max_length)
   claim if succeeds { @view_width() == view_width } else { identical(self, old self) }
   claim @keeps_current(old self)
+  claim @holds_picture(old self, (old self).placements())
   claim @keeps_something_seen(old self, (old self).placements())
 
-  @rearrange(@slides, checked_view(view_width), @current_index)
+  view = checked_view(view_width)
+  @rearrange(@slides, view, @current_index, @lap, @copy_to_hold(@placements()))
 }
 
-// Returns the index in a new list of the slide that should be current, and whether that slide is in
-// the next lap, as it is when the start of a loop takes over from its end.
-fn Carousel.current_among(self, slides: [Slide]) -> (Size, Bool) {
-  claim result.0 < max(slides.size, 1)
-  claim if slides.any(slide => slide.id == @current()) { slides[result.0].id == @current() }
-  claim every index, slide in @slides {
-    if @is_heir(index, slides) {
-      slides[result.0].id == slide.id and result.1 == (@options.loops and index < @current_index)
-    }
-  }
+fn index_by_id(slides: [Slide]) -> Map<Str, Size> {
+  claim is_index_of(result, slides)
 
   var indexes = Map<Str, Size>()
   for index, slide in slides {
@@ -81,6 +82,21 @@ fn Carousel.current_among(self, slides: [Slide]) -> (Size, Bool) {
     invariant every done in 0..index { indexes.has(slides[done].id) }
 
     indexes[slide.id] = index
+  }
+
+  indexes
+}
+
+// Returns the index in a new list of the slide that should be current, and whether that slide is in
+// the next lap, as it is when the start of a loop takes over from its end.
+fn Carousel.current_among(self, slides: [Slide], indexes: Map<Str, Size>) -> (Size, Bool) {
+  proved require is_index_of(indexes, slides)
+  claim result.0 < max(slides.size, 1)
+  claim if slides.any(slide => slide.id == @current()) { slides[result.0].id == @current() }
+  claim every index, slide in @slides {
+    if @is_heir(index, slides) {
+      slides[result.0].id == slide.id and result.1 == (@options.loops and index < @current_index)
+    }
   }
 
   prove every slide in @slides {
@@ -112,29 +128,79 @@ fn Carousel.heir(self, indexes: Map<Str, Size>) -> Size? {
   }
 }
 
-// Lays the row out again around the current slide. If that moves its page's stop, the view glides
-// there, unless it's being dragged.
-fn Carousel.rearrange(edit self, take slides: List<Slide>, view: Width, current_index: Size) {
-  proved require are_valid(slides) and current_index < max(slides.size, 1)
+// Chooses among the drawn copies that survive an edit. It's none at rest, or if there are none, and
+// then the edit holds the current slide's place.
+fn Carousel.copy_to_hold(self, survivors: [Placement]) -> Placement? {
+  claim (result is none) == (@motion is :resting or survivors.is_empty())
+  claim if result is some(held) {
+    survivors.has(held)
+      and (@is_current_copy(held)
+        or every rival in survivors { not @is_current_copy(rival) and held.x <= rival.x })
+  }
 
-  offset = @offset()
-  old_rest = @rest_offset()
-  @track = lay_out(slides, view, @options.loops)
-  @slides = slides
-  @current_index = current_index
-  if @slides.is_empty() {
-    @motion = :resting
+  if @motion is :resting { return none }
+  survivors.first_where(placed => placed.index == @current_index and placed.lap == @lap)
+    else survivors.min_by(placed => placed.x)
+}
+
+// Lays the row out again around the held copy, or else around the place of the current slide. If
+// that changes the distance to the current page's stop, a new glide starts, unless there's a drag.
+fn Carousel.rearrange(
+  edit self,
+  take slides: List<Slide>,
+  view: Width,
+  current_index: Size,
+  lap: Int,
+  held: Placement?,
+) {
+  proved require are_valid(slides) and current_index < max(slides.size, 1)
+  proved require if held is some(placed) {
+    @motion is not :resting
+      and slides.any(slide => slide.id == placed.id)
+      and placed.x.abs() <= max_length
+      and (placed.lap - lap).abs() <= if @options.loops { 20 * max_length } else { 0 }
+  }
+
+  claim @slides == old slides and @view_width() == view and @current_index == current_index
+  claim @options == old @options and @viewer == old @viewer and @waited == old @waited
+  claim @slack() == 0 or @slack() == (old self).slack()
+  claim @lap == lap or @may_have_skipped_laps(old self)
+  claim if @slides.size > 0 { @is_dragged() == (old self).is_dragged() }
+  claim if held is some(placed) { @keeps_copy(placed) }
+  claim if held is none and @slides.size > 0 {
+    @stays_in_place(old self) or @may_have_skipped_laps(old self)
+  }
+
+  old_distance = @distance_left()
+  old_slack = @slack()
+  track = lay_out(slides, view, @options.loops)
+  if slides.is_empty() {
+    self = Carousel { ..self, slides, track, current_index, lap, motion: :resting }
     return
   }
 
-  // The view stays where it was, unless an end of the row pushes it back. If an end has just pushed
-  // it or let it go, a drag or a glide starts again from there, so that it doesn't stick or jump.
-  start = @track.edges[current_index]
-  kept = @track.confine(start + offset) - start
-  is_displaced = @offset() != offset
-  if edit @motion is :dragging(drag) {
-    if is_displaced { drag.from = kept + drag.distance }
-  } else if is_displaced or @rest_offset() != old_rest {
-    @motion = glide(kept, @rest_offset(), @options.glide_time)
+  tile = if held is some(placed) {
+    index = slides.find_where(slide => slide.id == placed.id) else never
+    Tile { slide: index, lap: placed.lap - lap, x: placed.x }
+  } else {
+    Tile { slide: current_index, lap: 0, x: -@offset() }
   }
+
+  // The held copy stays where it was, unless an end of the row pushes the view back.
+  (wanted, skipped) = track.position_with(tile)
+  position = track.confine(wanted)
+  distance = track.pages[track.page_of(current_index)].stop - position
+  if edit @motion is :dragging(drag) {
+    // If an end has just pushed the view or let it go, the drag carries on from there, so that the
+    // row doesn't stick or jump.
+    slack = if track.confine(wanted + old_slack) == wanted { old_slack } else { 0 }
+    drag.from = position + slack - track.edges[current_index] + drag.distance
+  } else if distance != old_distance {
+    @motion = glide(distance, @options.glide_time)
+  }
+
+  @slides = slides
+  @track = track
+  @current_index = current_index
+  @lap = add_laps(lap, skipped)
 }

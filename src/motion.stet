@@ -1,25 +1,31 @@
 // How the view moves over time.
 
-import ./track { max_length }
+import ./track { Position, max_length }
 
-// How far the view's left edge is past the current slide's. Motion is measured from that slide, and
-// not from the start of the row, so that the slide doesn't jump when others come or go. A glide
-// starts at most a lap from its stop, and that's at most a lap from the slide.
-pub type Offset = Int where -2 * max_length <= it <= 2 * max_length
+// How far the view's left edge is past the current slide's.
+pub type Offset = Int where -12 * max_length <= it <= 12 * max_length
 
 pub type Motion = resting | gliding(Glide) | dragging(Drag)
 
-pub data Glide { from: Offset, left: Duration, total: Duration } where 0s < left <= total
+// `travel` is how far ahead the stop was when the glide began.
+pub data Glide { travel: Position, left: Duration, total: Duration } where 0s < left <= total
 
-// `distance` is how far the pointer has moved to the right since it grabbed the row.
-pub data Drag { from: Offset, distance: i32 = 0 }
+pub data Drag {
+  from: Offset,
+  // How far the pointer has moved to the right since it grabbed the row.
+  distance: i32 = 0,
+  // Whether an edit has removed the current slide since then.
+  has_lost_current: Bool = false,
+}
 
-// Starts a glide to the offset where the view will rest.
-pub fn glide(from: Offset, rest: Offset, time: Duration) -> Motion {
-  claim result.offset(rest) == if time > 0s { from } else { rest }
+// Starts a glide to a stop that's this far ahead.
+pub fn glide(travel: Position, time: Duration) -> Motion {
+  claim every rest: Offset {
+    result.offset(rest) == if time > 0s { rest - travel } else { rest }
+  }
 
-  if from != rest and time > 0s {
-    :gliding(Glide { from, left: time, total: time })
+  if travel != 0 and time > 0s {
+    :gliding(Glide { travel, left: time, total: time })
   } else {
     :resting
   }
@@ -29,19 +35,19 @@ pub fn glide(from: Offset, rest: Offset, time: Duration) -> Motion {
 pub fn Motion.offset(self, rest: Offset) -> Int {
   match self {
     :resting => rest
-    :gliding(moving) => moving.offset(rest)
+    :gliding(moving) => rest - moving.distance_left()
     :dragging(drag) => drag.from - drag.distance
   }
 }
 
 // The distance that's left shrinks with the cube of the time that's left, so a glide starts fast
 // and ends gently.
-fn Glide.offset(self, rest: Offset) -> Offset {
-  claim min(@from, rest) <= result <= max(@from, rest)
-  claim if @left == @total { result == @from }
+fn Glide.distance_left(self) -> Position {
+  claim min(@travel, 0) <= result <= max(@travel, 0)
+  claim if @left == @total { result == @travel }
 
-  distance = @scaled(@scaled(@scaled((@from - rest).abs())))
-  if @from < rest { rest - distance } else { rest + distance }
+  distance = @scaled(@scaled(@scaled(@travel.abs())))
+  if @travel > 0 { distance } else { -distance }
 }
 
 // Multiplies a distance by the fraction of the time that's left.
@@ -71,7 +77,7 @@ pub proof fn time_closes_in(motion: Motion, elapsed: Duration, rest: Offset) {
   claim min(was, rest) <= motion.after(elapsed).offset(rest) <= max(was, rest)
 
   if motion is :gliding(early) and motion.after(elapsed) is :gliding(late) {
-    gap = (early.from - rest).abs()
+    gap = early.travel.abs()
     scales_less(early, late, gap, gap)
     scales_less(early, late, early.scaled(gap), late.scaled(gap))
     scales_less(early, late, early.scaled(early.scaled(gap)), late.scaled(late.scaled(gap)))

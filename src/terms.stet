@@ -8,13 +8,23 @@ spec fn measures(row: Track, slides: [Slide]) -> Bool {
     and every index, slide in slides { row.width_of(index) == slide.width }
 }
 
+// Whether a motion has the view within the row's ends, and at most a lap beyond the horizon.
+spec fn is_on_track(moving: Motion, row: Track, current: Size) -> Bool {
+  if current >= row.slide_count() { return false }
+  start = row.edges[current]
+  position = start + moving.offset(row.pages[row.page_of(current)].stop - start)
+  if row.loops { position.abs() < horizon + row.length() } else { 0 <= position <= row.farthest() }
+}
+
+// Whether a map has the index of each of these slides by its id, and nothing else.
+spec fn is_index_of(indexes: Map<Str, Size>, slides: [Slide]) -> Bool {
+  (every id, index in indexes { index < slides.size and slides[index].id == id })
+    and every slide in slides { indexes.has(slide.id) }
+}
+
 // Where the view is, and where it will rest, counting all the laps so far.
 spec fn Carousel.place(self) -> Int { @lap * @track.length() + @position() }
 spec fn Carousel.destination(self) -> Int { @lap * @track.length() + @stop() }
-
-// How far a drag or a glide has run on past an end of the row. The view stands still until that
-// much has been taken back.
-spec fn Carousel.slack(self) -> Int { @motion.offset(@rest_offset()) - @offset() }
 
 // How far a copy of a slide is from the view's left edge.
 spec fn Carousel.x_of(self, index: Size, lap: Int) -> Int {
@@ -47,23 +57,51 @@ spec fn Carousel.keeps_something_seen(self, before: Carousel, drawn: [Placement]
 }
 
 // Whether an edit has left the current slide's copy where it was on screen, as far as the row's
-// ends allow, and hasn't ended a drag. Without glides, a view that isn't held is at its stop at
-// once.
+// ends allow. Without glides, a view that isn't held is at its stop at once.
 spec fn Carousel.stays_in_place(self, before: Carousel) -> Bool {
+  if @is_dragged() or @options.glide_time > 0s {
+    @has_copy_at(@current_index, @lap, before.x_of(before.current_index, before.lap))
+  } else {
+    @place() == @destination()
+  }
+}
+
+// Whether an edit has held the right copy still, given those that were drawn, and hasn't ended a
+// drag.
+spec fn Carousel.holds_picture(self, before: Carousel, drawn: [Placement]) -> Bool {
+  if before.slides.is_empty() or @slides.is_empty() { return true }
   @is_dragged() == before.is_dragged()
-    and if @is_dragged() or @options.glide_time > 0s {
-      @has_copy_at(@current_index, @lap, before.x_of(before.current_index, before.lap))
+    and if before.motion is not :resting and drawn.any(placed => @has_slide_of(placed)) {
+      every placed in drawn {
+        if @is_to_hold(placed, before, drawn) { @keeps_copy(placed) }
+      }
     } else {
-      @place() == @destination()
+      @stays_in_place(before) or @may_have_skipped_laps(before)
     }
 }
 
-// Whether an edit has kept the current slide, along with its key, its place and its wait.
+// Whether a drawn copy survives an edit, and is the current slide's or else the leftmost that does.
+spec fn Carousel.is_to_hold(self, placed: Placement, before: Carousel, drawn: [Placement]) -> Bool {
+  @has_slide_of(placed)
+    and (before.is_current_copy(placed) or every rival in drawn {
+      if @has_slide_of(rival) { not before.is_current_copy(rival) and placed.x <= rival.x }
+    })
+}
+
+spec fn Carousel.is_current_copy(self, placed: Placement) -> Bool {
+  placed.index == @current_index and placed.lap == @lap
+}
+
+// Whether an edit has left a moving view so far from the current slide that laps aren't counted.
+spec fn Carousel.may_have_skipped_laps(self, before: Carousel) -> Bool {
+  before.motion is not :resting and @position().abs() >= horizon
+}
+
+// Whether an edit has kept the current slide, along with its key and its wait.
 spec fn Carousel.keeps_current(self, before: Carousel) -> Bool {
   @current() == before.current()
-    and @lap == before.lap
+    and (@lap == before.lap or @may_have_skipped_laps(before))
     and @waited == before.waited
-    and (@slides.is_empty() or @stays_in_place(before))
 }
 
 // Whether an edit has made the right one of the old slides current, in the right lap, if any is
@@ -72,7 +110,9 @@ spec fn Carousel.follows_heir(self, before: Carousel) -> Bool {
   every index, slide in before.slides {
     if before.is_heir(index, @slides) {
       @current() == slide.id
-        and @lap == before.lap + if @options.loops and index < before.current_index { 1 } else { 0 }
+        and (@lap
+            == before.lap + if @options.loops and index < before.current_index { 1 } else { 0 }
+          or @may_have_skipped_laps(before))
     }
   }
 }

@@ -13,6 +13,9 @@ pub type Length = Int where 0 <= it <= max_length
 // on, so they stay well within this range.
 pub type Position = Int where -16 * max_length <= it <= 16 * max_length
 
+// A view that's this far from the current slide is much further than a pointer could drag it back.
+pub const horizon = 8 * max_length
+
 pub type Direction = forward | backward
 
 // A run of slides that are shown together.
@@ -105,9 +108,29 @@ pub fn Track.width_of(self, slide: Size) -> Width {
   @edges[slide + 1] - @edges[slide]
 }
 
+// The last position that the view can take on a row with ends.
+pub fn Track.farthest(self) -> Length { max(@length() - @view, 0) }
+
 // Returns the nearest position that the view can take. Only a row with ends limits it.
 pub fn Track.confine(self, position: Position) -> Position {
-  if @loops { position } else { position.clamp(0, max(@length() - @view, 0)) }
+  if @loops { position } else { position.clamp(0, @farthest()) }
+}
+
+// Returns the position at which a tile has its x, less any laps that had to be skipped, and how
+// many those are. A drag can go a billion laps around a tiny loop, and if an edit then makes the
+// laps long, no position could count them all. So those that lie beyond `horizon` are skipped.
+pub fn Track.position_with(self, tile: Tile) -> (Position, Int) {
+  proved require tile.slide < @slide_count()
+    and max(tile.lap.abs(), tile.x.abs()) <= 20 * max_length
+  claim tile.x == (tile.lap - result.1) * @length() + @edges[tile.slide] - result.0
+  claim result.0.abs() < horizon + @length()
+  claim if result.1 != 0 {
+    result.0.abs() >= horizon and (tile.lap != 0 or (@edges[tile.slide] - tile.x).abs() > horizon)
+  }
+
+  exact = i128(tile.lap) * @length() + @edges[tile.slide] - tile.x
+  skipped = (exact - exact.clamp(-horizon, horizon)) / @length()
+  (Int(exact - skipped * @length()), Int(skipped))
 }
 
 fn Track.slide_at(self, position: Position) -> Size {
@@ -167,7 +190,7 @@ pub fn Track.route_to_nearest(self, from: Position) -> Route {
 
 // Returns the route that carries on to the page beside this route's, if there is one.
 pub fn Track.extend(self, route: Route, direction: Direction) -> Route? {
-  proved require route.page < @pages.size and route.distance.abs() <= 8 * max_length
+  proved require route.page < @pages.size and route.distance.abs() <= 15 * max_length
 
   page = try @neighbor(route.page, direction)
   across_seam = match direction {
@@ -188,6 +211,10 @@ pub fn Track.tiles(self, position: Position) -> List<Tile> {
 
   // The tiles fill the view, unless a row with ends runs out.
   claim result.size > 0 and result[0].x <= 0
+  claim every later in 0..result.size {
+    every earlier in 0..later { result[earlier].x < result[later].x }
+  }
+
   claim every index in 1..result.size { @adjoins(result[index - 1], result[index]) }
   claim result.last() is some(last)
     and (last.x + @width_of(last.slide) >= @view

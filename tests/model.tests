@@ -16,6 +16,11 @@ pub fn Model.within_ends(self, place: Int) -> Int {
 
 pub fn Model.index_of(self, id: Str) -> Size? { @slides.find_where(slide => slide.id == id) }
 
+// Returns where a copy of a slide starts.
+pub fn Model.start_of(self, id: Str, lap: Int) -> Int {
+  lap * @length() + @start(@index_of(id) else panic("it's in the row"))
+}
+
 pub fn Model.pages(self) -> List<List<Slide>> {
   var pages = List<List<Slide>>(), room = 0
   for slide in @slides {

@@ -15,6 +15,8 @@ pub type PlainCarousel {
   lap: Int = 0,
   // A glide has where it began and the time left. A drag has where it began and its distance.
   movement: Movement = :still,
+  // Whether the current slide has been removed during this drag.
+  has_lost_current: Bool = false,
   is_pointing: Bool = false,
   is_focused: Bool = false,
   is_paused: Bool = false,
@@ -53,6 +55,7 @@ pub fn PlainCarousel.perform(edit self, call: Call) -> Problem? {
   }
 
   if @is_pointing or @is_focused or @is_paused or @movement is :held(_, _) { @waited = 0s }
+  if @movement is not :held(_, _) { @has_lost_current = false }
   none
 }
 
@@ -102,7 +105,7 @@ pub fn PlainCarousel.place(self) -> Int {
 // Returns where the current slide's copy starts.
 fn PlainCarousel.anchor(self) -> Int {
   id = @current else return 0
-  @lap * @row.length() + @row.start(@row.index_of(id) else panic("it's in the row"))
+  @row.start_of(id, @lap)
 }
 
 fn PlainCarousel.glide_from(edit self, from: Int) {
@@ -129,7 +132,8 @@ fn PlainCarousel.release(edit self, grabbed: Int, distance: Int) {
   if distance.abs() < @options.swipe_distance { return @go_to_stop(@destination()) }
   way = -distance.sign()
   nearest = @row.nearest_stop(@place())
-  goes_further = nearest == @destination() or (nearest - grabbed).sign() != way
+  goes_further =
+    (nearest == @destination() and not @has_lost_current) or (nearest - grabbed).sign() != way
   @go_to_stop(if goes_further { @row.stop_after(nearest, way) else nearest } else { nearest })
 }
 
@@ -147,22 +151,35 @@ fn PlainCarousel.change_row(edit self, slides: [Slide], view: Int) {
   @row = Model { ..@row, slides, view }
   if not slides.any(slide => slide.id == @current) { @hand_over(before.row) }
 
-  // Everything moves along with the current slide, which keeps it still on screen.
-  shift = @anchor() - before.anchor()
-  @movement = match @movement {
-    :gliding(from, left) if slides.size > 0 => :gliding(from + shift, left)
-    :held(from, distance) if slides.size > 0 => :held(from + shift, distance)
-    else => :still
+  if slides.is_empty() {
+    @movement = :still
+    return
   }
 
-  if slides.is_empty() { return }
-  place = @row.within_ends(before.place() + shift)
-  has_slipped = @place() != before.place() + shift
-  if @movement is :held(_, distance) {
-    if has_slipped { @movement = :held(place + distance, distance) }
-  } else if has_slipped or @destination() != before.destination() + shift {
-    @glide_from(place)
+  // The view moves along with the held copy, which keeps that still on screen.
+  shift = if before.held_copy(slides) is some((id, lap, _)) {
+    @row.start_of(id, lap) - before.row.start_of(id, lap)
+  } else {
+    @anchor() - before.anchor()
   }
+
+  wanted = before.place() + shift
+  place = @row.within_ends(wanted)
+  if @movement is :held(from, distance) {
+    @movement = :held(from + shift, distance)
+    if @place() != wanted { @movement = :held(place + distance, distance) }
+  } else if @destination() - place != before.destination() - before.place() {
+    @glide_from(place)
+  } else if @movement is :gliding(from, left) {
+    @movement = :gliding(from + place - before.place(), left)
+  }
+}
+
+// Returns the drawn copy that an edit holds during a drag or a glide, if any survives it.
+fn PlainCarousel.held_copy(self, slides: [Slide]) -> (Text, Int, Int)? {
+  if @movement is :still { return none }
+  survivors = @row.copies_at(@place()).filter(found => slides.any(slide => slide.id == found.0))
+  survivors.min_by(((id, lap, x)) => (id != @current or lap != @lap, x))
 }
 
 // Walks along the old row from the current slide, which has gone, to one that's left.
@@ -176,6 +193,7 @@ fn PlainCarousel.hand_over(edit self, old_row: Model) {
   }
 
   @waited = 0s
+  @has_lost_current = true
   @current = @row.slides.first()?.id
   if walk.first_where(at => @row.index_of(old_row.slides[at % count].id) is not none) is some(at) {
     @current = old_row.slides[at % count].id
