@@ -50,11 +50,11 @@ console.log(strip.current()); // rug
 | A pause button is pressed | `set_paused(is_paused)` |
 | The slides or the view change | `set_slides(slides)`, `insert(index, slide)`, `remove(id)`, `resize(view_width)` |
 
-A frame has `slides`, `preload`, `dot`, `dot_count`, `has_previous`, `has_next`, `is_resting`, and `autoplay`, which says whether automatic advance is running or why it isn't. A loop may show a slide more than once, so key what you draw by its `id` and `lap` together.
+A frame has `slides`, `preload`, `dot`, `dot_count`, `has_previous`, `has_next`, `is_resting`, and `autoplay`, which says whether automatic advance is running or why it isn't. A loop may show a slide twice, so key what you draw by its `id` and `lap` together.
 
 | Option | Default | Meaning |
 |-|-|-|
-| `loops` | false | Whether the first slide follows the last |
+| `loops` | false | Whether the first slide follows the last. While the whole row fits the view, it has ends anyway |
 | `advance_every` | none | How long a page rests before the carousel advances by itself |
 | `glide_time` | 300ms | How long the view takes to reach a stop. Use 0s for reduced motion |
 | `swipe_distance` | 40 | How far a drag has to go to turn the page |
@@ -73,7 +73,7 @@ The proofs are about what the Stet code returns, for any slides and any order of
 - An arrow turns to the page beside the current one, and makes its first slide current. From rest, it moves the view its own way and by less than a lap. If there's no such page, the frame says so and the arrow changes nothing.
 - A jump to a dot or a slide on a loop travels at most half a lap from where the view is.
 - Ticks never take a glide away from its stop, or past it.
-- A frame of a loop that has slides fills the view, with the slides in order and no gap or overlap.
+- A frame of a loop that's wider than the view fills it, with the slides in order and no gap or overlap. A row that fits the view shows each slide exactly once, in full. No frame has more copies than the number of slides plus one.
 
 **Edits**
 - Adding, removing, reordering or resizing slides never changes which one is current, as long as it's still there. Nor does resizing the view.

@@ -22,7 +22,7 @@ pub type Span = Duration where it >= 0s
 pub type Interval = Duration where it > 0s
 
 pub data Options {
-  // Whether the first slide follows the last.
+  // Whether the first slide follows the last. It doesn't while the whole row fits the view.
   loops: Bool = false,
   // How long each page rests before the carousel advances by itself, or none if it shouldn't.
   advance_every: Interval? = none,
@@ -77,7 +77,8 @@ pub type Carousel {
   // How long this page has rested with automatic advance running.
   waited: Span = 0s,
 }
-  claim are_valid(@slides) and measures(@track, @slides) and @track.loops == @options.loops
+  claim are_valid(@slides) and measures(@track, @slides)
+  claim @track.loops == (@options.loops and @track.length() > @track.view)
   claim @current_index < max(@slides.size, 1)
   claim if @slides.is_empty() { @motion is :resting }
   claim if @motion is :gliding(moving) { moving.total == @options.glide_time }
@@ -123,7 +124,8 @@ export fn Carousel.new(
 
 fn lay_out(slides: [Slide], view: Width, loops: Bool) -> Track {
   proved require are_valid(slides)
-  claim measures(result, slides) and result.view == view and result.loops == loops
+  claim measures(result, slides) and result.view == view
+  claim result.loops == (loops and result.length() > view)
 
   Track(slides.map(slide => slide.width), view, loops)
 }
@@ -153,7 +155,9 @@ export fn Carousel.frame(self) -> Frame {
   claim result.has_previous == @has_page_beside(:backward)
   claim result.slides == @placements()
   claim every placed in result.slides { @is_true_copy(placed) }
-  claim if @options.loops and @slides.size > 0 { @is_filled_by(result.slides) }
+  claim if @options.loops and not @fits() { @is_filled_by(result.slides) }
+  claim if @fits() { @is_shown_once_by(result.slides) }
+  claim result.slides.size <= @slides.size + 1
   claim if result.is_resting { @has_page_shown_by(result.slides) }
 
   Frame {

@@ -14,8 +14,7 @@ pub fn is_shown_within_a_lap(edit strip: Carousel, index: Size) -> Bool {
   for presses in 0..count {
     invariant strip.has_layout_of(old strip) and not strip.is_dragged()
     invariant strip.presses_to(index) < count - presses
-    invariant strip.options.loops
-      or (strip.dot() is some(dot) and dot + strip.presses_to(index) < count)
+    invariant strip.wraps() or (strip.dot() is some(dot) and dot + strip.presses_to(index) < count)
 
     if not strip.frame().is_resting { strip.tick(strip.options.glide_time) }
     if strip.frame().slides.any(placed => placed.index == index and placed.is_fully_visible) {

@@ -42,7 +42,7 @@ export fn Carousel.autoplay(self) -> Autoplay {
     == (@options.advance_every is not none
       and not @is_held()
       and @dot() is some(dot)
-      and (dot + 1 < @dot_count() or (@options.loops and dot > 0)))
+      and (dot + 1 < @dot_count() or (@wraps() and dot > 0)))
 
   claim result is :running or @has_reason(result)
   claim every reason: Autoplay {

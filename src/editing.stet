@@ -14,12 +14,13 @@ export fn Carousel.set_slides(edit self, take slides: List<Slide>) fails Problem
   claim @keeps_something_seen(old self, (old self).placements())
 
   check_slides(slides)
+  track = lay_out(slides, @track.view, @options.loops)
   indexes = index_by_id(slides)
-  (index, crosses_seam) = @current_among(slides, indexes)
+  (index, crosses_seam) = @current_among(slides, indexes, track.loops)
   lap = if crosses_seam { add_laps(@lap, 1) } else { @lap }
   held = @copy_to_hold(@placements().filter(placed => indexes.has(placed.id)))
   old_current = @current()
-  @rearrange(slides, @track.view, index, lap, held)
+  @rearrange(slides, track, index, lap, held)
   if @current() != old_current {
     @waited = 0s
     if edit @motion is :dragging(drag) { drag.has_lost_current = true }
@@ -69,8 +70,8 @@ export fn Carousel.resize(edit self, view_width: Int) fails Problem {
   claim @holds_picture(old self, (old self).placements())
   claim @keeps_something_seen(old self, (old self).placements())
 
-  view = checked_view(view_width)
-  @rearrange(@slides, view, @current_index, @lap, @copy_to_hold(@placements()))
+  track = lay_out(@slides, checked_view(view_width), @options.loops)
+  @rearrange(@slides, track, @current_index, @lap, @copy_to_hold(@placements()))
 }
 
 fn index_by_id(slides: [Slide]) -> Map<Str, Size> {
@@ -88,14 +89,20 @@ fn index_by_id(slides: [Slide]) -> Map<Str, Size> {
 }
 
 // Returns the index in a new list of the slide that should be current, and whether that slide is in
-// the next lap, as it is when the start of a loop takes over from its end.
-fn Carousel.current_among(self, slides: [Slide], indexes: Map<Str, Size>) -> (Size, Bool) {
+// the next lap, as it is when the start of a loop takes over from its end. `loops` says whether the
+// new row does.
+fn Carousel.current_among(
+  self,
+  slides: [Slide],
+  indexes: Map<Str, Size>,
+  loops: Bool,
+) -> (Size, Bool) {
   proved require is_index_of(indexes, slides)
-  claim result.0 < max(slides.size, 1)
+  claim result.0 < max(slides.size, 1) and (loops or not result.1)
   claim if slides.any(slide => slide.id == @current()) { slides[result.0].id == @current() }
   claim every index, slide in @slides {
-    if @is_heir(index, slides) {
-      slides[result.0].id == slide.id and result.1 == (@options.loops and index < @current_index)
+    if @is_heir(index, slides, loops) {
+      slides[result.0].id == slide.id and result.1 == (loops and index < @current_index)
     }
   }
 
@@ -103,16 +110,17 @@ fn Carousel.current_among(self, slides: [Slide], indexes: Map<Str, Size>) -> (Si
     indexes.has(slide.id) == slides.any(other => other.id == slide.id)
   }
 
-  heir = @heir(indexes) else return (0, false)
-  (indexes.get(@slides[heir].id) else never, @options.loops and heir < @current_index)
+  heir = @heir(indexes, loops) else return (0, false)
+  (indexes.get(@slides[heir].id) else never, loops and heir < @current_index)
 }
 
 // Returns the old index of the slide that should be current, given the new index of each id.
-fn Carousel.heir(self, indexes: Map<Str, Size>) -> Size? {
+fn Carousel.heir(self, indexes: Map<Str, Size>, loops: Bool) -> Size? {
   claim if result is some(heir) { heir < @slides.size and indexes.has(@slides[heir].id) }
   claim every index, slide in @slides {
     if indexes.has(slide.id) {
-      result is some(heir) and (heir == index or @rank_as_heir(heir) < @rank_as_heir(index))
+      result is some(heir)
+        and (heir == index or @rank_as_heir(heir, loops) < @rank_as_heir(index, loops))
     }
   }
 
@@ -121,7 +129,7 @@ fn Carousel.heir(self, indexes: Map<Str, Size>) -> Size? {
   }
 
   earlier = @slides[..@current_index]
-  if @options.loops {
+  if loops {
     earlier.find_where(slide => indexes.has(slide.id))
   } else {
     earlier.find_last_where(slide => indexes.has(slide.id))
@@ -148,23 +156,26 @@ fn Carousel.copy_to_hold(self, survivors: [Placement]) -> Placement? {
 fn Carousel.rearrange(
   edit self,
   take slides: List<Slide>,
-  view: Width,
+  take track: Track,
   current_index: Size,
   lap: Int,
   held: Placement?,
 ) {
   proved require are_valid(slides) and current_index < max(slides.size, 1)
+  proved require measures(track, slides)
+    and track.loops == (@options.loops and track.length() > track.view)
+  proved require track.loops or lap == @lap
   proved require if held is some(placed) {
     @motion is not :resting
       and slides.any(slide => slide.id == placed.id)
       and placed.x.abs() <= max_length
-      and (placed.lap - lap).abs() <= if @options.loops { 20 * max_length } else { 0 }
+      and (placed.lap - lap).abs() <= if @track.loops or track.loops { 20 * max_length } else { 0 }
   }
 
-  claim @slides == old slides and @view_width() == view and @current_index == current_index
+  claim @slides == old slides and identical(@track, old track) and @current_index == current_index
   claim @options == old @options and @viewer == old @viewer and @waited == old @waited
   claim @slack() == 0 or @slack() == (old self).slack()
-  claim @lap == lap or @may_have_skipped_laps(old self)
+  claim @is_in_lap(lap, old self)
   claim if @slides.size > 0 { @is_dragged() == (old self).is_dragged() }
   claim if held is some(placed) { @keeps_copy(placed) }
   claim if held is none and @slides.size > 0 {
@@ -173,7 +184,6 @@ fn Carousel.rearrange(
 
   old_distance = @distance_left()
   old_slack = @slack()
-  track = lay_out(slides, view, @options.loops)
   if slides.is_empty() {
     self = Carousel { ..self, slides, track, current_index, lap, motion: :resting }
     return

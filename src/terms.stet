@@ -22,6 +22,11 @@ spec fn is_index_of(indexes: Map<Str, Size>, slides: [Slide]) -> Bool {
     and every slide in slides { indexes.has(slide.id) }
 }
 
+spec fn Carousel.fits(self) -> Bool { @track.length() <= @view_width() }
+
+// Whether the row behaves as a loop.
+pub spec fn Carousel.wraps(self) -> Bool { @options.loops and not @fits() }
+
 // Where the view is, and where it will rest, counting all the laps so far.
 spec fn Carousel.place(self) -> Int { @lap * @track.length() + @position() }
 spec fn Carousel.destination(self) -> Int { @lap * @track.length() + @stop() }
@@ -35,7 +40,7 @@ spec fn Carousel.x_of(self, index: Size, lap: Int) -> Int {
 spec fn Carousel.has_copy_at(self, index: Size, lap: Int, x: Int) -> Bool {
   at_start = @track.edges[index]
   at_end = at_start - max(@track.length() - @view_width(), 0)
-  @x_of(index, lap) == if @options.loops { x } else { min(max(x, at_end), at_start) }
+  @x_of(index, lap) == if @wraps() { x } else { min(max(x, at_end), at_start) }
 }
 
 // Whether a copy that was drawn before an edit still has its id, lap and x.
@@ -59,6 +64,7 @@ spec fn Carousel.keeps_something_seen(self, before: Carousel, drawn: [Placement]
 // Whether an edit has left the current slide's copy where it was on screen, as far as the row's
 // ends allow. Without glides, a view that isn't held is at its stop at once.
 spec fn Carousel.stays_in_place(self, before: Carousel) -> Bool {
+  if not @wraps() and @lap != before.lap { return false }
   if @is_dragged() or @options.glide_time > 0s {
     @has_copy_at(@current_index, @lap, before.x_of(before.current_index, before.lap))
   } else {
@@ -97,41 +103,49 @@ spec fn Carousel.may_have_skipped_laps(self, before: Carousel) -> Bool {
   before.motion is not :resting and @position().abs() >= horizon
 }
 
+// Whether an edit to a moving loop has given it ends, which puts every slide in the held copy's
+// lap.
+spec fn Carousel.may_have_joined_laps(self, before: Carousel) -> Bool {
+  before.motion is not :resting and before.wraps() and not @wraps()
+}
+
+// Whether an edit has left the current slide in this lap, unless it had a reason not to.
+spec fn Carousel.is_in_lap(self, lap: Int, before: Carousel) -> Bool {
+  @lap == lap or @may_have_skipped_laps(before) or @may_have_joined_laps(before)
+}
+
 // Whether an edit has kept the current slide, along with its key and its wait.
 spec fn Carousel.keeps_current(self, before: Carousel) -> Bool {
-  @current() == before.current()
-    and (@lap == before.lap or @may_have_skipped_laps(before))
-    and @waited == before.waited
+  @current() == before.current() and @is_in_lap(before.lap, before) and @waited == before.waited
 }
 
 // Whether an edit has made the right one of the old slides current, in the right lap, if any is
 // left.
 spec fn Carousel.follows_heir(self, before: Carousel) -> Bool {
   every index, slide in before.slides {
-    if before.is_heir(index, @slides) {
-      @current() == slide.id
-        and (@lap
-            == before.lap + if @options.loops and index < before.current_index { 1 } else { 0 }
-          or @may_have_skipped_laps(before))
+    if before.is_heir(index, @slides, @wraps()) {
+      crosses_seam = @wraps() and index < before.current_index
+      @current() == slide.id and @is_in_lap(before.lap + if crosses_seam { 1 } else { 0 }, before)
     }
   }
 }
 
 // Whether the slide at an index is the one to be current once the slides are replaced. It's the
-// first that's left, going on from the current slide, and then around a loop or else back.
-spec fn Carousel.is_heir(self, index: Size, slides: [Slide]) -> Bool {
+// first that's left, going on from the current slide, and then around if the new row loops, or else
+// back.
+spec fn Carousel.is_heir(self, index: Size, slides: [Slide], loops: Bool) -> Bool {
   index < @slides.size
     and slides.any(slide => slide.id == @slides[index].id)
     and every other, rival in @slides {
-      if @rank_as_heir(other) < @rank_as_heir(index) {
+      if @rank_as_heir(other, loops) < @rank_as_heir(index, loops) {
         not slides.any(slide => slide.id == rival.id)
       }
     }
 }
 
-spec fn Carousel.rank_as_heir(self, index: Size) -> Int {
+spec fn Carousel.rank_as_heir(self, index: Size, loops: Bool) -> Int {
   if index >= @current_index { return index - @current_index }
-  if @options.loops { @slides.size - @current_index + index } else { @slides.size - 1 - index }
+  if loops { @slides.size - @current_index + index } else { @slides.size - 1 - index }
 }
 
 // Whether the view is still where it was before. Without glides, it's at its stop at once.
@@ -142,8 +156,7 @@ spec fn Carousel.sets_off_from(self, before: Carousel) -> Bool {
 // Whether the view sets off from where it was before, and on a loop has at most half a lap to go.
 spec fn Carousel.takes_shorter_way(self, before: Carousel) -> Bool {
   travel = @destination() - before.place()
-  @sets_off_from(before)
-    and (not @options.loops or -@track.length() < 2 * travel <= @track.length())
+  @sets_off_from(before) and (not @wraps() or -@track.length() < 2 * travel <= @track.length())
 }
 
 // Whether the view is bound for the same stop as before, and hasn't backed away from it or passed
@@ -192,7 +205,7 @@ spec fn Carousel.has_reason(self, reason: Autoplay) -> Bool {
 
 spec fn Carousel.has_page_beside(self, direction: Direction) -> Bool {
   dot = @dot() else return false
-  if @options.loops { return @dot_count() > 1 }
+  if @wraps() { return @dot_count() > 1 }
   if direction is :forward { dot + 1 < @dot_count() } else { dot > 0 }
 }
 
@@ -221,6 +234,12 @@ spec fn Carousel.is_filled_by(self, drawn: [Placement]) -> Bool {
       drawn[at].x == drawn[at - 1].x + drawn[at - 1].width
         and drawn[at].index == (drawn[at - 1].index + 1) % @slides.size
     }
+}
+
+// Whether placements show each slide exactly once, in order and in full.
+spec fn Carousel.is_shown_once_by(self, drawn: [Placement]) -> Bool {
+  drawn.size == @slides.size
+    and every index, placed in drawn { placed.index == index and placed.is_fully_visible }
 }
 
 // Whether placements show in full each slide of the current page that fits the view.

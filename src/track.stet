@@ -37,21 +37,25 @@ pub type Track {
   // Slide i lies between edges[i] and edges[i + 1].
   pub readonly edges: List<Length>,
   pub readonly view: Width,
+  // A row that fits the view has ends, even if it was asked to loop.
   pub readonly loops: Bool,
   pub readonly pages: List<Page>,
 }
   claim are_edges(@edges)
+  claim if @loops { @edges[@edges.size - 1] > @view }
   claim divides(@pages, @edges.size - 1)
   claim every page in @pages { shows_in_full(page, @edges, @view) }
   claim every page in @pages { is_full(page, @edges, @view) }
   claim every page in @pages { rests_at_its_start(page, @edges, @view, @loops) }
 
-pub fn Track.new(widths: [Int], view: Width, loops: Bool) -> Track {
+pub fn Track.new(widths: [Int], view: Width, may_loop: Bool) -> Track {
   proved require (every width in widths { width >= 1 }) and widths.sum() <= max_length
-  claim result.view == view and result.loops == loops and result.slide_count() == widths.size
+  claim result.view == view and result.slide_count() == widths.size
+  claim result.loops == (may_loop and result.length() > view)
   claim every index, width in widths { result.edges[index + 1] - result.edges[index] == width }
 
   edges = edges_of(widths)
+  loops = may_loop and edges[widths.size] > view
   pages = paginate(edges, view, loops)
   Track { edges, view, loops, pages }
 }
@@ -118,16 +122,19 @@ pub fn Track.confine(self, position: Position) -> Position {
 
 // Returns the position at which a tile has its x, less any laps that had to be skipped, and how
 // many those are. A drag can go a billion laps around a tiny loop, and if an edit then makes the
-// laps long, no position could count them all. So those that lie beyond `horizon` are skipped.
+// laps long, no position could count them all. So those that lie beyond `horizon` are skipped. A
+// row with ends has only one lap, so it skips to the tile's.
 pub fn Track.position_with(self, tile: Tile) -> (Position, Int) {
   proved require tile.slide < @slide_count()
-    and max(tile.lap.abs(), tile.x.abs()) <= 20 * max_length
+    and tile.lap.abs() <= 20 * max_length
+    and tile.x.abs() <= 14 * max_length
   claim tile.x == (tile.lap - result.1) * @length() + @edges[tile.slide] - result.0
-  claim result.0.abs() < horizon + @length()
-  claim if result.1 != 0 {
+  claim if @loops { result.0.abs() < horizon + @length() } else { result.1 == tile.lap }
+  claim if @loops and result.1 != 0 {
     result.0.abs() >= horizon and (tile.lap != 0 or (@edges[tile.slide] - tile.x).abs() > horizon)
   }
 
+  if not @loops { return (@edges[tile.slide] - tile.x, tile.lap) }
   exact = i128(tile.lap) * @length() + @edges[tile.slide] - tile.x
   skipped = (exact - exact.clamp(-horizon, horizon)) / @length()
   (Int(exact - skipped * @length()), Int(skipped))
@@ -220,6 +227,12 @@ pub fn Track.tiles(self, position: Position) -> List<Tile> {
     and (last.x + @width_of(last.slide) >= @view
       or (not @loops and last.slide == @slide_count() - 1))
 
+  // Only the slide at the view's left edge can appear again, at its right.
+  claim result.size <= @slide_count() + 1
+  claim if @length() <= @view {
+    result.size == @slide_count() and every index, tile in result { tile.slide == index }
+  }
+
   // No slide of this lap that starts in view is left out.
   claim every index in 0..@slide_count() {
     if 0 <= @edges[index] - position < @view { has_tile(result, index, @edges[index] - position) }
@@ -231,6 +244,13 @@ pub fn Track.tiles(self, position: Position) -> List<Tile> {
   var tiles: List<Tile> = [tile]
   loop {
     invariant tiles.last() == tile and tiles[0].x <= 0
+    invariant tiles[0].slide == slide and tiles[0].lap <= tile.lap <= tiles[0].lap + 1
+    invariant tiles.size
+      == 1 + tile.slide - slide + if tile.lap == tiles[0].lap { 0 } else { @slide_count() }
+    invariant if not @loops {
+      every index, placed in tiles { placed.slide == slide + index }
+    }
+
     invariant every placed in tiles { @is_in_view(placed, position) }
     invariant every index in 0..@slide_count() {
       if 0 <= @edges[index] - position <= tile.x {

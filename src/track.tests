@@ -46,9 +46,8 @@ test "a slide that only touches the view isn't drawn" (loops: Bool) {
   expect Track([40, 60, 30], 60, loops).tiles(40) == [Tile { slide: 1, lap: 0, x: 0 }]
 }
 
-test "a short row is repeated only if it loops" {
-  expect Track([20, 25], 100, true).tiles(0).map(tile => tile.x) == [0, 20, 45, 65, 90]
-  expect Track([20, 25], 100, false).tiles(0).map(tile => tile.x) == [0, 20]
+test "a short row isn't repeated" (loops: Bool) {
+  expect Track([20, 25], 100, loops).tiles(0).map(tile => tile.x) == [0, 20]
 }
 
 test "no stop is closer than the nearest" (widths: [Small; 5], view: Small, loops: Bool, at: i8) {
@@ -56,6 +55,6 @@ test "no stop is closer than the nearest" (widths: [Small; 5], view: Small, loop
   from = track.confine(at)
   distance = track.route_to_nearest(from).distance.abs()
   for closer in from - distance + 1..from + distance {
-    expect not stops(track).has(if loops { closer.floor_mod(track.length()) } else { closer })
+    expect not stops(track).has(if track.loops { closer.floor_mod(track.length()) } else { closer })
   }
 }

@@ -102,10 +102,11 @@ test "an edit keeps the keys of the copies that are drawn" {
 }
 
 test "the first slide keeps its key when it takes over from the last" {
-  var strip = looping([30, 30, 40, 30])
+  var strip = looping([30, 30, 40, 80, 30])
+  strip.go_to_slide("d")
   strip.next()
-  expect keys(strip) == "d0 a1 b1 c1"
-  strip.remove("d")
+  expect keys(strip) == "e0 a1 b1 c1"
+  strip.remove("e")
   expect keys(strip) == "a1 b1 c1"
 }
 

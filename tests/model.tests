@@ -2,16 +2,18 @@
 
 import carousel { Slide }
 
-pub data Model { slides: List<Slide>, view: Int, loops: Bool }
+pub data Model { slides: List<Slide>, view: Int, may_loop: Bool }
 
 pub fn Model.start(self, index: Int) -> Int { @slides[..index].sum(slide => slide.width) }
 
 pub fn Model.length(self) -> Int { @start(@slides.size) }
 
+pub fn Model.loops(self) -> Bool { @may_loop and @length() > @view }
+
 pub fn Model.farthest(self) -> Int { max(@length() - @view, 0) }
 
 pub fn Model.within_ends(self, place: Int) -> Int {
-  if @loops { place } else { min(max(place, 0), @farthest()) }
+  if @loops() { place } else { min(max(place, 0), @farthest()) }
 }
 
 pub fn Model.index_of(self, id: Str) -> Size? { @slides.find_where(slide => slide.id == id) }
@@ -52,12 +54,12 @@ pub fn Model.dot_of(self, id: Str) -> Size {
 
 // Returns the dot of the page that rests at a place, if any does.
 pub fn Model.dot_at(self, place: Int) -> Size? {
-  @stops().find(if @loops { place.floor_mod(@length()) } else { place })
+  @stops().find(if @loops() { place.floor_mod(@length()) } else { place })
 }
 
 // Lists the stops of a place's lap and the two beside it, from left to right.
 fn Model.stops_near(self, place: Int) -> List<Int> {
-  if not @loops { return @stops() }
+  if not @loops() { return @stops() }
   lap = place.floor_div(@length())
   [lap - 1, lap, lap + 1].flat_map(near => @stops().map(stop => near * @length() + stop))
 }
@@ -87,7 +89,7 @@ pub fn Model.copies_at(self, place: Int) -> List<(Text, Int, Int)> {
   for lap in place / @length() - 1..=(place + @view) / @length() {
     for index, slide in @slides {
       x = lap * @length() + @start(index) - place
-      if (@loops or lap == 0) and -slide.width < x < @view { copies.push((slide.id, lap, x)) }
+      if (@loops() or lap == 0) and -slide.width < x < @view { copies.push((slide.id, lap, x)) }
     }
   }
 
@@ -105,7 +107,7 @@ pub fn Model.ids_around(self, dot: Int, reach: Int) -> Set<Text> {
   var ids = Set<Text>()
   for apart in 0..=reach {
     for page in [dot + apart, dot - apart] {
-      stop = stops.get(if @loops { page.floor_mod(stops.size) } else { page }) else continue
+      stop = stops.get(if @loops() { page.floor_mod(stops.size) } else { page }) else continue
       ids.add_all(@ids_at(stop))
     }
   }
@@ -118,7 +120,7 @@ pub fn Model.stops_between(self, from: Int, to: Int) -> Int {
   stops = @stops()
   var count = 0
   for place in min(from, to) + 1..max(from, to) {
-    if stops.has(if @loops { place.floor_mod(@length()) } else { place }) { count += 1 }
+    if stops.has(if @loops() { place.floor_mod(@length()) } else { place }) { count += 1 }
   }
 
   count

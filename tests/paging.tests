@@ -35,15 +35,6 @@ test "the previous arrow wraps around into the previous lap" {
   expect strip.dot() == 1 and strip.frame().slides.map(placed => placed.lap) == [-1, -1, 0]
 }
 
-test "a loop that fits in the view is repeated, and has nowhere to turn" {
-  var strip = looping([20, 25])
-  before = strip.frame()
-  expect picture(strip) == "a@0 b@20 a@45 b@65 a@90"
-  expect not before.has_next and not before.has_previous
-  strip.next()
-  expect strip.frame() == before
-}
-
 test "an empty carousel has nothing to show" {
   var strip = each(looping([]), bounded([]))
   strip.next()

@@ -13,6 +13,8 @@ pub type PlainCarousel {
   pub readonly current: Text?,
   // The lap of the current slide's copy.
   lap: Int = 0,
+  // What a frame calls lap 0, which is the only lap of a row with ends.
+  first_lap: Int = 0,
   // A glide has where it began and the time left. A drag has where it began and its distance.
   movement: Movement = :still,
   // Whether the current slide has been removed during this drag.
@@ -24,7 +26,7 @@ pub type PlainCarousel {
 }
 
 pub fn PlainCarousel.new(slides: [Slide], view: Int, options: Options) -> PlainCarousel {
-  row = Model { slides, view, loops: options.loops }
+  row = Model { slides, view, may_loop: options.loops }
   PlainCarousel { row, options, current: slides.first()?.id }
 }
 
@@ -157,10 +159,18 @@ fn PlainCarousel.change_row(edit self, slides: [Slide], view: Int) {
   }
 
   // The view moves along with the held copy, which keeps that still on screen.
-  shift = if before.held_copy(slides) is some((id, lap, _)) {
+  held = before.held_copy(slides)
+  var shift = if held is some((id, lap, _)) {
     @row.start_of(id, lap) - before.row.start_of(id, lap)
   } else {
     @anchor() - before.anchor()
+  }
+
+  if not @row.loops() {
+    held_lap = held.map(found => found.1) else @lap
+    @first_lap += held_lap
+    @lap = 0
+    shift -= held_lap * @row.length()
   }
 
   wanted = before.place() + shift
@@ -189,7 +199,7 @@ fn PlainCarousel.hand_over(edit self, old_row: Model) {
   var walk = List<Int>()
   for at in start..count { walk.push(at) }
   for step in 0..start {
-    walk.push(if @row.loops { count + step } else { start - 1 - step })
+    walk.push(if @row.loops() { count + step } else { start - 1 - step })
   }
 
   @waited = 0s
@@ -237,7 +247,8 @@ pub fn PlainCarousel.frame(self) -> Frame {
     slides: @row.copies_at(@place()).map(((id, lap, x)) => {
       index = @row.index_of(id) else panic("it's in the row")
       width = @row.slides[index].width
-      Placement { id, index, lap, x, width, is_fully_visible: 0 <= x <= @row.view - width }
+      is_fully_visible = 0 <= x <= @row.view - width
+      Placement { id, index, lap: @first_lap + lap, x, width, is_fully_visible }
     }),
     preload: @preload(),
     dot: @dot(),

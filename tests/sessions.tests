@@ -54,7 +54,13 @@ fn apply(edit strip: Carousel, step: Step) {
 }
 
 fn model_of(strip: Carousel) -> Model {
-  Model { slides: strip.slides, view: strip.view_width(), loops: strip.options.loops }
+  Model { slides: strip.slides, view: strip.view_width(), may_loop: strip.options.loops }
+}
+
+// A loop that fits the view stays in some lap, which the model calls 0.
+fn home_lap(strip: Carousel) -> Int {
+  if model_of(strip).loops() or not strip.options.loops { return 0 }
+  strip.frame().slides.first()?.lap else 0
 }
 
 // Works out where the view is from the first copy that's drawn.
@@ -62,7 +68,7 @@ fn place_of(strip: Carousel) -> Int {
   row = model_of(strip)
   drawn = strip.frame().slides
   first = drawn.first() else return 0
-  first.lap * row.length() + row.start(first.index) - first.x
+  (first.lap - home_lap(strip)) * row.length() + row.start(first.index) - first.x
 }
 
 fn destination_of(strip: Carousel) -> Int { place_of(strip) + strip.distance_left() }
@@ -76,9 +82,11 @@ fn expect_frame_matches_model(strip: Carousel) {
   row = model_of(strip)
   frame = strip.frame()
   place = place_of(strip)
-  expect frame.slides.map(placed => (placed.id, placed.lap, placed.x)) == row.copies_at(place)
+  home = home_lap(strip)
+  expect frame.slides.map(placed => (placed.id, placed.lap - home, placed.x))
+    == row.copies_at(place)
   expect frame.dot_count == row.stops().size and (frame.dot is none) == row.slides.is_empty()
-  expect row.loops or 0 <= place <= row.farthest()
+  expect row.loops() or 0 <= place <= row.farthest()
 
   dot = frame.dot else return
   expect destination_of(strip).floor_mod(row.length()) == row.stops()[dot]
