@@ -139,13 +139,13 @@ export fn Carousel.current(self) -> Text? { @slides.get(@current_index)?.id }
 export fn Carousel.dot(self) -> Size? {
   claim (result is none) == @slides.is_empty()
   claim if result is some(dot) {
-    @track.pages.get(dot) is some(page) and page.first <= @current_index < page.end
+    dot < @dot_count() and @track.page(dot).first <= @current_index < @track.page(dot).end
   }
 
   if @slides.is_empty() { none } else { @track.page_of(@current_index) }
 }
 
-export fn Carousel.dot_count(self) -> Size { @track.pages.size }
+export fn Carousel.dot_count(self) -> Size { @track.page_count() }
 
 // Returns what to draw now.
 export fn Carousel.frame(self) -> Frame {
@@ -258,10 +258,10 @@ fn Carousel.turn(edit self, direction: Direction) {
 
 // A new page's first slide becomes current. A route back to the same page keeps the current slide.
 fn Carousel.follow(edit self, route: Route) {
-  proved require route.page < @track.pages.size
+  proved require route.page < @track.page_count()
   proved require @track.loops or @track.is_stop(route.page, @position() + route.distance)
 
-  index = if @dot() == route.page { @current_index } else { @track.pages[route.page].first }
+  index = if @dot() == route.page { @current_index } else { @track.page(route.page).first }
   @move_to(index, route.distance)
 }
 
@@ -294,7 +294,7 @@ fn Carousel.position(self) -> Position {
 
 // Returns where the view will rest on the track.
 fn Carousel.stop(self) -> Position {
-  if @dot() is some(dot) { @track.pages[dot].stop } else { 0 }
+  if @dot() is some(dot) { @track.page(dot).stop } else { 0 }
 }
 
 // These two are `position` and `stop`, measured from the current slide.

@@ -199,7 +199,7 @@ fn Carousel.rearrange(
   // The held copy stays where it was, unless an end of the row pushes the view back.
   (wanted, skipped) = track.position_with(tile)
   position = track.confine(wanted)
-  distance = track.pages[track.page_of(current_index)].stop - position
+  distance = track.page(track.page_of(current_index)).stop - position
   if edit @motion is :dragging(drag) {
     // If an end has just pushed the view or let it go, the drag carries on from there, so that the
     // row doesn't stick or jump.

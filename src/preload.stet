@@ -11,7 +11,7 @@ pub fn slides_to_preload(
   current_page: Size,
   reach: Size,
 ) -> List<Size> {
-  proved require current_page < row.pages.size and row.confine(position) == position
+  proved require current_page < row.page_count() and row.confine(position) == position
   claim every slide in result { slide < row.slide_count() }
 
   var pages = pages_around(row, current_page, reach)
@@ -20,7 +20,7 @@ pub fn slides_to_preload(
 
   var covered = Set.of(row.tiles(position).map(tile => tile.slide)), slides = List<Size>()
   for page in pages {
-    for tile in row.tiles(row.pages[page].stop) {
+    for tile in row.tiles(row.page(page).stop) {
       if not covered.has(tile.slide) { slides.push(tile.slide) }
       covered.add(tile.slide)
     }
@@ -31,10 +31,10 @@ pub fn slides_to_preload(
 
 // Lists a page and its neighbors, alternately ahead and behind. On a loop some may be listed twice.
 fn pages_around(row: Track, center: Size, reach: Size) -> List<Size> {
-  proved require center < row.pages.size
-  claim every page in result { page < row.pages.size }
+  proved require center < row.page_count()
+  claim every page in result { page < row.page_count() }
 
-  count = row.pages.size
+  count = row.page_count()
   var pages: List<Size> = [center]
   for step in 1..=min(reach, count - 1) {
     for page in [center + step, center - step] {

@@ -12,7 +12,7 @@ spec fn measures(row: Track, slides: [Slide]) -> Bool {
 spec fn is_on_track(moving: Motion, row: Track, current: Size) -> Bool {
   if current >= row.slide_count() { return false }
   start = row.edges[current]
-  position = start + moving.offset(row.pages[row.page_of(current)].stop - start)
+  position = start + moving.offset(row.page(row.page_of(current)).stop - start)
   if row.loops { position.abs() < horizon + row.length() } else { 0 <= position <= row.farthest() }
 }
 
@@ -179,7 +179,7 @@ spec fn Carousel.has_turned(self, direction: Direction, before: Carousel) -> Boo
   }
 
   @dot() == dot
-    and @current_index == @track.pages[dot].first
+    and @current_index == @track.page(dot).first
     and not @is_dragged()
     and if before.motion is :resting { 0 < progress < @track.length() and @sets_off_from(before) }
 }

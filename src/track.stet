@@ -39,7 +39,7 @@ pub type Track {
   pub readonly view: Width,
   // A row that fits the view has ends, even if it was asked to loop.
   pub readonly loops: Bool,
-  pub readonly pages: List<Page>,
+  pages: List<Page>,
 }
   claim are_edges(@edges)
   claim if @loops { @edges[@edges.size - 1] > @view }
@@ -147,10 +147,18 @@ fn Track.slide_at(self, position: Position) -> Size {
   @edges.partition_point(edge => edge <= within_lap) - 1
 }
 
+pub fn Track.page_count(self) -> Size { @pages.size }
+
+pub fn Track.page(self, index: Size) -> Page {
+  proved require index < @page_count()
+
+  @pages[index]
+}
+
 // Returns the index of the page that has a slide.
 pub fn Track.page_of(self, slide: Size) -> Size {
   proved require slide < @slide_count()
-  claim result < @pages.size and @pages[result].first <= slide < @pages[result].end
+  claim result < @page_count() and @page(result).first <= slide < @page(result).end
   claim every index, page in @pages {
     if page.first <= slide < page.end { result == index }
   }
@@ -160,9 +168,9 @@ pub fn Track.page_of(self, slide: Size) -> Size {
 
 // Returns the page beside this one, or none if there's no other page that way.
 pub fn Track.neighbor(self, page: Size, direction: Direction) -> Size? {
-  proved require page < @pages.size
+  proved require page < @page_count()
 
-  last = @pages.size - 1
+  last = @page_count() - 1
   wraps = @loops and last > 0
   match direction {
     :forward => if page < last { page + 1 } else if wraps { 0 } else { none }
@@ -173,11 +181,11 @@ pub fn Track.neighbor(self, page: Size, direction: Direction) -> Size? {
 // Returns the shortest route from a position to a page. If both ways around a loop are equally
 // long, it goes forward.
 pub fn Track.route_to(self, page: Size, from: Position) -> Route {
-  proved require page < @pages.size and @confine(from) == from
+  proved require page < @page_count() and @confine(from) == from
   claim result.page == page and @is_stop(page, from + result.distance)
   claim if @loops { -@length() < 2 * result.distance <= @length() }
 
-  direct = @pages[page].stop - from
+  direct = @page(page).stop - from
   if not @loops { return Route { page, distance: direct } }
   ahead = direct.floor_mod(@length())
   behind = @length() - ahead
@@ -197,7 +205,7 @@ pub fn Track.route_to_nearest(self, from: Position) -> Route {
 
 // Returns the route that carries on to the page beside this route's, if there is one.
 pub fn Track.extend(self, route: Route, direction: Direction) -> Route? {
-  proved require route.page < @pages.size and route.distance.abs() <= 15 * max_length
+  proved require route.page < @page_count() and route.distance.abs() <= 15 * max_length
 
   page = try @neighbor(route.page, direction)
   across_seam = match direction {
@@ -205,7 +213,7 @@ pub fn Track.extend(self, route: Route, direction: Direction) -> Route? {
     :backward => if page > route.page { -@length() } else { 0 }
   }
 
-  step = @pages[page].stop - @pages[route.page].stop + across_seam
+  step = @page(page).stop - @page(route.page).stop + across_seam
   Route { page, distance: route.distance + step }
 }
 
@@ -275,11 +283,11 @@ pub fn Track.tiles(self, position: Position) -> List<Tile> {
 
 // Whether a position is a page's stop, in any lap.
 pub spec fn Track.is_stop(self, page: Int, position: Int) -> Bool {
-  0 <= page < @pages.size
+  0 <= page < @page_count()
     and if @loops {
-      position.floor_mod(@length()) == @pages[page].stop
+      position.floor_mod(@length()) == @page(page).stop
     } else {
-      position == @pages[page].stop
+      position == @page(page).stop
     }
 }
 
