@@ -12,6 +12,7 @@ part src/autoplay, src/dragging, src/editing, src/terms
 import ./src/input { are_valid, check_slides, checked_view }
 import ./src/motion { Drag, Motion, Offset, glide, time_closes_in }
 import ./src/preload { slides_to_preload }
+import ./src/sections { section_start }
 import ./src/track { Direction, Position, Route, Tile, Track, Width, horizon, max_length }
 
 pub type Slide = input.Slide
@@ -68,8 +69,10 @@ pub type Carousel {
   pub readonly slides: List<Slide>,
   pub readonly options: Options,
   track: Track,
-  // The current slide, or 0 if there are none. The current page is whichever one has this slide.
+  // The current slide, or 0 if there are none.
   current_index: Size = 0,
+  // Which of that slide's pages is the current one. Only a wide slide has more than one.
+  section: Size = 0,
   // The lap that the current slide is in. Positions on the track count from the start of this lap.
   lap: Int = 0,
   motion: Motion = :resting,
@@ -80,9 +83,13 @@ pub type Carousel {
   claim are_valid(@slides) and measures(@track, @slides)
   claim @track.loops == (@options.loops and @track.length() > @track.view)
   claim @current_index < max(@slides.size, 1)
-  claim if @slides.is_empty() { @motion is :resting }
+  claim if @slides.is_empty() {
+    @motion is :resting
+  } else {
+    @section < @track.sections_of(@current_index)
+  }
   claim if @motion is :gliding(moving) { moving.total == @options.glide_time }
-  claim if @motion is :gliding(_) { is_on_track(@motion, @track, @current_index) }
+  claim if @motion is :gliding(_) { is_on_track(@motion, @track, @current_index, @section) }
   // However edits move a drag, the pointer can still come back from past an end.
   claim if @motion is :dragging(drag) and not @track.loops {
     -max_length - 1 <= @track.edges[@current_index] + drag.from <= @track.farthest() + max_length
@@ -135,14 +142,14 @@ export fn Carousel.view_width(self) -> Int { @track.view }
 // Returns the current slide's id, or none if there are no slides.
 export fn Carousel.current(self) -> Text? { @slides.get(@current_index)?.id }
 
-// Returns the dot of the page that has the current slide, or none if there are no slides.
+// Returns the current page's dot, or none if there are no slides.
 export fn Carousel.dot(self) -> Size? {
   claim (result is none) == @slides.is_empty()
   claim if result is some(dot) {
-    dot < @dot_count() and @track.page(dot).first <= @current_index < @track.page(dot).end
+    dot < @dot_count() and @track.page(dot).has(@current_index, @section)
   }
 
-  if @slides.is_empty() { none } else { @track.page_of(@current_index) }
+  if @slides.is_empty() { none } else { @track.page_of(@current_index, @section) }
 }
 
 export fn Carousel.dot_count(self) -> Size { @track.page_count() }
@@ -159,6 +166,7 @@ export fn Carousel.frame(self) -> Frame {
   claim if @fits() { @is_shown_once_by(result.slides) }
   claim result.slides.size <= @slides.size + 1
   claim if result.is_resting { @has_page_shown_by(result.slides) }
+  claim if result.is_resting { @has_section_shown_by(result.slides) }
 
   Frame {
     slides: @placements(),
@@ -229,7 +237,8 @@ export fn Carousel.go_to_dot(edit self, dot: Int) fails Problem {
   @follow(@track.route_to(dot, @position()))
 }
 
-// Makes a slide current and goes to its page, by the shorter way around if the row loops.
+// Makes a slide current and goes to its page, by the shorter way around if the row loops. If it has
+// several, that's the first, unless the slide is already current.
 export fn Carousel.go_to_slide(edit self, id: Str) fails Problem {
   claim succeeds == (old @slides).any(slide => slide.id == id)
   claim if succeeds {
@@ -238,8 +247,13 @@ export fn Carousel.go_to_slide(edit self, id: Str) fails Problem {
     identical(self, old self)
   }
 
+  claim if succeeds {
+    @section == if old @current() == id { old @section } else { 0 }
+  }
+
   index = @index_of(id)
-  @move_to(index, @track.route_to(@track.page_of(index), @position()).distance)
+  section = if index == @current_index { @section } else { 0 }
+  @move_to(index, section, @track.route_to(@track.page_of(index, section), @position()).distance)
 }
 
 fn Carousel.index_of(self, id: Str) -> Size fails Problem {
@@ -261,15 +275,17 @@ fn Carousel.follow(edit self, route: Route) {
   proved require route.page < @track.page_count()
   proved require @track.loops or @track.is_stop(route.page, @position() + route.distance)
 
-  index = if @dot() == route.page { @current_index } else { @track.page(route.page).first }
-  @move_to(index, route.distance)
+  page = @track.page(route.page)
+  index = if @dot() == route.page { @current_index } else { page.first }
+  @move_to(index, page.section, route.distance)
 }
 
-// Makes a slide current, and starts to glide to its page's stop, which is this distance away.
-fn Carousel.move_to(edit self, index: Size, distance: Position) {
-  proved require index < @slides.size
-  proved require @track.loops or @track.is_stop(@track.page_of(index), @position() + distance)
-  claim if @track.is_stop(@track.page_of(index), old @position() + distance)
+// Makes a slide current, and starts to glide to a section's stop, which is this distance away.
+fn Carousel.move_to(edit self, index: Size, section: Size, distance: Position) {
+  proved require index < @slides.size and section < @track.sections_of(index)
+  proved require @track.loops
+    or @track.is_stop(@track.page_of(index, section), @position() + distance)
+  claim if @track.is_stop(@track.page_of(index, section), old @position() + distance)
       and distance.abs() < @track.length() {
     @destination() == (old self).place() + distance
       and @place() == if @options.glide_time > 0s { (old self).place() } else { @destination() }
@@ -280,6 +296,7 @@ fn Carousel.move_to(edit self, index: Size, distance: Position) {
   travel = distance % @track.length()
   @lap = add_laps(@lap, (@position() + travel).floor_div(@track.length()))
   @current_index = index
+  @section = section
   @waited = 0s
   @motion = glide(travel, @options.glide_time)
 }

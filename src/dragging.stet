@@ -38,7 +38,7 @@ export fn Carousel.cancel_drag(edit self) {
   claim @motion is not :dragging(_) and @current() == old @current()
   claim if not (old self).is_dragged() { identical(self, old self) }
 
-  if @motion is :dragging(_) { @move_to(@current_index, @distance_left()) }
+  if @motion is :dragging(_) { @move_to(@current_index, @section, @distance_left()) }
 }
 
 // A swipe ends at the nearest stop. But it should get somewhere, so it goes one further if that's

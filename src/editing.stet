@@ -10,6 +10,7 @@ export fn Carousel.set_slides(edit self, take slides: List<Slide>) fails Problem
   claim if succeeds { @slides == old slides } else { identical(self, old self) }
   claim if (old slides).any(slide => slide.id == old @current()) { @keeps_current(old self) }
   claim if succeeds { @follows_heir(old self) }
+  claim if @current() != old @current() { @is_on_section(0) }
   claim @holds_picture(old self, (old self).placements())
   claim @keeps_something_seen(old self, (old self).placements())
 
@@ -19,12 +20,7 @@ export fn Carousel.set_slides(edit self, take slides: List<Slide>) fails Problem
   (index, crosses_seam) = @current_among(slides, indexes, track.loops)
   lap = if crosses_seam { add_laps(@lap, 1) } else { @lap }
   held = @copy_to_hold(@placements().filter(placed => indexes.has(placed.id)))
-  old_current = @current()
   @rearrange(slides, track, index, lap, held)
-  if @current() != old_current {
-    @waited = 0s
-    if edit @motion is :dragging(drag) { drag.has_lost_current = true }
-  }
 }
 
 // Adds a slide at an index, which may be the number of slides to put it last.
@@ -54,6 +50,7 @@ export fn Carousel.remove(edit self, id: Str) fails Problem {
 
   claim if old @current() != id { @keeps_current(old self) }
   claim if succeeds { @follows_heir(old self) }
+  claim if @current() != old @current() { @is_on_section(0) }
   claim @holds_picture(old self, (old self).placements())
   claim @keeps_something_seen(old self, (old self).placements())
 
@@ -173,7 +170,13 @@ fn Carousel.rearrange(
   }
 
   claim @slides == old slides and identical(@track, old track) and @current_index == current_index
-  claim @options == old @options and @viewer == old @viewer and @waited == old @waited
+  claim @options == old @options and @viewer == old @viewer
+  claim if @current() == old @current() {
+    @is_on_section(old @section) and @waited == old @waited
+  } else {
+    @is_on_section(0) and @waited == 0s
+  }
+
   claim @slack() == 0 or @slack() == (old self).slack()
   claim @is_in_lap(lap, old self)
   claim if @slides.size > 0 { @is_dragged() == (old self).is_dragged() }
@@ -184,6 +187,8 @@ fn Carousel.rearrange(
 
   old_distance = @distance_left()
   old_slack = @slack()
+  has_lost_current = slides.get(current_index)?.id != @current()
+  if has_lost_current { @waited = 0s }
   if slides.is_empty() {
     self = Carousel { ..self, slides, track, current_index, lap, motion: :resting }
     return
@@ -199,12 +204,14 @@ fn Carousel.rearrange(
   // The held copy stays where it was, unless an end of the row pushes the view back.
   (wanted, skipped) = track.position_with(tile)
   position = track.confine(wanted)
-  distance = track.page(track.page_of(current_index)).stop - position
+  section = if has_lost_current { 0 } else { min(@section, track.sections_of(current_index) - 1) }
+  distance = track.page(track.page_of(current_index, section)).stop - position
   if edit @motion is :dragging(drag) {
     // If an end has just pushed the view or let it go, the drag carries on from there, so that the
     // row doesn't stick or jump.
     slack = if track.confine(wanted + old_slack) == wanted { old_slack } else { 0 }
     drag.from = position + slack - track.edges[current_index] + drag.distance
+    if has_lost_current { drag.has_lost_current = true }
   } else if distance != old_distance {
     @motion = glide(distance, @options.glide_time)
   }
@@ -212,5 +219,6 @@ fn Carousel.rearrange(
   @slides = slides
   @track = track
   @current_index = current_index
+  @section = section
   @lap = add_laps(lap, skipped)
 }

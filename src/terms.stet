@@ -9,10 +9,10 @@ spec fn measures(row: Track, slides: [Slide]) -> Bool {
 }
 
 // Whether a motion has the view within the row's ends, and at most a lap beyond the horizon.
-spec fn is_on_track(moving: Motion, row: Track, current: Size) -> Bool {
-  if current >= row.slide_count() { return false }
+spec fn is_on_track(moving: Motion, row: Track, current: Size, section: Size) -> Bool {
+  if current >= row.slide_count() or section >= row.sections_of(current) { return false }
   start = row.edges[current]
-  position = start + moving.offset(row.page(row.page_of(current)).stop - start)
+  position = start + moving.offset(row.page(row.page_of(current, section)).stop - start)
   if row.loops { position.abs() < horizon + row.length() } else { 0 <= position <= row.farthest() }
 }
 
@@ -114,9 +114,17 @@ spec fn Carousel.is_in_lap(self, lap: Int, before: Carousel) -> Bool {
   @lap == lap or @may_have_skipped_laps(before) or @may_have_joined_laps(before)
 }
 
-// Whether an edit has kept the current slide, along with its key and its wait.
+// Whether the current slide is on this one of its pages, or on its last if it has no such page.
+spec fn Carousel.is_on_section(self, section: Int) -> Bool {
+  @slides.is_empty() or @section == min(section, @track.sections_of(@current_index) - 1)
+}
+
+// Whether an edit has kept the current slide, along with its page, its key and its wait.
 spec fn Carousel.keeps_current(self, before: Carousel) -> Bool {
-  @current() == before.current() and @is_in_lap(before.lap, before) and @waited == before.waited
+  @current() == before.current()
+    and @is_on_section(before.section)
+    and @is_in_lap(before.lap, before)
+    and @waited == before.waited
 }
 
 // Whether an edit has made the right one of the old slides current, in the right lap, if any is
@@ -245,10 +253,18 @@ spec fn Carousel.is_shown_once_by(self, drawn: [Placement]) -> Bool {
 // Whether placements show in full each slide of the current page that fits the view.
 spec fn Carousel.has_page_shown_by(self, drawn: [Placement]) -> Bool {
   every index, slide in @slides {
-    if @dot() == @track.page_of(index) and slide.width <= @view_width() {
+    if @dot() == @track.page_of(index, 0) and slide.width <= @view_width() {
       drawn.any(placed => placed.index == index and placed.is_fully_visible)
     }
   }
+}
+
+// Whether placements show the current section, if the current slide has several.
+spec fn Carousel.has_section_shown_by(self, drawn: [Placement]) -> Bool {
+  slide = @slides.get(@current_index) else return true
+  start = section_start(slide.width, @track.view, @section)
+  @track.sections_of(@current_index) == 1
+    or (drawn.first() is some(placed) and placed.index == @current_index and placed.x == -start)
 }
 
 pub spec fn Carousel.has_layout_of(self, other: Carousel) -> Bool {
@@ -257,6 +273,6 @@ pub spec fn Carousel.has_layout_of(self, other: Carousel) -> Bool {
 
 // How many presses of the next arrow would reach a slide's page, if the row looped.
 pub spec fn Carousel.presses_to(self, index: Size) -> Int {
-  ahead = @track.page_of(index) - (@dot() else 0)
+  ahead = @track.page_of(index, 0) - (@dot() else 0)
   if ahead >= 0 { ahead } else { ahead + @dot_count() }
 }

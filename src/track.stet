@@ -3,6 +3,8 @@
 // A position is a distance from the first slide's left edge. The view's position is that of its own
 // left edge.
 
+import ./sections { section_at, section_count, section_start, sections_adjoin }
+
 // The widest row or view, which is the most that a 32-bit screen coordinate holds.
 pub const max_length = 2_147_483_647
 
@@ -18,11 +20,22 @@ pub const horizon = 8 * max_length
 
 pub type Direction = forward | backward
 
-// A run of slides that are shown together.
-pub data Page {
-  // The page has the slides from index `first` up to, but not including, `end`.
+// A run of slides that fit the view together, or one that's too wide for it. A group has a page for
+// each section of its first slide.
+data Group {
+  // The group has the slides from index `first` up to, but not including, `end`.
   first: Size,
   end: Size,
+  // Where its first page rests.
+  stop: Length,
+}
+
+pub data Page {
+  // The slides of its group.
+  first: Size,
+  end: Size,
+  // Which section of a wide slide it shows, and otherwise 0.
+  section: Size,
   // How far along the row the view's left edge rests while it shows this page.
   stop: Length,
 }
@@ -39,14 +52,18 @@ pub type Track {
   pub readonly view: Width,
   // A row that fits the view has ends, even if it was asked to loop.
   pub readonly loops: Bool,
-  pages: List<Page>,
+  groups: List<Group>,
+  // Group i has the pages from first_pages[i] up to first_pages[i + 1]. One slide can have billions
+  // of pages, so they're worked out when they're needed.
+  first_pages: List<Length>,
 }
   claim are_edges(@edges)
   claim if @loops { @edges[@edges.size - 1] > @view }
-  claim divides(@pages, @edges.size - 1)
-  claim every page in @pages { shows_in_full(page, @edges, @view) }
-  claim every page in @pages { is_full(page, @edges, @view) }
-  claim every page in @pages { rests_at_its_start(page, @edges, @view, @loops) }
+  claim divides(@groups, @edges.size - 1)
+  claim every group in @groups { shows_in_full(group, @edges, @view) }
+  claim every group in @groups { is_full(group, @edges, @view) }
+  claim every group in @groups { rests_at_its_start(group, @edges, @view, @loops) }
+  claim numbers_pages(@first_pages, @groups, @edges, @view)
 
 pub fn Track.new(widths: [Int], view: Width, may_loop: Bool) -> Track {
   proved require (every width in widths { width >= 1 }) and widths.sum() <= max_length
@@ -56,8 +73,8 @@ pub fn Track.new(widths: [Int], view: Width, may_loop: Bool) -> Track {
 
   edges = edges_of(widths)
   loops = may_loop and edges[widths.size] > view
-  pages = paginate(edges, view, loops)
-  Track { edges, view, loops, pages }
+  groups = group_slides(edges, view, loops)
+  Track { edges, view, loops, first_pages: number_pages(groups, edges, view), groups }
 }
 
 fn edges_of(widths: [Int]) -> List<Length> {
@@ -76,29 +93,45 @@ fn edges_of(widths: [Int]) -> List<Length> {
   edges
 }
 
-// Gives each page as many whole slides as fit in the view, and at least one.
-fn paginate(edges: [Length], view: Width, loops: Bool) -> List<Page> {
+// Gives each group as many whole slides as fit in the view, and at least one.
+fn group_slides(edges: [Length], view: Width, loops: Bool) -> List<Group> {
   proved require are_edges(edges)
   claim divides(result, edges.size - 1)
-  claim every page in result { shows_in_full(page, edges, view) }
-  claim every page in result { is_full(page, edges, view) }
-  claim every page in result { rests_at_its_start(page, edges, view, loops) }
+  claim every group in result { shows_in_full(group, edges, view) }
+  claim every group in result { is_full(group, edges, view) }
+  claim every group in result { rests_at_its_start(group, edges, view, loops) }
 
   count = edges.size - 1
-  var pages = List<Page>(), first = 0
+  var groups = List<Group>(), first = 0
   while first < count {
     decreases count - first
 
     var end = first + 1
     while end < count and edges[end + 1] - edges[first] <= view { end += 1 }
 
-    // A row with ends stops early on its last page, so that no blank follows the last slide.
+    // A row with ends stops early on its last group, so that no blank follows the last slide.
     stop = if loops { edges[first] } else { min(edges[first], max(edges[count] - view, 0)) }
-    pages.push(Page { first, end, stop })
+    groups.push(Group { first, end, stop })
     first = end
   }
 
-  pages
+  groups
+}
+
+fn number_pages(groups: [Group], edges: [Length], view: Width) -> List<Length> {
+  proved require are_edges(edges) and divides(groups, edges.size - 1)
+  claim numbers_pages(result, groups, edges, view)
+
+  var first_pages: List<Length> = [0]
+  for index, group in groups {
+    invariant numbers_pages(first_pages, groups[..index], edges, view)
+    invariant if index < groups.size { first_pages[index] <= edges[groups[index].first] }
+
+    width = edges[group.first + 1] - edges[group.first]
+    first_pages.push(first_pages[index] + section_count(width, view))
+  }
+
+  first_pages
 }
 
 pub fn Track.slide_count(self) -> Size { @edges.size - 1 }
@@ -147,23 +180,51 @@ fn Track.slide_at(self, position: Position) -> Size {
   @edges.partition_point(edge => edge <= within_lap) - 1
 }
 
-pub fn Track.page_count(self) -> Size { @pages.size }
+pub fn Track.sections_of(self, slide: Size) -> Width {
+  proved require slide < @slide_count()
+
+  section_count(@width_of(slide), @view)
+}
+
+pub fn Track.page_count(self) -> Size { @first_pages[@groups.size] }
 
 pub fn Track.page(self, index: Size) -> Page {
   proved require index < @page_count()
+  claim result.first < result.end <= @slide_count() and result.section < @sections_of(result.first)
+  claim result.stop < @length() and @confine(result.stop) == result.stop
+  claim result.stop
+    == @confine(@edges[result.first])
+      + section_start(@width_of(result.first), @view, result.section)
 
-  @pages[index]
+  at = @group_with_page(index)
+  Group { first, end, stop } = @groups[at]
+  section = index - @first_pages[at]
+  Page { first, end, section, stop: stop + section_start(@width_of(first), @view, section) }
 }
 
-// Returns the index of the page that has a slide.
-pub fn Track.page_of(self, slide: Size) -> Size {
-  proved require slide < @slide_count()
-  claim result < @page_count() and @page(result).first <= slide < @page(result).end
-  claim every index, page in @pages {
-    if page.first <= slide < page.end { result == index }
+// Returns the index of the page that has a section of a slide.
+pub fn Track.page_of(self, slide: Size, section: Size) -> Size {
+  proved require slide < @slide_count() and section < @sections_of(slide)
+  claim result < @page_count() and @page(result).has(slide, section)
+  claim every index in 0..@page_count() {
+    if @page(index).has(slide, section) { result == index }
   }
 
-  @pages.partition_point(page => page.end <= slide)
+  @first_pages[@group_with_slide(slide)] + section
+}
+
+fn Track.group_with_slide(self, slide: Size) -> Size {
+  proved require slide < @slide_count()
+  claim result < @groups.size and @groups[result].first <= slide < @groups[result].end
+
+  @groups.partition_point(group => group.end <= slide)
+}
+
+fn Track.group_with_page(self, page: Size) -> Size {
+  proved require page < @page_count()
+  claim result < @groups.size and @first_pages[result] <= page < @first_pages[result + 1]
+
+  @first_pages.partition_point(first => first <= page) - 1
 }
 
 // Returns the page beside this one, or none if there's no other page that way.
@@ -197,7 +258,9 @@ pub fn Track.route_to_nearest(self, from: Position) -> Route {
   proved require @slide_count() > 0 and @confine(from) == from
   claim @is_stop(result.page, from + result.distance)
 
-  behind = @route_to(@page_of(@slide_at(from)), from)
+  slide = @slide_at(from)
+  section = section_at(@width_of(slide), @view, from.floor_mod(@length()) - @edges[slide])
+  behind = @route_to(@page_of(slide, section), from)
   next_page = @neighbor(behind.page, :forward) else return behind
   ahead = @route_to(next_page, from)
   if ahead.distance.abs() <= behind.distance.abs() { ahead } else { behind }
@@ -206,8 +269,13 @@ pub fn Track.route_to_nearest(self, from: Position) -> Route {
 // Returns the route that carries on to the page beside this route's, if there is one.
 pub fn Track.extend(self, route: Route, direction: Direction) -> Route? {
   proved require route.page < @page_count() and route.distance.abs() <= 15 * max_length
+  claim if result is some(found) {
+    step = found.distance - route.distance
+    0 < (if direction is :forward { step } else { -step }) < @length()
+  }
 
   page = try @neighbor(route.page, direction)
+  proof stops_ascend(self, min(page, route.page), max(page, route.page))
   across_seam = match direction {
     :forward => if page < route.page { @length() } else { 0 }
     :backward => if page > route.page { -@length() } else { 0 }
@@ -281,6 +349,20 @@ pub fn Track.tiles(self, position: Position) -> List<Tile> {
   }
 }
 
+proof fn stops_ascend(row: Track, earlier: Size, later: Size) {
+  require earlier < later < row.page_count() and (earlier == 0 or earlier == later - 1)
+  claim row.page(earlier).stop < row.page(later).stop
+
+  page = row.page(later)
+  if page.section > 0 {
+    sections_adjoin(row.width_of(page.first), row.view, page.section - 1)
+  }
+}
+
+pub spec fn Page.has(self, slide: Int, section: Int) -> Bool {
+  @first <= slide < @end and @section == section
+}
+
 // Whether a position is a page's stop, in any lap.
 pub spec fn Track.is_stop(self, page: Int, position: Int) -> Bool {
   0 <= page < @page_count()
@@ -314,35 +396,52 @@ spec fn are_edges(edges: [Length]) -> Bool {
   }
 }
 
-// Whether each of `count` slides is on exactly one page, in order.
-spec fn divides(pages: [Page], count: Int) -> Bool {
-  if pages.size == 0 { return count == 0 }
-  pages[0].first == 0
-    and pages[pages.size - 1].end == count
-    and (every page in pages { page.first < page.end <= count })
-    and (every index in 1..pages.size { pages[index - 1].end == pages[index].first })
-    and every later in 0..pages.size {
-      every earlier in 0..later { pages[earlier].end <= pages[later].first }
+// Whether each of `count` slides is in exactly one group, in order.
+spec fn divides(groups: [Group], count: Int) -> Bool {
+  if groups.size == 0 { return count == 0 }
+  groups[0].first == 0
+    and groups[groups.size - 1].end == count
+    and (every group in groups { group.first < group.end <= count })
+    and (every index in 1..groups.size { groups[index - 1].end == groups[index].first })
+    and every later in 0..groups.size {
+      every earlier in 0..later { groups[earlier].end <= groups[later].first }
     }
 }
 
-// Whether a page's slides are all in view at its stop, unless it's one slide that's too wide.
-spec fn shows_in_full(page: Page, edges: [Length], view: Int) -> Bool {
-  page.first < page.end < edges.size
-    and page.stop <= edges[page.first]
-    and (edges[page.end] <= page.stop + view
-      or (page.end == page.first + 1 and page.stop == edges[page.first]))
+// Whether each group has a page for each section of its first slide.
+spec fn numbers_pages(
+  first_pages: [Length],
+  groups: [Group],
+  edges: [Length],
+  view: Width,
+) -> Bool {
+  are_edges(edges)
+    and are_edges(first_pages)
+    and first_pages.size == groups.size + 1
+    and every index, group in groups {
+      group.first + 1 < edges.size
+        and first_pages[index + 1] - first_pages[index]
+          == section_count(edges[group.first + 1] - edges[group.first], view)
+    }
 }
 
-// Whether the slide after a page, if there is one, wouldn't fit on it.
-spec fn is_full(page: Page, edges: [Length], view: Int) -> Bool {
-  page.first < page.end < edges.size
-    and (page.end == edges.size - 1 or edges[page.end + 1] - edges[page.first] > view)
+// Whether a group's slides are all in view at its stop, unless it's one slide that's too wide.
+spec fn shows_in_full(group: Group, edges: [Length], view: Int) -> Bool {
+  group.first < group.end < edges.size
+    and group.stop <= edges[group.first]
+    and (edges[group.end] <= group.stop + view
+      or (group.end == group.first + 1 and group.stop == edges[group.first]))
 }
 
-// Whether a page rests with its first slide at the view's left edge, or as near as the ends allow.
-spec fn rests_at_its_start(page: Page, edges: [Length], view: Int, loops: Bool) -> Bool {
-  start = edges.get(page.first) else return false
+// Whether the slide after a group, if there is one, wouldn't fit in it.
+spec fn is_full(group: Group, edges: [Length], view: Int) -> Bool {
+  group.first < group.end < edges.size
+    and (group.end == edges.size - 1 or edges[group.end + 1] - edges[group.first] > view)
+}
+
+// Whether a group rests with its first slide at the view's left edge, or as near as the ends allow.
+spec fn rests_at_its_start(group: Group, edges: [Length], view: Int, loops: Bool) -> Bool {
+  start = edges.get(group.first) else return false
   farthest = max(edges[edges.size - 1] - view, 0)
-  page.stop == if loops or start <= farthest { start } else { farthest }
+  group.stop == if loops or start <= farthest { start } else { farthest }
 }

@@ -1,10 +1,14 @@
-fn stops(track: Track) -> List<Int> { track.pages.map(page => Int(page.stop)) }
+fn pages(track: Track) -> List<Page> {
+  List.filled_by(track.page_count(), index => track.page(index))
+}
+
+fn stops(track: Track) -> List<Int> { pages(track).map(page => Int(page.stop)) }
 
 test "a page takes as many whole slides as fit" {
-  expect Track([40, 60, 30, 80, 10], 100, true).pages == [
-    Page { first: 0, end: 2, stop: 0 },
-    Page { first: 2, end: 3, stop: 100 },
-    Page { first: 3, end: 5, stop: 130 },
+  expect pages(Track([40, 60, 30, 80, 10], 100, true)) == [
+    Page { first: 0, end: 2, section: 0, stop: 0 },
+    Page { first: 2, end: 3, section: 0, stop: 100 },
+    Page { first: 3, end: 5, section: 0, stop: 130 },
   ]
 }
 
@@ -13,18 +17,19 @@ test "a row with ends stops flush with its last slide" {
   expect stops(Track([100, 1], 100, false)) == [0, 1]
 }
 
-test "a slide that's wider than the view has a page to itself" (loops: Bool) {
-  expect stops(Track([10, 250, 10, 250], 100, loops)) == [0, 10, 260, 270]
+test "a slide that's wider than the view has its pages to itself" (loops: Bool) {
+  expect stops(Track([10, 250, 10, 250], 100, loops)) == [0, 10, 85, 160, 260, 270, 345, 420]
+  expect stops(Track([10, 110, 10, 110], 100, loops)) == [0, 10, 120, 130]
 }
 
 test "a short row has one page, and an empty one has none" (loops: Bool) {
   expect stops(Track([20, 30], 100, loops)) == [0]
-  expect Track([], 100, loops).pages.is_empty()
+  expect Track([], 100, loops).page_count() == 0
 }
 
 test "each slide is found on its page" {
   track = Track([40, 60, 30, 80, 10], 100, true)
-  expect [0, 1, 2, 3, 4].map(slide => track.page_of(slide)) == [0, 0, 1, 2, 2]
+  expect [0, 1, 2, 3, 4].map(slide => track.page_of(slide, 0)) == [0, 0, 1, 2, 2]
 }
 
 type Small = Int where 1 <= it <= 12

@@ -37,7 +37,7 @@ test "a row with ends can't be dragged past them" {
   strip.drag(-2_147_483_648)
   expect picture(strip) == "b@-150"
   strip.release()
-  expect picture(strip) == "b@0"
+  expect picture(strip) == "b@-150" and strip.dot() == 3
 }
 
 test "a swipe reaches a last page that's closer than a swipe is long" {

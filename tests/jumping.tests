@@ -7,9 +7,9 @@ test "the last dot is one step back on a loop, and the whole way forward otherwi
 }
 
 test "the shorter way is measured in distance, and not in dots" {
-  var strip = gliding([900, 100, 100, 100])
-  strip.go_to_dot(1)
-  expect strip.distance_left() == -300
+  var strip = gliding([100, 100, 100, 1, 100, 1, 100])
+  strip.go_to_dot(3)
+  expect strip.dot_count() == 7 and strip.distance_left() == -202
 }
 
 test "a tie goes forward" {

@@ -2,6 +2,7 @@
 
 import carousel { Slide }
 
+pub data Page { ids: List<Text>, stop: Int }
 pub data Model { slides: List<Slide>, view: Int, may_loop: Bool }
 
 pub fn Model.start(self, index: Int) -> Int { @slides[..index].sum(slide => slide.width) }
@@ -23,33 +24,36 @@ pub fn Model.start_of(self, id: Str, lap: Int) -> Int {
   lap * @length() + @start(@index_of(id) else panic("it's in the row"))
 }
 
-pub fn Model.pages(self) -> List<List<Slide>> {
-  var pages = List<List<Slide>>(), room = 0
+// A wide slide is on several pages in a row.
+pub fn Model.pages(self) -> List<Page> {
+  var pages = List<Page>(), start = 0, room = 0
   for slide in @slides {
-    if slide.width > room {
-      pages.push([])
-      room = @view
+    if 10 * slide.width > 11 * @view {
+      count = (slide.width + @view - 1) / @view
+      for k in 0..count {
+        pages.push(Page { ids: [slide.id], stop: start + k * (slide.width - @view) / (count - 1) })
+      }
+
+      room = 0
+    } else if slide.width > room {
+      pages.push(Page { ids: [slide.id], stop: @within_ends(start) })
+      room = @view - slide.width
+    } else {
+      pages[pages.size - 1].ids.push(slide.id)
+      room -= slide.width
     }
 
-    pages[pages.size - 1].push(slide)
-    room -= slide.width
+    start += slide.width
   }
 
   pages
 }
 
-pub fn Model.stops(self) -> List<Int> {
-  var stops = List<Int>(), start = 0
-  for page in @pages() {
-    stops.push(@within_ends(start))
-    start += page.sum(slide => slide.width)
-  }
+pub fn Model.stops(self) -> List<Int> { @pages().map(page => page.stop) }
 
-  stops
-}
-
+// Returns the dot of a slide's first page.
 pub fn Model.dot_of(self, id: Str) -> Size {
-  @pages().find_where(page => page.any(slide => slide.id == id)) else panic("it's in the row")
+  @pages().find_where(page => page.ids.has(id)) else panic("it's in the row")
 }
 
 // Returns the dot of the page that rests at a place, if any does.

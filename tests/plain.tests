@@ -11,6 +11,8 @@ pub type PlainCarousel {
   pub readonly row: Model,
   pub readonly options: Options,
   pub readonly current: Text?,
+  // How many pages the current one is past that slide's first.
+  pages_in: Int = 0,
   // The lap of the current slide's copy.
   lap: Int = 0,
   // What a frame calls lap 0, which is the only lap of a row with ends.
@@ -39,7 +41,8 @@ pub fn PlainCarousel.perform(edit self, call: Call) -> Problem? {
     :previous => @turn(-1)
     :go_to_dot(dot) => @go_to_stop(@row.nearest_stop_of(dot, @place()))
     :go_to_slide(id) => {
-      @go_to_stop(@row.nearest_stop_of(@row.dot_of(id), @place()))
+      dot = @row.dot_of(id) + if @current == id { @pages_in } else { 0 }
+      @go_to_stop(@row.nearest_stop_of(dot, @place()))
       @current = id
     }
     :tick(elapsed) => @tick(elapsed)
@@ -85,7 +88,7 @@ fn fault_in(slides: [Slide]) -> Problem? {
   if slides.sum(slide => slide.width) > widest { :row_too_long } else { none }
 }
 
-fn PlainCarousel.dot(self) -> Size? { @current.map(id => @row.dot_of(id)) }
+fn PlainCarousel.dot(self) -> Size? { @current.map(id => @row.dot_of(id) + @pages_in) }
 
 pub fn PlainCarousel.destination(self) -> Int {
   dot = @dot() else return 0
@@ -120,7 +123,12 @@ fn PlainCarousel.go_to_stop(edit self, stop: Int) {
   var to = stop
   while (to - from).abs() >= @row.length() { to -= (to - from).sign() * @row.length() }
   dot = @row.dot_at(to) else panic("it's a stop")
-  if @dot() != dot { @current = @row.pages()[dot][0].id }
+  if @dot() != dot {
+    id = @row.pages()[dot].ids[0]
+    @pages_in = dot - @row.dot_of(id)
+    @current = id
+  }
+
   @lap = to.floor_div(@row.length())
   @waited = 0s
   @glide_from(from)
@@ -157,6 +165,8 @@ fn PlainCarousel.change_row(edit self, slides: [Slide], view: Int) {
     @movement = :still
     return
   }
+
+  @pages_in = min(@pages_in, @row.pages().count(page => page.ids.any(id => id == @current)) - 1)
 
   // The view moves along with the held copy, which keeps that still on screen.
   held = before.held_copy(slides)
@@ -204,6 +214,7 @@ fn PlainCarousel.hand_over(edit self, old_row: Model) {
 
   @waited = 0s
   @has_lost_current = true
+  @pages_in = 0
   @current = @row.slides.first()?.id
   if walk.first_where(at => @row.index_of(old_row.slides[at % count].id) is not none) is some(at) {
     @current = old_row.slides[at % count].id
