@@ -1,6 +1,6 @@
 // Choosing the slides to load before they come into view.
 
-import ./track { Position, Track }
+import ./track { Page, Position, Track }
 
 // Returns the slides that aren't in view at a position, but would be on the current page or within
 // `reach` pages of it, nearest page first. A drag or a long glide takes the view away from that
@@ -20,7 +20,7 @@ pub fn slides_to_preload(
 
   var covered = Set.of(row.tiles(position).map(tile => tile.slide)), slides = List<Size>()
   for page in pages {
-    for tile in row.tiles(row.page(page).stop) {
+    for tile in row.tiles(page.stop) {
       if not covered.has(tile.slide) { slides.push(tile.slide) }
       covered.add(tile.slide)
     }
@@ -30,16 +30,32 @@ pub fn slides_to_preload(
 }
 
 // Lists a page and its neighbors, alternately ahead and behind. On a loop some may be listed twice.
-fn pages_around(row: Track, center: Size, reach: Size) -> List<Size> {
+// A wide slide's pages show nothing but that slide, and it can have billions, so most are left out.
+fn pages_around(row: Track, center: Size, reach: Size) -> List<Page> {
   proved require center < row.page_count()
-  claim every page in result { page < row.page_count() }
+  claim every page in result { row.confine(page.stop) == page.stop }
 
   count = row.page_count()
-  var pages: List<Size> = [center]
-  for step in 1..=min(reach, count - 1) {
-    for page in [center + step, center - step] {
-      if row.loops or 0 <= page < count { pages.push(page.floor_mod(count)) }
+  var pages: List<Page> = [row.page(center)], step = 1
+  while step <= min(reach, count - 1) {
+    decreases count - step
+
+    // How many steps it takes for one side or the other to reach different slides.
+    var stride = count
+    for index in [center + step, center - step] {
+      if not (row.loops or 0 <= index < count) { continue }
+      page = row.page(index.floor_mod(count))
+      pages.push(page)
+      to_leave = if index > center {
+        row.sections_of(page.first) - page.section
+      } else {
+        page.section + 1
+      }
+
+      stride = min(stride, to_leave)
     }
+
+    step += stride
   }
 
   pages

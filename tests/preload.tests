@@ -26,3 +26,24 @@ test "a long jump preloads its destination first, and then what it's about to pa
   strip.go_to_dot(5)
   expect strip.frame().preload == ["f", "e", "b"]
 }
+
+test "each of a wide slide's pages counts toward how far to preload" {
+  (dot, ids) = each((1, "a"), (2, ""), (3, "c"))
+  var strip = bounded([100, 300, 100])
+  strip.go_to_dot(dot)
+  expect strip.frame().preload.join("") == ids
+}
+
+test "preloading reaches across a billion pages at once, nearest first" (loops: Bool) {
+  for (pages, ids) in [
+    (999_999_999, ""),
+    (1_000_000_000, "a"),
+    (1_000_000_001, "ac"),
+    (1 << 56, "ac"),
+  ] {
+    options = Options { loops, glide_time: 0s, preload_pages: pages }
+    var strip = Carousel(lettered([1, 2_000_000_000, 1]), 1, options)
+    strip.go_to_dot(1_000_000_000)
+    expect strip.frame().preload.join("") == ids
+  }
+}

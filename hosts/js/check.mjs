@@ -30,6 +30,29 @@ test("the longest row can be dragged as far as a drag goes", () => {
   }
 });
 
+test("the widest slide can be paged, swiped and edited in the narrowest view", () => {
+  const options = { loops: true, glideTime: 0, preloadPages: 2 ** 31 };
+  const strip = new Carousel(numbered([2 ** 31 - 1]), 1, options);
+  strip.previous();
+  assert.equal(strip.frame().slides[0].x, 2 - 2 ** 31);
+  strip.grab();
+  strip.drag(2 ** 30);
+  strip.setSlides(numbered([2 ** 31 - 2, 1]));
+  strip.release();
+  assert.equal(strip.dot(), 2 ** 30 - 2);
+  assert.deepEqual(strip.frame().preload, ["1"]);
+});
+
+test("the distance left still fits a number after a billion laps become long", () => {
+  const strip = new Carousel(numbered([1, 1]), 1, { loops: true });
+  strip.grab();
+  strip.drag(-(2 ** 31));
+  const before = strip.frame().slides;
+  strip.setSlides(numbered([1, 2 ** 31 - 2]));
+  assert.deepEqual(strip.frame().slides, before);
+  assert.equal(strip.distanceLeft(), -8 * (2 ** 31 - 1));
+});
+
 for (const count of [2, 200, 100_000]) {
   test(`one lap shows all of ${count} slides`, () => {
     const widths = Array.from({ length: count }, (_, index) => 100 + ((index * 7919) % 900));
