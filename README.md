@@ -68,8 +68,9 @@ A frame's cost goes by what it draws and preloads: about a microsecond in native
 The proofs are about what the Stet code returns, for any slides and any order of calls. They stop at the frame, so they say nothing of what a host draws, or of the JavaScript that's generated.
 
 **Paging and jumping**
-- Paging forward through one lap, and letting each page come to rest, shows every slide that fits the view in full. A lap starts at any page of a loop, and otherwise at the first (proved.stet).
-- Each page has as many whole slides as fit, and rests with its first slide at the view's left edge, as far as the row's ends allow.
+- Paging forward through one lap, and letting each page come to rest, shows every slide that fits the view in full, and every part of one that's more than a tenth wider. A lap starts at any page of a loop, and otherwise at the first (proved.stet).
+- A slide that's more than a tenth wider than the view has as many pages as it takes to cover it. They run from its left edge to its right, with no gap. Every other page has as many whole slides as fit, and at least one. It rests with its first slide at the view's left edge, as far as the row's ends allow.
+- Going to a slide goes to its first page, or to the current page if it's already current.
 - An arrow turns to the page beside the current one, and makes its first slide current. From rest, it moves the view its own way and by less than a lap. If there's no such page, the frame says so and the arrow changes nothing.
 - A jump to a dot or a slide on a loop travels at most half a lap from where the view is.
 - Ticks never take a glide away from its stop, or past it.

@@ -12,7 +12,7 @@ part src/autoplay, src/dragging, src/editing, src/terms
 import ./src/input { are_valid, check_slides, checked_view }
 import ./src/motion { Drag, Motion, Offset, glide, time_closes_in }
 import ./src/preload { slides_to_preload }
-import ./src/sections { section_start }
+import ./src/sections { section_at, section_start }
 import ./src/track { Direction, Position, Route, Tile, Track, Width, horizon, max_length }
 
 pub type Slide = input.Slide
@@ -104,6 +104,9 @@ pub type Carousel {
   claim every pub method { @options == old @options }
   claim every pub method except [resize] { @view_width() == old @view_width() }
   claim every pub method except [set_slides, insert, remove] { @slides == old @slides }
+  claim every pub method except [set_slides, insert, remove, resize] {
+    identical(@track, old @track) and (@dot() == old @dot() or @waited == 0s)
+  }
   // Whatever happens, a slide that has just become current or been let go gets a whole wait.
   claim if @viewer != Viewer {} { @waited == 0s }
   claim every pub method {

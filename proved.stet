@@ -2,25 +2,38 @@
 
 import ./carousel { Carousel }
 
-// Paging forward through one lap shows any slide that fits the view in full. A lap starts at any
-// page of a loop, and otherwise at the first.
-pub fn is_shown_within_a_lap(edit strip: Carousel, index: Size) -> Bool {
-  require index < strip.slides.size and strip.slides[index].width <= strip.view_width()
+// Paging forward through one lap shows any slide that fits the view in full, and any point of one
+// that's more than a tenth wider. A lap starts at any page of a loop, and otherwise at the first.
+pub fn is_shown_within_a_lap(edit strip: Carousel, index: Size, point: Size) -> Bool {
+  require strip.slides.get(index) is some(slide)
+    and point < slide.width
+    and not (0 < slide.width - strip.view_width() <= strip.view_width() / 10)
+
   require strip.options.loops or strip.dot() == 0
   claim result
 
+  spec goal = strip.dot_showing(index, point)
+  view = strip.view_width()
+  fits = strip.slides[index].width <= view
   strip.cancel_drag()
   count = strip.dot_count()
   for presses in 0..count {
     invariant strip.has_layout_of(old strip) and not strip.is_dragged()
-    invariant strip.presses_to(index) < count - presses
-    invariant strip.wraps() or (strip.dot() is some(dot) and dot + strip.presses_to(index) < count)
+    invariant strip.presses_to(goal) < count - presses
+    invariant strip.wraps() or (strip.dot() is some(dot) and dot <= goal)
 
     if not strip.frame().is_resting { strip.tick(strip.options.glide_time) }
-    if strip.frame().slides.any(placed => placed.index == index and placed.is_fully_visible) {
-      return true
+    drawn = strip.frame().slides
+    is_shown = if fits {
+      drawn.any(placed => placed.index == index and placed.is_fully_visible)
+    } else {
+      drawn.first() is some(placed) and placed.index == index and -point <= placed.x < view - point
     }
 
+    prove if fits and strip.dot() == goal { is_shown }
+    prove if not fits and strip.dot() == goal { is_shown }
+    if is_shown { return true }
+    prove strip.dot() != goal
     strip.next()
   }
 

@@ -72,7 +72,7 @@ export fn Carousel.tick(edit self, elapsed: Span) {
   claim if is_due {
     @has_turned(:forward, old self)
   } else {
-    @current() == old @current() and @has_closed_in(old self)
+    @current() == old @current() and @dot() == old @dot() and @has_closed_in(old self)
   }
 
   claim @waited == if is_due { 0s } else if counts { old @waited + elapsed } else { old @waited }

@@ -35,7 +35,7 @@ export fn Carousel.release(edit self) {
 
 // Ends a drag, and returns to the current page however far it went.
 export fn Carousel.cancel_drag(edit self) {
-  claim @motion is not :dragging(_) and @current() == old @current()
+  claim @motion is not :dragging(_) and @current() == old @current() and @dot() == old @dot()
   claim if not (old self).is_dragged() { identical(self, old self) }
 
   if @motion is :dragging(_) { @move_to(@current_index, @section, @distance_left()) }

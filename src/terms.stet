@@ -271,8 +271,16 @@ pub spec fn Carousel.has_layout_of(self, other: Carousel) -> Bool {
   @slides == other.slides and identical(@track, other.track) and @options == other.options
 }
 
-// How many presses of the next arrow would reach a slide's page, if the row looped.
-pub spec fn Carousel.presses_to(self, index: Size) -> Int {
-  ahead = @track.page_of(index, 0) - (@dot() else 0)
+// How many presses of the next arrow would reach a dot, if the row looped.
+pub spec fn Carousel.presses_to(self, dot: Int) -> Int {
+  ahead = dot - (@dot() else 0)
   if ahead >= 0 { ahead } else { ahead + @dot_count() }
+}
+
+// The dot of the page that has this point of a slide.
+pub spec fn Carousel.dot_showing(self, index: Size, point: Size) -> Size {
+  require index < @slides.size and point < @slides[index].width
+  claim result < @dot_count()
+
+  @track.page_of(index, section_at(@track.width_of(index), @track.view, point))
 }
