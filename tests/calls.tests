@@ -49,7 +49,7 @@ pub fn perform(edit strip: Carousel, call: Call) -> Problem? {
 }
 
 pub type Name = a | b | c | d | e | f | g | h
-pub type SlideWidth = Int where 1 <= it <= 9
+pub type SlideWidth = Int where 1 <= it <= 12
 pub type ViewWidth = Int where 1 <= it <= 14
 pub type Pull = i32 where -60 <= it <= 60
 

@@ -142,6 +142,34 @@ test "steps partway through a wait match the plain carousel" (session: Session) 
   Session { ..session, steps }.play_beside_plain()
 }
 
+// Nor do many of their edits come while the row is moving.
+test "steps partway through a drag or a glide match the plain carousel" (
+  session: Session,
+  pull: Pull,
+  pick: u8,
+) {
+  var steps = List<Step>()
+  for index, step in session.steps {
+    if index % 2 == 0 {
+      steps += [:drag(pull), step, :move_pointer(pull / 2), step, :release]
+    } else {
+      steps += [:jump(pick), :tick(10), step, :tick(10)]
+    }
+  }
+
+  Session { ..session, glides: true, steps }.play_beside_plain()
+}
+
+// In this view, a slide of 11 has one page and a slide of 12 has two.
+test "slides that barely overhang the view match the plain carousel" (session: Session) {
+  var widths = session.widths
+  for edit width in widths {
+    if width % 2 == 0 { width = 10 + width % 3 }
+  }
+
+  Session { ..session, widths, view: 10 }.play_beside_plain()
+}
+
 // Ties and near misses need an exact distance, which generated steps seldom hit.
 test "each swipe at each stage of a glide matches the plain carousel" {
   loops = each(false, true)
@@ -229,4 +257,14 @@ test "a glide only gets closer, and arrives on time" (session: Session) {
   }
 
   expect strip.frame().is_resting
+}
+
+test "reporting the same layout again changes nothing, then or later" (session: Session) {
+  var quiet = session.start(), noisy = session.start()
+  for step in session.steps {
+    apply(edit quiet, step)
+    apply(edit noisy, step)
+    apply(edit noisy, :repeat_layout)
+    expect noisy.frame() == quiet.frame() and noisy.distance_left() == quiet.distance_left()
+  }
 }
