@@ -224,6 +224,8 @@ fn Track.group_with_page(self, page: Size) -> Size {
   proved require page < @page_count()
   claim result < @groups.size and @first_pages[result] <= page < @first_pages[result + 1]
 
+  // Until the first wide slide, groups and pages are the same, so most rows need no search.
+  if @first_pages.get(page) == page { return page }
   @first_pages.partition_point(first => first <= page) - 1
 }
 
