@@ -60,12 +60,14 @@ A frame has `slides`, `preload`, `dot`, `dot_count`, `has_previous`, `has_next`,
 | `swipe_distance` | 40 | How far a drag has to go to turn the page |
 | `preload_pages` | 1 | How many pages to preload on each side |
 
+A slide that's more than a tenth wider than the view gets several evenly spaced pages, each with its own dot, so the arrows reach all of it. They take no memory, but a very narrow view can make `dot_count` huge, so check it before you draw a dot for each.
+
 Lengths are whole numbers of any one unit, so round fractional pixels or use a finer unit. Count any gap as part of a slide's width. A call fails with a `Problem` if two slides share an id, if a width is less than 1, or if the row or the view is wider than 2,147,483,647. A tick can't be negative, so measure it with a monotonic clock.
 
 A frame's cost goes by what it draws and preloads: about a microsecond in native code, with 200 slides or two million. An edit takes time in proportion to the number of slides, so make many changes with one `set_slides`.
 
 ## What's proved
-The proofs are about what the Stet code returns, for any slides and any order of calls. They stop at the frame, so they say nothing of what a host draws, or of the JavaScript that's generated.
+The proofs are about what the Stet code returns, for any slides and any order of calls. They stop at the frame, so they say nothing of what a host draws, or of the JavaScript that's generated. Here a loop that fits the view counts as a row with ends.
 
 **Paging and jumping**
 - Paging forward through one lap, and letting each page come to rest, shows every slide that fits the view in full, and every part of one that's more than a tenth wider. A lap starts at any page of a loop, and otherwise at the first (proved.stet).
@@ -77,15 +79,15 @@ The proofs are about what the Stet code returns, for any slides and any order of
 - A frame of a loop that's wider than the view fills it, with the slides in order and no gap or overlap. A row that fits the view shows each slide exactly once, in full. No frame has more copies than the number of slides plus one.
 
 **Edits**
-- Adding, removing, reordering or resizing slides never changes which one is current, as long as it's still there. Nor does resizing the view.
+- Adding, removing, reordering or resizing slides never changes which one is current, as long as it's still there. Nor does resizing the view. A wide slide stays on the same one of its pages, or its last if that has gone.
 - At rest, such an edit leaves that slide where it is, with the same key, as far as the row's ends allow. With a `glide_time` of 0s, the view goes to its stop at once instead.
 - During a drag or a glide, an edit leaves one of the drawn copies where it is, with the same key, if any survives and as far as the row's ends allow. It's the current slide's copy if that's among them, and otherwise the leftmost.
 - No edit leaves a drag or a glide running on past an end of the row, where the view would stick.
-- If the current slide is removed, the next one that's left takes over, or at the end of a row that doesn't loop, the previous one.
+- If the current slide is removed, the next one that's left takes over, or at the end of a row that doesn't loop, the previous one. That goes by the row that the edit produces, and the slide starts on its first page.
 
 **Automatic advance**
 - A tick never turns the page while the viewer is pointing, focused or dragging, or has paused it. Otherwise it turns to the next page, if there is one, when the wait is up.
-- The wait is the time that has been ticked at rest while automatic advance was running. It starts over when the viewer lets go, at a jump, and whenever the current slide changes. An edit that keeps the current slide leaves it alone, and so does a report that nobody is there.
+- The wait is the time that has been ticked at rest while automatic advance was running. It starts over when the viewer lets go, at a jump or a page turn, and whenever the current slide changes. An edit that keeps the current slide leaves it alone, and so does a report that nobody is there.
 - Pointing, focus and a pause change nothing else, and `autoplay` gives the first reason that applies, of `off`, `paused`, `dragging`, `focused`, `pointed_at` and `finished`.
 
 **Refusals and limits**
@@ -96,12 +98,13 @@ The proofs are about what the Stet code returns, for any slides and any order of
 The count of laps would panic at 2^63. A negative tick or an option that's out of range is stopped where it's passed in.
 
 ## What's only tested
-- How the row follows the pointer, and where a swipe or a canceled drag lands.
+- How the row follows the pointer, before or after an edit, and where a swipe or a canceled drag lands.
 - How far an arrow moves the view when it's pressed during a glide or a drag, and the skipping of whole laps.
-- The easing, that a glide ends on time, and that an edit doesn't restart a glide needlessly.
+- The easing, that a glide ends on time, and that an edit restarts it just when its remaining distance changes.
+- That a wide slide's pages are evenly spaced.
 - Where a new carousel starts, and which slide is current after a jump to a dot, or after all the slides are replaced.
-- That a row with ends draws every slide that's partly in view.
+- That a row with ends, if it's wider than the view, draws every slide that's partly in view.
 - What's preloaded, and in what order.
 - Which `Problem` a refused call gives, and its message.
 
-Besides examples, generated sessions make every kind of call, good and bad, on the package and on a plain carousel that keeps its own state (tests/plain.tests). They compare the whole frame and the current slide after each call, and the wait after each step. Those sessions have at most eight narrow slides. test/hosts.sh tries the JavaScript build, with the widest row and with 100,000 slides. NOTES.md has the finer rules.
+Besides examples, generated sessions make every kind of call, good and bad, on the package and on a plain carousel that keeps its own state (tests/plain.tests). They compare the whole frame and the current slide after each call, and the wait after each step. Those sessions have at most eight narrow slides. test/hosts.sh tries the JavaScript build, with the widest row, the widest slide in a view of 1, and 100,000 slides. NOTES.md has the finer rules.

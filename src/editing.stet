@@ -4,7 +4,8 @@ part of carousel
 
 // Replaces the slides, which may add, remove, reorder or resize any of them. The current slide
 // stays current if its id is still there. Otherwise the next slide that's left takes over, or at
-// the end of a row that doesn't loop, the previous one.
+// the end of a row that doesn't loop, the previous one. During a drag or a glide, a slide that's in
+// view stays where it is.
 export fn Carousel.set_slides(edit self, take slides: List<Slide>) fails Problem {
   claim succeeds == are_valid(old slides)
   claim if succeeds { @slides == old slides } else { identical(self, old self) }
