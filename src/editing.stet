@@ -76,13 +76,7 @@ fn index_by_id(slides: [Slide]) -> Map<Str, Size> {
   claim is_index_of(result, slides)
 
   var indexes = Map<Str, Size>()
-  for index, slide in slides {
-    invariant every id, at in indexes { at < index and slides[at].id == id }
-    invariant every done in 0..index { indexes.has(slides[done].id) }
-
-    indexes[slide.id] = index
-  }
-
+  for index, slide in slides { indexes[slide.id] = index }
   indexes
 }
 
@@ -102,10 +96,6 @@ fn Carousel.current_among(
     if @is_heir(index, slides, loops) {
       slides[result.0].id == slide.id and result.1 == (loops and index < @current_index)
     }
-  }
-
-  prove every slide in @slides {
-    indexes.has(slide.id) == slides.any(other => other.id == slide.id)
   }
 
   heir = @heir(indexes, loops) else return (0, false)

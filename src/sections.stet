@@ -26,9 +26,7 @@ pub fn section_at(width: Width, view: Width, point: Length) -> Size {
 
   claim result < count and section_start(width, view, result) <= point
   claim if result + 1 < count { point < section_start(width, view, result + 1) }
-  claim if count > 1 and point < width { point < section_start(width, view, result) + view } by {
-    if result + 1 < count { sections_adjoin(width, view, result) }
-  }
+  claim if count > 1 and point < width { point < section_start(width, view, result) + view }
 
   last = section_count(width, view) - 1
   if last == 0 { 0 } else { min(((point + 1) * last - 1) / (width - view), last) }

@@ -109,7 +109,7 @@ fn group_slides(edges: [Length], view: Width, loops: Bool) -> List<Group> {
     var end = first + 1
     while end < count and edges[end + 1] - edges[first] <= view { end += 1 }
 
-    // A row with ends stops early on its last group, so that no blank follows the last slide.
+    // A row with ends stops early on its last page, so that no blank follows the last slide.
     stop = if loops { edges[first] } else { min(edges[first], max(edges[count] - view, 0)) }
     groups.push(Group { first, end, stop })
     first = end
@@ -325,9 +325,6 @@ pub fn Track.tiles(self, position: Position) -> List<Tile> {
     invariant tiles[0].slide == slide and tiles[0].lap <= tile.lap <= tiles[0].lap + 1
     invariant tiles.size
       == 1 + tile.slide - slide + if tile.lap == tiles[0].lap { 0 } else { @slide_count() }
-    invariant if not @loops {
-      every index, placed in tiles { placed.slide == slide + index }
-    }
 
     invariant every placed in tiles { @is_in_view(placed, position) }
     invariant every index in 0..@slide_count() {

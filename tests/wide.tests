@@ -34,7 +34,8 @@ test "going to a wide slide goes to its first page, unless it's already current"
 }
 
 fn summary(strip: Carousel) -> Text {
-  "{strip.current() else "none"}: {picture(strip)}, dot {strip.dot() else -1} of {strip.dot_count()}"
+  current = strip.current() else "none"
+  "{current}: {picture(strip)}, dot {strip.dot() else -1} of {strip.dot_count()}"
 }
 
 test "an edit keeps a wide slide's page, or else its last" {
