@@ -19,6 +19,7 @@ pub type Slide = input.Slide
 pub type Problem = input.Problem
 
 pub type Positive = Int where it >= 1
+pub type Spacing = Int where 0 <= it <= max_length
 pub type Span = Duration where it >= 0s
 pub type Interval = Duration where it > 0s
 
@@ -33,6 +34,8 @@ pub data Options {
   swipe_distance: Positive = 40,
   // How many pages to preload on each side.
   preload_pages: Size = 1,
+  // The space between neighboring slides, and across a loop's seam.
+  gap: Spacing = 0,
 }
 
 // One copy of a slide to draw.
@@ -80,8 +83,8 @@ pub type Carousel {
   // How long this page has rested with automatic advance running.
   waited: Span = 0s,
 }
-  claim are_valid(@slides) and measures(@track, @slides)
-  claim @track.loops == (@options.loops and @track.length() > @track.view)
+  claim are_valid(@slides, @options.gap) and measures(@track, @slides)
+  claim obeys(@track, @options)
   claim @current_index < max(@slides.size, 1)
   claim if @slides.is_empty() {
     @motion is :resting
@@ -120,7 +123,7 @@ export fn Carousel.new(
   view_width: Int,
   options: Options = Options {},
 ) -> Carousel fails Problem {
-  claim succeeds == (are_valid(old slides) and 1 <= view_width <= max_length)
+  claim succeeds == (are_valid(old slides, options.gap) and 1 <= view_width <= max_length)
   claim if succeeds {
     result.slides == old slides and result.view_width() == view_width and result.options == options
   }
@@ -128,16 +131,16 @@ export fn Carousel.new(
   claim if succeeds { result.slack() == 0 }
 
   view = checked_view(view_width)
-  check_slides(slides)
-  Carousel { track: lay_out(slides, view, options.loops), slides, options }
+  check_slides(slides, options.gap)
+  Carousel { track: lay_out(slides, view, options), slides, options }
 }
 
-fn lay_out(slides: [Slide], view: Width, loops: Bool) -> Track {
-  proved require are_valid(slides)
+fn lay_out(slides: [Slide], view: Width, options: Options) -> Track {
+  proved require are_valid(slides, options.gap)
   claim measures(result, slides) and result.view == view
-  claim result.loops == (loops and result.length() > view)
+  claim obeys(result, options)
 
-  Track(slides.map(slide => slide.width), view, loops)
+  Track(slides.map(slide => slide.width), view, options.loops, options.gap)
 }
 
 export fn Carousel.view_width(self) -> Int { @track.view }
@@ -165,6 +168,7 @@ export fn Carousel.frame(self) -> Frame {
   claim result.has_previous == @has_page_beside(:backward)
   claim result.slides == @placements()
   claim every placed in result.slides { @is_true_copy(placed) }
+  claim @is_spaced_in(result.slides)
   claim if @options.loops and not @fits() { @is_filled_by(result.slides) }
   claim if @fits() { @is_shown_once_by(result.slides) }
   claim result.slides.size <= @slides.size + 1

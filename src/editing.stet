@@ -7,7 +7,7 @@ part of carousel
 // the end of a row that doesn't loop, the previous one. During a drag or a glide, a slide that's in
 // view stays where it is.
 export fn Carousel.set_slides(edit self, take slides: List<Slide>) fails Problem {
-  claim succeeds == are_valid(old slides)
+  claim succeeds == are_valid(old slides, @options.gap)
   claim if succeeds { @slides == old slides } else { identical(self, old self) }
   claim if (old slides).any(slide => slide.id == old @current()) { @keeps_current(old self) }
   claim if succeeds { @follows_heir(old self) }
@@ -15,8 +15,8 @@ export fn Carousel.set_slides(edit self, take slides: List<Slide>) fails Problem
   claim @holds_picture(old self, (old self).placements())
   claim @keeps_something_seen(old self, (old self).placements())
 
-  check_slides(slides)
-  track = lay_out(slides, @track.view, @options.loops)
+  check_slides(slides, @options.gap)
+  track = lay_out(slides, @track.view, @options)
   indexes = index_by_id(slides)
   (index, crosses_seam) = @current_among(slides, indexes, track.loops)
   lap = if crosses_seam { add_laps(@lap, 1) } else { @lap }
@@ -28,7 +28,7 @@ export fn Carousel.set_slides(edit self, take slides: List<Slide>) fails Problem
 export fn Carousel.insert(edit self, index: Int, take slide: Slide) fails Problem {
   spec wanted = (old @slides)[..index] + [old slide] + (old @slides)[index..]
 
-  claim succeeds == (0 <= index <= old @slides.size and are_valid(wanted))
+  claim succeeds == (0 <= index <= old @slides.size and are_valid(wanted, @options.gap))
   claim if succeeds { @slides == wanted } else { identical(self, old self) }
   claim if old @slides.size > 0 { @keeps_current(old self) }
   claim @holds_picture(old self, (old self).placements())
@@ -68,7 +68,7 @@ export fn Carousel.resize(edit self, view_width: Int) fails Problem {
   claim @holds_picture(old self, (old self).placements())
   claim @keeps_something_seen(old self, (old self).placements())
 
-  track = lay_out(@slides, checked_view(view_width), @options.loops)
+  track = lay_out(@slides, checked_view(view_width), @options)
   @rearrange(@slides, track, @current_index, @lap, @copy_to_hold(@placements()))
 }
 
@@ -149,9 +149,8 @@ fn Carousel.rearrange(
   lap: Int,
   held: Placement?,
 ) {
-  proved require are_valid(slides) and current_index < max(slides.size, 1)
-  proved require measures(track, slides)
-    and track.loops == (@options.loops and track.length() > track.view)
+  proved require are_valid(slides, @options.gap) and current_index < max(slides.size, 1)
+  proved require measures(track, slides) and obeys(track, @options)
   proved require track.loops or lap == @lap
   proved require if held is some(placed) {
     @motion is not :resting

@@ -1,6 +1,6 @@
 // What callers pass in, and why it may be refused.
 
-import ./track { Width, max_length }
+import ./track { Length, Width, max_length }
 
 // The id says which slide this is when the list changes. Every length is a whole number of one
 // unit, such as pixels.
@@ -33,24 +33,24 @@ pub fn checked_view(width: Int) -> Width fails Problem {
   Width.of(width) else fail :bad_view_width(width)
 }
 
-pub fn check_slides(slides: [Slide]) fails Problem {
-  claim succeeds == are_valid(slides)
+pub fn check_slides(slides: [Slide], gap: Length) fails Problem {
+  claim succeeds == are_valid(slides, gap)
 
   var ids = Set<Str>(), length = 0
   for index, slide in slides {
     invariant every id in ids { slides[..index].any(done => done.id == id) }
 
     if slide.width < 1 { fail :bad_slide_width(slide.id) }
-    if slide.width > max_length - length { fail :row_too_long }
+    if slide.width > max_length - length - gap { fail :row_too_long }
     if ids.has(slide.id) { fail :duplicate_id(slide.id) }
     ids.add(slide.id)
-    length += slide.width
+    length += slide.width + gap
   }
 }
 
-pub spec fn are_valid(slides: [Slide]) -> Bool {
+pub spec fn are_valid(slides: [Slide], gap: Int) -> Bool {
   (every slide in slides { slide.width >= 1 })
-    and slides.sum(slide => slide.width) <= max_length
+    and slides.sum(slide => slide.width + gap) <= max_length
     and every later in 0..slides.size {
       every earlier in 0..later { slides[earlier].id != slides[later].id }
     }

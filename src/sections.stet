@@ -3,7 +3,7 @@
 
 import ./track { Length, Width }
 
-// An overhang of up to a tenth of the view is usually just the gap, and gets no page.
+// An overhang of up to a tenth of the view is too little to be worth a page.
 pub fn section_count(width: Width, view: Width) -> Width {
   claim result <= width and (result > 1) == (10 * width > 11 * view)
   claim if result > 1 { (result - 1) * view < width <= result * view }

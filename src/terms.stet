@@ -8,6 +8,11 @@ spec fn measures(row: Track, slides: [Slide]) -> Bool {
     and every index, slide in slides { row.width_of(index) == slide.width }
 }
 
+// Whether a track is laid out as the options ask.
+spec fn obeys(row: Track, options: Options) -> Bool {
+  row.gap == options.gap and row.loops == (options.loops and row.length() - options.gap > row.view)
+}
+
 // Whether a motion has the view within the row's ends, and at most a lap beyond the horizon.
 spec fn is_on_track(moving: Motion, row: Track, current: Size, section: Size) -> Bool {
   if current >= row.slide_count() or section >= row.sections_of(current) { return false }
@@ -22,7 +27,7 @@ spec fn is_index_of(indexes: Map<Str, Size>, slides: [Slide]) -> Bool {
     and every slide in slides { indexes.has(slide.id) }
 }
 
-spec fn Carousel.fits(self) -> Bool { @track.length() <= @view_width() }
+spec fn Carousel.fits(self) -> Bool { @track.length() - @options.gap <= @view_width() }
 
 // Whether the row behaves as a loop.
 pub spec fn Carousel.wraps(self) -> Bool { @options.loops and not @fits() }
@@ -39,7 +44,7 @@ spec fn Carousel.x_of(self, index: Size, lap: Int) -> Int {
 // Whether a copy of a slide is at an x, or as near to it as the row's ends allow.
 spec fn Carousel.has_copy_at(self, index: Size, lap: Int, x: Int) -> Bool {
   at_start = @track.edges[index]
-  at_end = at_start - max(@track.length() - @view_width(), 0)
+  at_end = at_start - max(@track.length() - @options.gap - @view_width(), 0)
   @x_of(index, lap) == if @wraps() { x } else { min(max(x, at_end), at_start) }
 }
 
@@ -233,15 +238,19 @@ spec fn Carousel.is_true_copy(self, placed: Placement) -> Bool {
     and placed.is_fully_visible == (0 <= placed.x <= @view_width() - slide.width)
 }
 
-// Whether placements cover the view, with the slides in order and no gap or overlap.
+// Whether placements have the slides in order, exactly the gap apart.
+spec fn Carousel.is_spaced_in(self, drawn: [Placement]) -> Bool {
+  every at in 1..drawn.size {
+    drawn[at].x == drawn[at - 1].x + drawn[at - 1].width + @options.gap
+      and drawn[at].index == (drawn[at - 1].index + 1) % @slides.size
+  }
+}
+
+// Whether placements leave at most a gap blank at each side of the view. There may only be none if
+// the whole view is inside a gap.
 spec fn Carousel.is_filled_by(self, drawn: [Placement]) -> Bool {
-  drawn.last() is some(last)
-    and drawn[0].x <= 0
-    and last.x + last.width >= @view_width()
-    and every at in 1..drawn.size {
-      drawn[at].x == drawn[at - 1].x + drawn[at - 1].width
-        and drawn[at].index == (drawn[at - 1].index + 1) % @slides.size
-    }
+  last = drawn.last() else return @track.shows_only_a_gap(@position())
+  drawn[0].x <= @options.gap and last.x + last.width + @options.gap >= @view_width()
 }
 
 // Whether placements show each slide exactly once, in order and in full.

@@ -47,8 +47,9 @@ pub data Route { page: Size, distance: Position }
 pub data Tile { slide: Size, lap: Int, x: Int }
 
 pub type Track {
-  // Slide i lies between edges[i] and edges[i + 1].
+  // Slide i and the gap after it lie between edges[i] and edges[i + 1].
   pub readonly edges: List<Length>,
+  pub readonly gap: Length,
   pub readonly view: Width,
   // A row that fits the view has ends, even if it was asked to loop.
   pub readonly loops: Bool,
@@ -57,49 +58,59 @@ pub type Track {
   // of pages, so they're worked out when they're needed.
   first_pages: List<Length>,
 }
-  claim are_edges(@edges)
-  claim if @loops { @edges[@edges.size - 1] > @view }
+  claim are_edges(@edges, @gap)
+  claim if @loops { @edges[@edges.size - 1] - @gap > @view }
   claim divides(@groups, @edges.size - 1)
-  claim every group in @groups { shows_in_full(group, @edges, @view) }
-  claim every group in @groups { is_full(group, @edges, @view) }
-  claim every group in @groups { rests_at_its_start(group, @edges, @view, @loops) }
-  claim numbers_pages(@first_pages, @groups, @edges, @view)
+  claim every group in @groups { shows_in_full(group, @edges, @gap, @view) }
+  claim every group in @groups { is_full(group, @edges, @gap, @view) }
+  claim every group in @groups { rests_at_its_start(group, @edges, @gap, @view, @loops) }
+  claim numbers_pages(@first_pages, @groups, @edges, @gap, @view)
 
-pub fn Track.new(widths: [Int], view: Width, may_loop: Bool) -> Track {
-  proved require (every width in widths { width >= 1 }) and widths.sum() <= max_length
-  claim result.view == view and result.slide_count() == widths.size
-  claim result.loops == (may_loop and result.length() > view)
-  claim every index, width in widths { result.edges[index + 1] - result.edges[index] == width }
+pub fn Track.new(widths: [Int], view: Width, may_loop: Bool, gap: Length = 0) -> Track {
+  proved require (every width in widths { width >= 1 })
+    and widths.sum(width => width + gap) <= max_length
+  claim result.view == view and result.gap == gap and result.slide_count() == widths.size
+  claim result.loops == (may_loop and result.length() - gap > view)
+  claim every index, width in widths { result.width_of(index) == width }
 
-  edges = edges_of(widths)
-  loops = may_loop and edges[widths.size] > view
-  groups = group_slides(edges, view, loops)
-  Track { edges, view, loops, first_pages: number_pages(groups, edges, view), groups }
+  edges = edges_of(widths, gap)
+  loops = may_loop and edges[widths.size] - gap > view
+  groups = group_slides(edges, gap, view, loops)
+  Track { edges, gap, view, loops, first_pages: number_pages(groups, edges, gap, view), groups }
 }
 
-fn edges_of(widths: [Int]) -> List<Length> {
-  proved require (every width in widths { width >= 1 }) and widths.sum() <= max_length
-  claim are_edges(result) and result.size == widths.size + 1
-  claim every index, width in widths { result[index + 1] - result[index] == width }
+fn edges_of(widths: [Int], gap: Length) -> List<Length> {
+  proved require (every width in widths { width >= 1 })
+    and widths.sum(width => width + gap) <= max_length
+  claim are_edges(result, gap) and result.size == widths.size + 1
+  claim every index, width in widths { result[index + 1] - result[index] == width + gap }
 
   var edges: List<Length> = [0]
   for index, width in widths {
-    invariant edges.size == index + 1 and are_edges(edges) and edges[index] == widths[..index].sum()
-    invariant every done in 0..index { edges[done + 1] - edges[done] == widths[done] }
+    invariant edges.size == index + 1 and are_edges(edges, gap)
+    invariant edges[index] == widths[..index].sum(done => done + gap)
+    invariant every done in 0..index { edges[done + 1] - edges[done] == widths[done] + gap }
 
-    edges.push(edges[index] + width)
+    edges.push(edges[index] + width + gap)
   }
 
   edges
 }
 
+// The width of the slides from `first` up to `end`, with the gaps between them.
+fn span(edges: [Length], gap: Length, first: Size, end: Size) -> Int {
+  proved require first < end < edges.size
+
+  edges[end] - gap - edges[first]
+}
+
 // Gives each group as many whole slides as fit in the view, and at least one.
-fn group_slides(edges: [Length], view: Width, loops: Bool) -> List<Group> {
-  proved require are_edges(edges)
+fn group_slides(edges: [Length], gap: Length, view: Width, loops: Bool) -> List<Group> {
+  proved require are_edges(edges, gap)
   claim divides(result, edges.size - 1)
-  claim every group in result { shows_in_full(group, edges, view) }
-  claim every group in result { is_full(group, edges, view) }
-  claim every group in result { rests_at_its_start(group, edges, view, loops) }
+  claim every group in result { shows_in_full(group, edges, gap, view) }
+  claim every group in result { is_full(group, edges, gap, view) }
+  claim every group in result { rests_at_its_start(group, edges, gap, view, loops) }
 
   count = edges.size - 1
   var groups = List<Group>(), first = 0
@@ -107,10 +118,10 @@ fn group_slides(edges: [Length], view: Width, loops: Bool) -> List<Group> {
     decreases count - first
 
     var end = first + 1
-    while end < count and edges[end + 1] - edges[first] <= view { end += 1 }
+    while end < count and span(edges, gap, first, end + 1) <= view { end += 1 }
 
     // A row with ends stops early on its last page, so that no blank follows the last slide.
-    stop = if loops { edges[first] } else { min(edges[first], max(edges[count] - view, 0)) }
+    stop = if loops { edges[first] } else { min(edges[first], max(edges[count] - gap - view, 0)) }
     groups.push(Group { first, end, stop })
     first = end
   }
@@ -118,16 +129,16 @@ fn group_slides(edges: [Length], view: Width, loops: Bool) -> List<Group> {
   groups
 }
 
-fn number_pages(groups: [Group], edges: [Length], view: Width) -> List<Length> {
-  proved require are_edges(edges) and divides(groups, edges.size - 1)
-  claim numbers_pages(result, groups, edges, view)
+fn number_pages(groups: [Group], edges: [Length], gap: Length, view: Width) -> List<Length> {
+  proved require are_edges(edges, gap) and divides(groups, edges.size - 1)
+  claim numbers_pages(result, groups, edges, gap, view)
 
   var first_pages: List<Length> = [0]
   for index, group in groups {
-    invariant numbers_pages(first_pages, groups[..index], edges, view)
+    invariant numbers_pages(first_pages, groups[..index], edges, gap, view)
     invariant if index < groups.size { first_pages[index] <= edges[groups[index].first] }
 
-    width = edges[group.first + 1] - edges[group.first]
+    width = span(edges, gap, group.first, group.first + 1)
     first_pages.push(first_pages[index] + section_count(width, view))
   }
 
@@ -136,17 +147,17 @@ fn number_pages(groups: [Group], edges: [Length], view: Width) -> List<Length> {
 
 pub fn Track.slide_count(self) -> Size { @edges.size - 1 }
 
-// The length of the row, which on a loop is one lap.
+// The length of the slides with a gap after each, which on a loop is one lap.
 pub fn Track.length(self) -> Length { @edges[@slide_count()] }
 
 pub fn Track.width_of(self, slide: Size) -> Width {
   proved require slide < @slide_count()
 
-  @edges[slide + 1] - @edges[slide]
+  span(@edges, @gap, slide, slide + 1)
 }
 
 // The last position that the view can take on a row with ends.
-pub fn Track.farthest(self) -> Length { max(@length() - @view, 0) }
+pub fn Track.farthest(self) -> Length { max(@length() - @gap - @view, 0) }
 
 // Returns the nearest position that the view can take. Only a row with ends limits it.
 pub fn Track.confine(self, position: Position) -> Position {
@@ -294,20 +305,22 @@ pub fn Track.tiles(self, position: Position) -> List<Tile> {
   // Each tile is where its slide lies in the row, and some of it can be seen.
   claim every tile in result { @is_in_view(tile, position) }
 
-  // The tiles fill the view, unless a row with ends runs out.
-  claim result.size > 0 and result[0].x <= 0
+  // Only gaps are left blank, unless a row with ends runs out.
+  claim if result.last() is some(last) {
+    @is_leftmost(result[0]) and @is_rightmost(last)
+  } else {
+    @shows_only_a_gap(position)
+  }
+
   claim every later in 0..result.size {
     every earlier in 0..later { result[earlier].x < result[later].x }
   }
 
   claim every index in 1..result.size { @adjoins(result[index - 1], result[index]) }
-  claim result.last() is some(last)
-    and (last.x + @width_of(last.slide) >= @view
-      or (not @loops and last.slide == @slide_count() - 1))
 
   // Only the slide at the view's left edge can appear again, at its right.
   claim result.size <= @slide_count() + 1
-  claim if @length() <= @view {
+  claim if @length() - @gap <= @view {
     result.size == @slide_count() and every index, tile in result { tile.slide == index }
   }
 
@@ -316,15 +329,14 @@ pub fn Track.tiles(self, position: Position) -> List<Tile> {
     if 0 <= @edges[index] - position < @view { has_tile(result, index, @edges[index] - position) }
   }
 
-  slide = @slide_at(position)
-  within_lap = position.floor_mod(@length())
-  var tile = Tile { slide, lap: position.floor_div(@length()), x: @edges[slide] - within_lap }
-  var tiles: List<Tile> = [tile]
+  first = @first_tile(position)
+  if first.x >= @view { return [] }
+  var tile = first, tiles: List<Tile> = [first]
   loop {
-    invariant tiles.last() == tile and tiles[0].x <= 0
-    invariant tiles[0].slide == slide and tiles[0].lap <= tile.lap <= tiles[0].lap + 1
+    invariant tiles.last() == tile and tiles[0] == first
+    invariant first.lap <= tile.lap <= first.lap + 1
     invariant tiles.size
-      == 1 + tile.slide - slide + if tile.lap == tiles[0].lap { 0 } else { @slide_count() }
+      == 1 + tile.slide - first.slide + if tile.lap == first.lap { 0 } else { @slide_count() }
 
     invariant every placed in tiles { @is_in_view(placed, position) }
     invariant every index in 0..@slide_count() {
@@ -335,16 +347,32 @@ pub fn Track.tiles(self, position: Position) -> List<Tile> {
 
     decreases @view - tile.x
 
-    x = tile.x + @width_of(tile.slide)
-    is_last = tile.slide == @slide_count() - 1
-    if x >= @view or (is_last and not @loops) { return tiles }
-    tile = if is_last {
-      Tile { slide: 0, lap: tile.lap + 1, x }
-    } else {
-      Tile { slide: tile.slide + 1, lap: tile.lap, x }
-    }
-
+    next = @tile_after(tile)
+    if next.x >= @view or (next.slide == 0 and not @loops) { return tiles }
+    tile = next
     tiles.push(tile)
+  }
+}
+
+// Returns the first tile that ends past the view's left edge. After a wide gap, it may start past
+// the right edge too.
+fn Track.first_tile(self, position: Position) -> Tile {
+  proved require @slide_count() > 0 and @confine(position) == position
+
+  slide = @slide_at(position)
+  within_lap = position.floor_mod(@length())
+  tile = Tile { slide, lap: position.floor_div(@length()), x: @edges[slide] - within_lap }
+  if tile.x + @width_of(slide) > 0 { tile } else { @tile_after(tile) }
+}
+
+fn Track.tile_after(self, tile: Tile) -> Tile {
+  proved require tile.slide < @slide_count() and tile.x < @view and tile.lap <= 20 * max_length
+
+  x = tile.x + @width_of(tile.slide) + @gap
+  if tile.slide == @slide_count() - 1 {
+    Tile { slide: 0, lap: tile.lap + 1, x }
+  } else {
+    Tile { slide: tile.slide + 1, lap: tile.lap, x }
   }
 }
 
@@ -381,17 +409,35 @@ pub spec fn Track.is_in_view(self, tile: Tile, position: Int) -> Bool {
 
 pub spec fn Track.adjoins(self, left: Tile, right: Tile) -> Bool {
   left.slide < @slide_count()
-    and right.x == left.x + @width_of(left.slide)
+    and right.x == left.x + @width_of(left.slide) + @gap
     and right.slide == if left.slide + 1 < @slide_count() { left.slide + 1 } else { 0 }
+}
+
+// Whether a tile has no neighbor in view on that side.
+spec fn Track.is_leftmost(self, tile: Tile) -> Bool {
+  tile.x <= @gap or (not @loops and tile.slide == 0)
+}
+
+spec fn Track.is_rightmost(self, tile: Tile) -> Bool {
+  tile.slide < @slide_count()
+    and (tile.x + @width_of(tile.slide) + @gap >= @view
+      or (not @loops and tile.slide == @slide_count() - 1))
+}
+
+// Whether the whole view lies between one slide and the next.
+pub spec fn Track.shows_only_a_gap(self, position: Int) -> Bool {
+  @length() > 0 and any next in 1..@edges.size {
+    @view <= @edges[next] - position.floor_mod(@length()) <= @gap
+  }
 }
 
 spec fn has_tile(tiles: [Tile], slide: Int, x: Int) -> Bool {
   tiles.any(tile => tile.slide == slide and tile.x == x)
 }
 
-spec fn are_edges(edges: [Length]) -> Bool {
+spec fn are_edges(edges: [Length], gap: Length) -> Bool {
   edges.size >= 1 and edges[0] == 0 and every right in 0..edges.size {
-    every left in 0..right { edges[left] < edges[right] }
+    every left in 0..right { edges[left] + gap < edges[right] }
   }
 }
 
@@ -412,35 +458,42 @@ spec fn numbers_pages(
   first_pages: [Length],
   groups: [Group],
   edges: [Length],
+  gap: Length,
   view: Width,
 ) -> Bool {
-  are_edges(edges)
-    and are_edges(first_pages)
+  are_edges(edges, gap)
+    and are_edges(first_pages, 0)
     and first_pages.size == groups.size + 1
     and every index, group in groups {
       group.first + 1 < edges.size
         and first_pages[index + 1] - first_pages[index]
-          == section_count(edges[group.first + 1] - edges[group.first], view)
+          == section_count(span(edges, gap, group.first, group.first + 1), view)
     }
 }
 
 // Whether a group's slides are all in view at its stop, unless it's one slide that's too wide.
-spec fn shows_in_full(group: Group, edges: [Length], view: Int) -> Bool {
+spec fn shows_in_full(group: Group, edges: [Length], gap: Length, view: Int) -> Bool {
   group.first < group.end < edges.size
     and group.stop <= edges[group.first]
-    and (edges[group.end] <= group.stop + view
+    and (edges[group.end] - gap <= group.stop + view
       or (group.end == group.first + 1 and group.stop == edges[group.first]))
 }
 
 // Whether the slide after a group, if there is one, wouldn't fit in it.
-spec fn is_full(group: Group, edges: [Length], view: Int) -> Bool {
+spec fn is_full(group: Group, edges: [Length], gap: Length, view: Int) -> Bool {
   group.first < group.end < edges.size
-    and (group.end == edges.size - 1 or edges[group.end + 1] - edges[group.first] > view)
+    and (group.end == edges.size - 1 or edges[group.end + 1] - gap - edges[group.first] > view)
 }
 
 // Whether a group rests with its first slide at the view's left edge, or as near as the ends allow.
-spec fn rests_at_its_start(group: Group, edges: [Length], view: Int, loops: Bool) -> Bool {
+spec fn rests_at_its_start(
+  group: Group,
+  edges: [Length],
+  gap: Length,
+  view: Int,
+  loops: Bool,
+) -> Bool {
   start = edges.get(group.first) else return false
-  farthest = max(edges[edges.size - 1] - view, 0)
+  farthest = max(edges[edges.size - 1] - gap - view, 0)
   group.stop == if loops or start <= farthest { start } else { farthest }
 }

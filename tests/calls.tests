@@ -51,6 +51,7 @@ pub fn perform(edit strip: Carousel, call: Call) -> Problem? {
 pub type Name = a | b | c | d | e | f | g | h
 pub type SlideWidth = Int where 1 <= it <= 12
 pub type ViewWidth = Int where 1 <= it <= 14
+pub type Space = Int where 0 <= it <= 7
 pub type Pull = i32 where -60 <= it <= 60
 
 pub type Step =

@@ -3,15 +3,21 @@
 import carousel { Slide }
 
 pub data Page { ids: List<Text>, stop: Int }
-pub data Model { slides: List<Slide>, view: Int, may_loop: Bool }
+pub data Model { slides: List<Slide>, view: Int, may_loop: Bool, gap: Int }
 
-pub fn Model.start(self, index: Int) -> Int { @slides[..index].sum(slide => slide.width) }
+pub fn Model.start(self, index: Int) -> Int { @slides[..index].sum(slide => slide.width + @gap) }
 
 pub fn Model.length(self) -> Int { @start(@slides.size) }
 
-pub fn Model.loops(self) -> Bool { @may_loop and @length() > @view }
+fn Model.width_of(self, slides: [Slide]) -> Int {
+  slides.sum(slide => slide.width) + max(slides.size - 1, 0) * @gap
+}
 
-pub fn Model.farthest(self) -> Int { max(@length() - @view, 0) }
+fn Model.fits(self) -> Bool { @width_of(@slides) <= @view }
+
+pub fn Model.loops(self) -> Bool { @may_loop and not @fits() }
+
+pub fn Model.farthest(self) -> Int { max(@width_of(@slides) - @view, 0) }
 
 pub fn Model.within_ends(self, place: Int) -> Int {
   if @loops() { place } else { min(max(place, 0), @farthest()) }
@@ -35,15 +41,15 @@ pub fn Model.pages(self) -> List<Page> {
       }
 
       room = 0
-    } else if slide.width > room {
+    } else if @gap + slide.width > room {
       pages.push(Page { ids: [slide.id], stop: @within_ends(start) })
       room = @view - slide.width
     } else {
       pages[pages.size - 1].ids.push(slide.id)
-      room -= slide.width
+      room -= @gap + slide.width
     }
 
-    start += slide.width
+    start += slide.width + @gap
   }
 
   pages

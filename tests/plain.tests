@@ -28,7 +28,7 @@ pub type PlainCarousel {
 }
 
 pub fn PlainCarousel.new(slides: [Slide], view: Int, options: Options) -> PlainCarousel {
-  row = Model { slides, view, may_loop: options.loops }
+  row = Model { slides, view, may_loop: options.loops, gap: options.gap }
   PlainCarousel { row, options, current: slides.first()?.id }
 }
 
@@ -72,20 +72,20 @@ fn PlainCarousel.refusal(self, call: Call) -> Problem? {
     :go_to_dot(dot) if not (0 <= dot < @row.stops().size) => :no_such_dot(dot)
     :go_to_slide(id) | :remove(id) if @row.index_of(id) is none => :no_such_slide(id)
     :insert(index, _) if not (0 <= index <= slides.size) => :bad_index(index)
-    :insert(_, slide) => fault_in(slides + [slide])
-    :set_slides(new) => fault_in(new)
+    :insert(_, slide) => fault_in(slides + [slide], @row.gap)
+    :set_slides(new) => fault_in(new, @row.gap)
     :resize(view) if not (1 <= view <= widest) => :bad_view_width(view)
     else => none
   }
 }
 
-fn fault_in(slides: [Slide]) -> Problem? {
+fn fault_in(slides: [Slide], gap: Int) -> Problem? {
   for slide in slides {
     if slide.width < 1 { return :bad_slide_width(slide.id) }
     if slides.count(other => other.id == slide.id) > 1 { return :duplicate_id(slide.id) }
   }
 
-  if slides.sum(slide => slide.width) > widest { :row_too_long } else { none }
+  if slides.sum(slide => slide.width) + slides.size * gap > widest { :row_too_long } else { none }
 }
 
 fn PlainCarousel.dot(self) -> Size? { @current.map(id => @row.dot_of(id) + @pages_in) }

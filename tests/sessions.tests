@@ -1,7 +1,7 @@
 // Generated sessions, in which any call can follow any other.
 
 import carousel { Carousel, Options }
-import ./calls { Call, Pull, SlideWidth, Step, ViewWidth, perform }
+import ./calls { Call, Pull, SlideWidth, Space, Step, ViewWidth, perform }
 import ./helpers { lettered }
 import ./model { Model }
 import ./plain { PlainCarousel }
@@ -16,6 +16,7 @@ data Session {
   glides: Bool,
   preload_pages: Reach,
   steps: List<Step>,
+  gap: Space = 0,
 }
 
 const interval = 200ms
@@ -28,6 +29,7 @@ fn Session.start(self) -> Carousel {
     glide_time: if @glides { 100ms } else { 0s },
     swipe_distance: 3,
     preload_pages: @preload_pages,
+    gap: @gap,
   }
 
   Carousel(slides, @view, options)
@@ -54,7 +56,13 @@ fn apply(edit strip: Carousel, step: Step) {
 }
 
 fn model_of(strip: Carousel) -> Model {
-  Model { slides: strip.slides, view: strip.view_width(), may_loop: strip.options.loops }
+  options = strip.options
+  Model {
+    slides: strip.slides,
+    view: strip.view_width(),
+    may_loop: options.loops,
+    gap: options.gap,
+  }
 }
 
 // A loop that fits the view stays in some lap, which the model calls 0.
@@ -63,12 +71,23 @@ fn home_lap(strip: Carousel) -> Int {
   strip.frame().slides.first()?.lap else 0
 }
 
-// Works out where the view is from the first copy that's drawn.
+// Works out where the view is from the first copy that's drawn. If only a gap is in view, it drags
+// a copy of the carousel until a slide shows.
 fn place_of(strip: Carousel) -> Int {
+  if strip.slides.is_empty() { return 0 }
   row = model_of(strip)
-  drawn = strip.frame().slides
-  first = drawn.first() else return 0
-  (first.lap - home_lap(strip)) * row.length() + row.start(first.index) - first.x
+  var moved = copy strip
+  for distance in 0..=row.gap + 1 {
+    if moved.frame().slides.first() is some(first) {
+      place = (first.lap - home_lap(strip)) * row.length() + row.start(first.index) - first.x
+      return place + moved.distance_left() - strip.distance_left()
+    }
+
+    moved.grab()
+    moved.drag(i32(distance))
+  }
+
+  panic("a drag as long as the gap reaches a slide")
 }
 
 fn destination_of(strip: Carousel) -> Int { place_of(strip) + strip.distance_left() }
