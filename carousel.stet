@@ -10,6 +10,7 @@ must only panic explicitly
 part src/autoplay, src/dragging, src/editing, src/terms
 
 import ./src/input { are_valid, check_slides, checked_view }
+import ./src/layout { Layout }
 import ./src/motion { Drag, Motion, Offset, glide, time_closes_in }
 import ./src/preload { slides_to_preload }
 import ./src/sections { section_at, section_start }
@@ -36,6 +37,10 @@ pub data Options {
   preload_pages: Size = 1,
   // The space between neighboring slides, and across a loop's seam.
   gap: Spacing = 0,
+  // How much of the view a page leaves on each side, where its neighbors show.
+  peek: Spacing = 0,
+  // Whether each page rests in the middle of the view.
+  centered: Bool = false,
 }
 
 // One copy of a slide to draw.
@@ -95,7 +100,8 @@ pub type Carousel {
   claim if @motion is :gliding(_) { is_on_track(@motion, @track, @current_index, @section) }
   // However edits move a drag, the pointer can still come back from past an end.
   claim if @motion is :dragging(drag) and not @track.loops {
-    -max_length - 1 <= @track.edges[@current_index] + drag.from <= @track.farthest() + max_length
+    grabbed = @track.edges[@current_index] + drag.from
+    @track.earliest - max_length - 1 <= grabbed <= @track.farthest + max_length
   }
   // The row never sticks, unless the pointer itself has pulled it against an end.
   claim every pub method except [drag] {
@@ -140,7 +146,8 @@ fn lay_out(slides: [Slide], view: Width, options: Options) -> Track {
   claim measures(result, slides) and result.view == view
   claim obeys(result, options)
 
-  Track(slides.map(slide => slide.width), view, options.loops, options.gap)
+  layout = Layout { gap: options.gap, peek: options.peek, centered: options.centered }
+  Track(slides.map(slide => slide.width), view, options.loops, layout)
 }
 
 export fn Carousel.view_width(self) -> Int { @track.view }
@@ -301,7 +308,7 @@ fn Carousel.move_to(edit self, index: Size, section: Size, distance: Position) {
   // Quick presses or a long drag can leave the view laps from its stop. Those look alike, so skip
   // them.
   travel = distance % @track.length()
-  @lap = add_laps(@lap, (@position() + travel).floor_div(@track.length()))
+  @lap = add_laps(@lap, (@position() + travel - @track.earliest).floor_div(@track.length()))
   @current_index = index
   @section = section
   @waited = 0s

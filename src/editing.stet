@@ -172,7 +172,11 @@ fn Carousel.rearrange(
   claim if @slides.size > 0 { @is_dragged() == (old self).is_dragged() }
   claim if held is some(placed) { @keeps_copy(placed) }
   claim if held is none and @slides.size > 0 {
-    @stays_in_place(old self) or @may_have_skipped_laps(old self)
+    if old @slides.size > 0 {
+      @stays_in_place(old self) or @may_have_skipped_laps(old self)
+    } else if current_index == 0 {
+      @motion is :resting
+    }
   }
 
   old_distance = @distance_left()
@@ -187,6 +191,9 @@ fn Carousel.rearrange(
   tile = if held is some(placed) {
     index = slides.find_where(slide => slide.id == placed.id) else never
     Tile { slide: index, lap: placed.lap - lap, x: placed.x }
+  } else if @slides.is_empty() {
+    // There's no place to hold, so the row starts where a new one would.
+    Tile { slide: 0, lap: 0, x: -track.earliest }
   } else {
     Tile { slide: current_index, lap: 0, x: -@offset() }
   }

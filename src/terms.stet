@@ -10,7 +10,8 @@ spec fn measures(row: Track, slides: [Slide]) -> Bool {
 
 // Whether a track is laid out as the options ask.
 spec fn obeys(row: Track, options: Options) -> Bool {
-  row.gap == options.gap and row.loops == (options.loops and row.length() - options.gap > row.view)
+  row.layout == Layout { gap: options.gap, peek: options.peek, centered: options.centered }
+    and row.loops == (options.loops and row.length() - options.gap > row.view)
 }
 
 // Whether a motion has the view within the row's ends, and at most a lap beyond the horizon.
@@ -18,7 +19,11 @@ spec fn is_on_track(moving: Motion, row: Track, current: Size, section: Size) ->
   if current >= row.slide_count() or section >= row.sections_of(current) { return false }
   start = row.edges[current]
   position = start + moving.offset(row.page(row.page_of(current, section)).stop - start)
-  if row.loops { position.abs() < horizon + row.length() } else { 0 <= position <= row.farthest() }
+  if row.loops {
+    position.abs() < horizon + row.length()
+  } else {
+    row.earliest <= position <= row.farthest
+  }
 }
 
 // Whether a map has the index of each of these slides by its id, and nothing else.
@@ -43,8 +48,8 @@ spec fn Carousel.x_of(self, index: Size, lap: Int) -> Int {
 
 // Whether a copy of a slide is at an x, or as near to it as the row's ends allow.
 spec fn Carousel.has_copy_at(self, index: Size, lap: Int, x: Int) -> Bool {
-  at_start = @track.edges[index]
-  at_end = at_start - max(@track.length() - @options.gap - @view_width(), 0)
+  at_start = @track.edges[index] - @track.earliest
+  at_end = @track.edges[index] - @track.farthest
   @x_of(index, lap) == if @wraps() { x } else { min(max(x, at_end), at_start) }
 }
 

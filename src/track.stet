@@ -3,6 +3,7 @@
 // A position is a distance from the first slide's left edge. The view's position is that of its own
 // left edge.
 
+import ./layout { Layout }
 import ./sections { section_at, section_count, section_start, sections_adjoin }
 
 // The widest row or view, which is the most that a 32-bit screen coordinate holds.
@@ -10,6 +11,9 @@ pub const max_length = 2_147_483_647
 
 pub type Width = Int where 1 <= it <= max_length
 pub type Length = Int where 0 <= it <= max_length
+
+// Where a page rests in its own lap. It's negative if the view then starts before the first slide.
+pub type Stop = Int where -max_length <= it <= max_length
 
 // On a loop, a position may be in an earlier or later lap. Callers count from the lap that they're
 // on, so they stay well within this range.
@@ -20,14 +24,14 @@ pub const horizon = 8 * max_length
 
 pub type Direction = forward | backward
 
-// A run of slides that fit the view together, or one that's too wide for it. A group has a page for
-// each section of its first slide.
+// A run of slides that fit on a page together, or one that's too wide for that. A group has a page
+// for each section of its first slide.
 data Group {
   // The group has the slides from index `first` up to, but not including, `end`.
   first: Size,
   end: Size,
   // Where its first page rests.
-  stop: Length,
+  stop: Stop,
 }
 
 pub data Page {
@@ -37,7 +41,7 @@ pub data Page {
   // Which section of a wide slide it shows, and otherwise 0.
   section: Size,
   // How far along the row the view's left edge rests while it shows this page.
-  stop: Length,
+  stop: Stop,
 }
 
 // A way to a page's stop. A positive distance is forward.
@@ -49,34 +53,48 @@ pub data Tile { slide: Size, lap: Int, x: Int }
 pub type Track {
   // Slide i and the gap after it lie between edges[i] and edges[i + 1].
   pub readonly edges: List<Length>,
-  pub readonly gap: Length,
+  pub readonly layout: Layout,
   pub readonly view: Width,
   // A row that fits the view has ends, even if it was asked to loop.
   pub readonly loops: Bool,
+  // The first page's stop, and the position that shows the end of the last page. On a row with
+  // ends, the view stays between them.
+  pub readonly earliest: Stop,
+  pub readonly farthest: Stop,
   groups: List<Group>,
   // Group i has the pages from first_pages[i] up to first_pages[i + 1]. One slide can have billions
   // of pages, so they're worked out when they're needed.
   first_pages: List<Length>,
 }
-  claim are_edges(@edges, @gap)
-  claim if @loops { @edges[@edges.size - 1] - @gap > @view }
+  claim are_edges(@edges, @layout.gap)
+  claim if @loops { @edges[@edges.size - 1] - @layout.gap > @view }
   claim divides(@groups, @edges.size - 1)
-  claim every group in @groups { shows_in_full(group, @edges, @gap, @view) }
-  claim every group in @groups { is_full(group, @edges, @gap, @view) }
-  claim every group in @groups { rests_at_its_start(group, @edges, @gap, @view, @loops) }
-  claim numbers_pages(@first_pages, @groups, @edges, @gap, @view)
+  claim every group in @groups { shows_in_full(group, @edges, @layout.gap, @view) }
+  claim every group in @groups { is_full(group, @edges, @layout, @view) }
+  claim every group in @groups { rests_by_layout(group, @edges, @layout, @view, @loops) }
+  claim rest_in_order(@groups, @edges, @layout.gap, @view)
+  claim if @groups.last() is some(last) {
+    @earliest == @groups[0].stop and @farthest == reach(last, @edges, @layout.gap, @view)
+  } else {
+    @earliest == 0 and @farthest == 0
+  }
+  claim numbers_pages(@first_pages, @groups, @edges, @layout.gap, @view)
 
-pub fn Track.new(widths: [Int], view: Width, may_loop: Bool, gap: Length = 0) -> Track {
+pub fn Track.new(widths: [Int], view: Width, may_loop: Bool, layout: Layout = Layout {}) -> Track {
   proved require (every width in widths { width >= 1 })
-    and widths.sum(width => width + gap) <= max_length
-  claim result.view == view and result.gap == gap and result.slide_count() == widths.size
-  claim result.loops == (may_loop and result.length() - gap > view)
+    and widths.sum(width => width + layout.gap) <= max_length
+  claim result.view == view and result.layout == layout and result.slide_count() == widths.size
+  claim result.loops == (may_loop and result.length() - layout.gap > view)
   claim every index, width in widths { result.width_of(index) == width }
 
-  edges = edges_of(widths, gap)
-  loops = may_loop and edges[widths.size] - gap > view
-  groups = group_slides(edges, gap, view, loops)
-  Track { edges, gap, view, loops, first_pages: number_pages(groups, edges, gap, view), groups }
+  edges = edges_of(widths, layout.gap)
+  overflow = edges[widths.size] - layout.gap - view
+  loops = may_loop and overflow > 0
+  groups = group_slides(edges, layout, view, loops)
+  first_pages = number_pages(groups, edges, layout.gap, view)
+  earliest = groups.first()?.stop else 0
+  farthest = max(groups.last()?.stop else 0, overflow)
+  Track { edges, layout, view, loops, earliest, farthest, groups, first_pages }
 }
 
 fn edges_of(widths: [Int], gap: Length) -> List<Length> {
@@ -104,25 +122,26 @@ fn span(edges: [Length], gap: Length, first: Size, end: Size) -> Int {
   edges[end] - gap - edges[first]
 }
 
-// Gives each group as many whole slides as fit in the view, and at least one.
-fn group_slides(edges: [Length], gap: Length, view: Width, loops: Bool) -> List<Group> {
-  proved require are_edges(edges, gap)
+// Gives each group as many whole slides as there's room for, and at least one.
+fn group_slides(edges: [Length], layout: Layout, view: Width, loops: Bool) -> List<Group> {
+  proved require are_edges(edges, layout.gap)
   claim divides(result, edges.size - 1)
-  claim every group in result { shows_in_full(group, edges, gap, view) }
-  claim every group in result { is_full(group, edges, gap, view) }
-  claim every group in result { rests_at_its_start(group, edges, gap, view, loops) }
+  claim every group in result { shows_in_full(group, edges, layout.gap, view) }
+  claim every group in result { is_full(group, edges, layout, view) }
+  claim every group in result { rests_by_layout(group, edges, layout, view, loops) }
+  claim rest_in_order(result, edges, layout.gap, view)
 
   count = edges.size - 1
+  room = layout.room(view, row_fits: edges[count] - layout.gap <= view)
   var groups = List<Group>(), first = 0
   while first < count {
     decreases count - first
 
     var end = first + 1
-    while end < count and span(edges, gap, first, end + 1) <= view { end += 1 }
-
-    // A row with ends stops early on its last page, so that no blank follows the last slide.
-    stop = if loops { edges[first] } else { min(edges[first], max(edges[count] - gap - view, 0)) }
-    groups.push(Group { first, end, stop })
+    while end < count and span(edges, layout.gap, first, end + 1) <= room { end += 1 }
+    spare = view - span(edges, layout.gap, first, end)
+    is_at_end = not loops and first > 0 and end == count
+    groups.push(Group { first, end, stop: edges[first] - layout.inset(spare, is_at_end) })
     first = end
   }
 
@@ -153,15 +172,12 @@ pub fn Track.length(self) -> Length { @edges[@slide_count()] }
 pub fn Track.width_of(self, slide: Size) -> Width {
   proved require slide < @slide_count()
 
-  span(@edges, @gap, slide, slide + 1)
+  span(@edges, @layout.gap, slide, slide + 1)
 }
-
-// The last position that the view can take on a row with ends.
-pub fn Track.farthest(self) -> Length { max(@length() - @gap - @view, 0) }
 
 // Returns the nearest position that the view can take. Only a row with ends limits it.
 pub fn Track.confine(self, position: Position) -> Position {
-  if @loops { position } else { position.clamp(0, @farthest()) }
+  if @loops { position } else { position.clamp(@earliest, @farthest) }
 }
 
 // Returns the position at which a tile has its x, less any laps that had to be skipped, and how
@@ -202,10 +218,8 @@ pub fn Track.page_count(self) -> Size { @first_pages[@groups.size] }
 pub fn Track.page(self, index: Size) -> Page {
   proved require index < @page_count()
   claim result.first < result.end <= @slide_count() and result.section < @sections_of(result.first)
-  claim result.stop < @length() and @confine(result.stop) == result.stop
-  claim result.stop
-    == @confine(@edges[result.first])
-      + section_start(@width_of(result.first), @view, result.section)
+  claim @earliest <= result.stop <= @farthest < @earliest + @length() and @earliest <= 0
+  claim @rests_at(result, @edges[result.first] - result.stop)
 
   at = @group_with_page(index)
   Group { first, end, stop } = @groups[at]
@@ -271,12 +285,21 @@ pub fn Track.route_to_nearest(self, from: Position) -> Route {
   proved require @slide_count() > 0 and @confine(from) == from
   claim @is_stop(result.page, from + result.distance)
 
-  slide = @slide_at(from)
-  section = section_at(@width_of(slide), @view, from.floor_mod(@length()) - @edges[slide])
-  behind = @route_to(@page_of(slide, section), from)
+  behind = @route_to(@page_behind(from), from)
   next_page = @neighbor(behind.page, :forward) else return behind
   ahead = @route_to(next_page, from)
   if ahead.distance.abs() <= behind.distance.abs() { ahead } else { behind }
+}
+
+// Returns the last page that rests at or before a position.
+fn Track.page_behind(self, position: Position) -> Size {
+  proved require @slide_count() > 0
+  claim result < @page_count()
+
+  within_lap = @earliest + (position - @earliest).floor_mod(@length())
+  at = @groups.partition_point(group => group.stop <= within_lap) - 1
+  group = @groups[at]
+  @first_pages[at] + section_at(@width_of(group.first), @view, within_lap - group.stop)
 }
 
 // Returns the route that carries on to the page beside this route's, if there is one.
@@ -320,7 +343,7 @@ pub fn Track.tiles(self, position: Position) -> List<Tile> {
 
   // Only the slide at the view's left edge can appear again, at its right.
   claim result.size <= @slide_count() + 1
-  claim if @length() - @gap <= @view {
+  claim if @length() - @layout.gap <= @view {
     result.size == @slide_count() and every index, tile in result { tile.slide == index }
   }
 
@@ -359,6 +382,7 @@ pub fn Track.tiles(self, position: Position) -> List<Tile> {
 fn Track.first_tile(self, position: Position) -> Tile {
   proved require @slide_count() > 0 and @confine(position) == position
 
+  if position < 0 and not @loops { return Tile { slide: 0, lap: 0, x: -position } }
   slide = @slide_at(position)
   within_lap = position.floor_mod(@length())
   tile = Tile { slide, lap: position.floor_div(@length()), x: @edges[slide] - within_lap }
@@ -368,7 +392,7 @@ fn Track.first_tile(self, position: Position) -> Tile {
 fn Track.tile_after(self, tile: Tile) -> Tile {
   proved require tile.slide < @slide_count() and tile.x < @view and tile.lap <= 20 * max_length
 
-  x = tile.x + @width_of(tile.slide) + @gap
+  x = tile.x + @width_of(tile.slide) + @layout.gap
   if tile.slide == @slide_count() - 1 {
     Tile { slide: 0, lap: tile.lap + 1, x }
   } else {
@@ -390,6 +414,17 @@ pub spec fn Page.has(self, slide: Int, section: Int) -> Bool {
   @first <= slide < @end and @section == section
 }
 
+// Whether a page is where the layout says, when its first slide is at an x.
+pub spec fn Track.rests_at(self, page: Page, x: Int) -> Bool {
+  if not (page.first < page.end <= @slide_count() and page.section < @sections_of(page.first)) {
+    return false
+  }
+
+  left = x + section_start(@width_of(page.first), @view, page.section)
+  right = @view - left - (@edges[page.end] - @layout.gap - @edges[page.first])
+  @layout.allows_margins(left, right, not @loops and page.first > 0 and page.end == @slide_count())
+}
+
 // Whether a position is a page's stop, in any lap.
 pub spec fn Track.is_stop(self, page: Int, position: Int) -> Bool {
   0 <= page < @page_count()
@@ -409,25 +444,25 @@ pub spec fn Track.is_in_view(self, tile: Tile, position: Int) -> Bool {
 
 pub spec fn Track.adjoins(self, left: Tile, right: Tile) -> Bool {
   left.slide < @slide_count()
-    and right.x == left.x + @width_of(left.slide) + @gap
+    and right.x == left.x + @width_of(left.slide) + @layout.gap
     and right.slide == if left.slide + 1 < @slide_count() { left.slide + 1 } else { 0 }
 }
 
 // Whether a tile has no neighbor in view on that side.
 spec fn Track.is_leftmost(self, tile: Tile) -> Bool {
-  tile.x <= @gap or (not @loops and tile.slide == 0)
+  tile.x <= @layout.gap or (not @loops and tile.slide == 0)
 }
 
 spec fn Track.is_rightmost(self, tile: Tile) -> Bool {
   tile.slide < @slide_count()
-    and (tile.x + @width_of(tile.slide) + @gap >= @view
+    and (tile.x + @width_of(tile.slide) + @layout.gap >= @view
       or (not @loops and tile.slide == @slide_count() - 1))
 }
 
 // Whether the whole view lies between one slide and the next.
 pub spec fn Track.shows_only_a_gap(self, position: Int) -> Bool {
   @length() > 0 and any next in 1..@edges.size {
-    @view <= @edges[next] - position.floor_mod(@length()) <= @gap
+    @view <= @edges[next] - position.floor_mod(@length()) <= @layout.gap
   }
 }
 
@@ -479,21 +514,44 @@ spec fn shows_in_full(group: Group, edges: [Length], gap: Length, view: Int) -> 
       or (group.end == group.first + 1 and group.stop == edges[group.first]))
 }
 
-// Whether the slide after a group, if there is one, wouldn't fit in it.
-spec fn is_full(group: Group, edges: [Length], gap: Length, view: Int) -> Bool {
-  group.first < group.end < edges.size
-    and (group.end == edges.size - 1 or edges[group.end + 1] - gap - edges[group.first] > view)
+// Whether a group has as many slides as fit between the peeks, and at least one. If the row fits
+// the view, it has them all.
+spec fn is_full(group: Group, edges: [Length], layout: Layout, view: Int) -> Bool {
+  if not (group.first < group.end < edges.size) { return false }
+  count = edges.size - 1
+  if edges[count] - layout.gap <= view { return group.first == 0 and group.end == count }
+  limit = edges[group.first] + view - 2 * layout.peek
+  (group.end == group.first + 1 or edges[group.end] - layout.gap <= limit)
+    and (group.end == count or edges[group.end + 1] - layout.gap > limit)
 }
 
-// Whether a group rests with its first slide at the view's left edge, or as near as the ends allow.
-spec fn rests_at_its_start(
+// Whether a group's stop puts it where the layout says.
+spec fn rests_by_layout(
   group: Group,
   edges: [Length],
-  gap: Length,
+  layout: Layout,
   view: Int,
   loops: Bool,
 ) -> Bool {
-  start = edges.get(group.first) else return false
-  farthest = max(edges[edges.size - 1] - gap - view, 0)
-  group.stop == if loops or start <= farthest { start } else { farthest }
+  if not (group.first < group.end < edges.size) { return false }
+  left = edges[group.first] - group.stop
+  right = group.stop + view - (edges[group.end] - layout.gap)
+  layout.allows_margins(left, right, not loops and group.first > 0 and group.end == edges.size - 1)
+}
+
+// How far the view has to go to show all of a group.
+spec fn reach(group: Group, edges: [Length], gap: Length, view: Int) -> Int {
+  max(group.stop, (edges.get(group.end) else 0) - gap - view)
+}
+
+// Whether each group rests further on than all that come before it reach, as does the first group
+// of the next lap.
+spec fn rest_in_order(groups: [Group], edges: [Length], gap: Length, view: Int) -> Bool {
+  length = edges.last() else return false
+  (every group in groups { reach(group, edges, gap, view) < groups[0].stop + length })
+    and every later in 0..groups.size {
+      every earlier in 0..later {
+        reach(groups[earlier], edges, gap, view) < groups[later].stop
+      }
+    }
 }

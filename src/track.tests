@@ -34,8 +34,12 @@ test "each slide is found on its page" {
 
 type Small = Int where 1 <= it <= 12
 
+fn each_layout() -> Layout {
+  Layout { gap: each(0, 2), peek: each(0, 1, 5), centered: each(false, true) }
+}
+
 test "no two pages share a stop" (widths: List<Small>, view: Small, loops: Bool) {
-  found = stops(Track(widths.map(width => Int(width)), view, loops))
+  found = stops(Track(widths.map(width => Int(width)), view, loops, each_layout()))
   for index in 1..found.size { expect found[index - 1] < found[index] }
 }
 
@@ -56,10 +60,12 @@ test "a short row isn't repeated" (loops: Bool) {
 }
 
 test "no stop is closer than the nearest" (widths: [Small; 5], view: Small, loops: Bool, at: i8) {
-  track = Track(widths.map(width => Int(width)), view, loops)
+  track = Track(widths.map(width => Int(width)), view, loops, each_layout())
   from = track.confine(at)
   distance = track.route_to_nearest(from).distance.abs()
   for closer in from - distance + 1..from + distance {
-    expect not stops(track).has(if track.loops { closer.floor_mod(track.length()) } else { closer })
+    for stop in stops(track) {
+      expect if track.loops { (closer - stop) % track.length() != 0 } else { closer != stop }
+    }
   }
 }

@@ -54,6 +54,8 @@ pub type ViewWidth = Int where 1 <= it <= 14
 pub type Space = Int where 0 <= it <= 7
 pub type Pull = i32 where -60 <= it <= 60
 
+pub data Layout { gap: Space = 0, peek: Space = 0, centered: Bool = false }
+
 pub type Step =
   | next
   | previous

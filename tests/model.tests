@@ -1,26 +1,30 @@
 // A slow, plain version of a row's geometry, which shares no code with the package.
 
-import carousel { Slide }
+import carousel { Options, Slide }
 
 pub data Page { ids: List<Text>, stop: Int }
-pub data Model { slides: List<Slide>, view: Int, may_loop: Bool, gap: Int }
+pub data Model { slides: List<Slide>, view: Int, options: Options }
 
-pub fn Model.start(self, index: Int) -> Int { @slides[..index].sum(slide => slide.width + @gap) }
+pub fn Model.start(self, index: Int) -> Int {
+  @slides[..index].sum(slide => slide.width + @options.gap)
+}
 
 pub fn Model.length(self) -> Int { @start(@slides.size) }
 
 fn Model.width_of(self, slides: [Slide]) -> Int {
-  slides.sum(slide => slide.width) + max(slides.size - 1, 0) * @gap
+  slides.sum(slide => slide.width) + max(slides.size - 1, 0) * @options.gap
 }
 
 fn Model.fits(self) -> Bool { @width_of(@slides) <= @view }
 
-pub fn Model.loops(self) -> Bool { @may_loop and not @fits() }
-
-pub fn Model.farthest(self) -> Int { max(@width_of(@slides) - @view, 0) }
+pub fn Model.loops(self) -> Bool { @options.loops and not @fits() }
 
 pub fn Model.within_ends(self, place: Int) -> Int {
-  if @loops() { place } else { min(max(place, 0), @farthest()) }
+  if @loops() { return place }
+  last = @slides.last() else return 0
+  stops = @stops()
+  farthest = if last.width > @view { @width_of(@slides) - @view } else { stops[stops.size - 1] }
+  min(max(place, stops[0]), farthest)
 }
 
 pub fn Model.index_of(self, id: Str) -> Size? { @slides.find_where(slide => slide.id == id) }
@@ -30,26 +34,46 @@ pub fn Model.start_of(self, id: Str, lap: Int) -> Int {
   lap * @length() + @start(@index_of(id) else panic("it's in the row"))
 }
 
+// Returns the slides that share each page.
+fn Model.runs(self) -> List<List<Slide>> {
+  var runs = List<List<Slide>>()
+  for slide in @slides {
+    if runs.last() is some(run)
+        and (@fits() or @width_of(run) + @options.gap + slide.width <= @view - 2 * @options.peek) {
+      runs[runs.size - 1].push(slide)
+    } else {
+      runs.push([slide])
+    }
+  }
+
+  runs
+}
+
+// Returns the x of a page's first slide at rest.
+fn Model.resting_x(self, width: Int, is_last_of_several: Bool) -> Int {
+  if width > @view { return 0 }
+  if @options.centered or @view - width < 2 * @options.peek { return (@view - width).floor_div(2) }
+  if is_last_of_several and not @loops() { return @view - @options.peek - width }
+  @options.peek
+}
+
 // A wide slide is on several pages in a row.
 pub fn Model.pages(self) -> List<Page> {
-  var pages = List<Page>(), start = 0, room = 0
-  for slide in @slides {
-    if 10 * slide.width > 11 * @view {
-      count = (slide.width + @view - 1) / @view
+  runs = @runs()
+  var pages = List<Page>(), start = 0
+  for index, run in runs {
+    ids = run.map(slide => slide.id)
+    width = @width_of(run)
+    if 10 * width > 11 * @view {
+      count = (width + @view - 1) / @view
       for k in 0..count {
-        pages.push(Page { ids: [slide.id], stop: start + k * (slide.width - @view) / (count - 1) })
+        pages.push(Page { ids, stop: start + k * (width - @view) / (count - 1) })
       }
-
-      room = 0
-    } else if @gap + slide.width > room {
-      pages.push(Page { ids: [slide.id], stop: @within_ends(start) })
-      room = @view - slide.width
     } else {
-      pages[pages.size - 1].ids.push(slide.id)
-      room -= @gap + slide.width
+      pages.push(Page { ids, stop: start - @resting_x(width, 0 < index == runs.size - 1) })
     }
 
-    start += slide.width + @gap
+    start += width + @options.gap
   }
 
   pages
@@ -64,14 +88,18 @@ pub fn Model.dot_of(self, id: Str) -> Size {
 
 // Returns the dot of the page that rests at a place, if any does.
 pub fn Model.dot_at(self, place: Int) -> Size? {
-  @stops().find(if @loops() { place.floor_mod(@length()) } else { place })
+  if not @loops() { return @stops().find(place) }
+  length = @length()
+  @stops().find_where(stop => (place - stop) % length == 0)
 }
 
-// Lists the stops of a place's lap and the two beside it, from left to right.
+// Lists the stops of a place's lap and those around it, from left to right.
 fn Model.stops_near(self, place: Int) -> List<Int> {
   if not @loops() { return @stops() }
   lap = place.floor_div(@length())
-  [lap - 1, lap, lap + 1].flat_map(near => @stops().map(stop => near * @length() + stop))
+  stops = @stops()
+  length = @length()
+  [lap - 1, lap, lap + 1, lap + 2].flat_map(near => stops.map(stop => near * length + stop))
 }
 
 pub fn Model.nearest_stop(self, place: Int) -> Int { nearest(@stops_near(place), place) }
@@ -127,10 +155,9 @@ pub fn Model.ids_around(self, dot: Int, reach: Int) -> Set<Text> {
 
 // Counts the stops that lie strictly between two places.
 pub fn Model.stops_between(self, from: Int, to: Int) -> Int {
-  stops = @stops()
   var count = 0
   for place in min(from, to) + 1..max(from, to) {
-    if stops.has(if @loops() { place.floor_mod(@length()) } else { place }) { count += 1 }
+    if @dot_at(place) is not none { count += 1 }
   }
 
   count

@@ -9,7 +9,6 @@ type Movement = still | gliding(Int, Duration) | held(Int, Int)
 
 pub type PlainCarousel {
   pub readonly row: Model,
-  pub readonly options: Options,
   pub readonly current: Text?,
   // How many pages the current one is past that slide's first.
   pages_in: Int = 0,
@@ -28,8 +27,8 @@ pub type PlainCarousel {
 }
 
 pub fn PlainCarousel.new(slides: [Slide], view: Int, options: Options) -> PlainCarousel {
-  row = Model { slides, view, may_loop: options.loops, gap: options.gap }
-  PlainCarousel { row, options, current: slides.first()?.id }
+  row = Model { slides, view, options }
+  PlainCarousel { row, current: slides.first()?.id }
 }
 
 // Makes a call, and returns why it was refused, if it was.
@@ -72,8 +71,8 @@ fn PlainCarousel.refusal(self, call: Call) -> Problem? {
     :go_to_dot(dot) if not (0 <= dot < @row.stops().size) => :no_such_dot(dot)
     :go_to_slide(id) | :remove(id) if @row.index_of(id) is none => :no_such_slide(id)
     :insert(index, _) if not (0 <= index <= slides.size) => :bad_index(index)
-    :insert(_, slide) => fault_in(slides + [slide], @row.gap)
-    :set_slides(new) => fault_in(new, @row.gap)
+    :insert(_, slide) => fault_in(slides + [slide], @row.options.gap)
+    :set_slides(new) => fault_in(new, @row.options.gap)
     :resize(view) if not (1 <= view <= widest) => :bad_view_width(view)
     else => none
   }
@@ -100,7 +99,7 @@ pub fn PlainCarousel.place(self) -> Int {
     :still => @destination()
     :gliding(from, left) => {
       var gap = from - @destination()
-      for _ in 0..3 { gap = gap * left.ms() / @options.glide_time.ms() }
+      for _ in 0..3 { gap = gap * left.ms() / @row.options.glide_time.ms() }
       @destination() + gap
     }
     :held(from, distance) => from - distance
@@ -114,7 +113,7 @@ fn PlainCarousel.anchor(self) -> Int {
 }
 
 fn PlainCarousel.glide_from(edit self, from: Int) {
-  time = @options.glide_time
+  time = @row.options.glide_time
   @movement = if from == @destination() or time == 0s { :still } else { :gliding(from, time) }
 }
 
@@ -129,7 +128,7 @@ fn PlainCarousel.go_to_stop(edit self, stop: Int) {
     @current = id
   }
 
-  @lap = to.floor_div(@row.length())
+  @lap = (to - @row.stops()[dot]) / @row.length()
   @waited = 0s
   @glide_from(from)
 }
@@ -139,7 +138,7 @@ fn PlainCarousel.turn(edit self, way: Int) {
 }
 
 fn PlainCarousel.release(edit self, grabbed: Int, distance: Int) {
-  if distance.abs() < @options.swipe_distance { return @go_to_stop(@destination()) }
+  if distance.abs() < @row.options.swipe_distance { return @go_to_stop(@destination()) }
   way = -distance.sign()
   nearest = @row.nearest_stop(@place())
   goes_further =
@@ -152,7 +151,7 @@ fn PlainCarousel.tick(edit self, elapsed: Duration) {
     @movement = if left > elapsed { :gliding(from, left - elapsed) } else { :still }
   } else if @autoplay() is :running {
     @waited += elapsed
-    if @options.advance_every is some(interval) and @waited >= interval { @turn(1) }
+    if @row.options.advance_every is some(interval) and @waited >= interval { @turn(1) }
   }
 }
 
@@ -161,7 +160,9 @@ fn PlainCarousel.change_row(edit self, slides: [Slide], view: Int) {
   @row = Model { ..@row, slides, view }
   if not slides.any(slide => slide.id == @current) { @hand_over(before.row) }
 
-  if slides.is_empty() {
+  if slides.is_empty() or before.row.slides.is_empty() {
+    @first_lap += @lap
+    @lap = 0
     @movement = :still
     return
   }
@@ -228,7 +229,7 @@ fn PlainCarousel.can_turn(self, way: Int) -> Bool {
 
 fn PlainCarousel.autoplay(self) -> Autoplay {
   reasons: List<(Autoplay, Bool)> = [
-    (:off, @options.advance_every is none),
+    (:off, @row.options.advance_every is none),
     (:paused, @is_paused),
     (:dragging, @movement is :held(_, _)),
     (:focused, @is_focused),
@@ -245,7 +246,7 @@ fn PlainCarousel.preload(self) -> List<Text> {
   drawn = @row.ids_at(@place())
   var ids = List<Text>()
   for center in [dot, passing] {
-    for id in @row.ids_around(center, @options.preload_pages) {
+    for id in @row.ids_around(center, @row.options.preload_pages) {
       if not drawn.has(id) { ids.push_unique(id) }
     }
   }

@@ -1,7 +1,7 @@
 // Generated sessions, in which any call can follow any other.
 
 import carousel { Carousel, Options }
-import ./calls { Call, Pull, SlideWidth, Space, Step, ViewWidth, perform }
+import ./calls { Call, Layout, Pull, SlideWidth, Step, ViewWidth, perform }
 import ./helpers { lettered }
 import ./model { Model }
 import ./plain { PlainCarousel }
@@ -16,20 +16,24 @@ data Session {
   glides: Bool,
   preload_pages: Reach,
   steps: List<Step>,
-  gap: Space = 0,
+  // This is optional so that many sessions have the default layout.
+  layout: Layout? = none,
 }
 
 const interval = 200ms
 
 fn Session.start(self) -> Carousel {
   slides = lettered(@widths[..6 - @count % 7].map(width => Int(width)))
+  layout = @layout else Layout {}
   options = Options {
     loops: @loops,
     advance_every: interval,
     glide_time: if @glides { 100ms } else { 0s },
     swipe_distance: 3,
     preload_pages: @preload_pages,
-    gap: @gap,
+    gap: layout.gap,
+    peek: layout.peek,
+    centered: layout.centered,
   }
 
   Carousel(slides, @view, options)
@@ -56,13 +60,7 @@ fn apply(edit strip: Carousel, step: Step) {
 }
 
 fn model_of(strip: Carousel) -> Model {
-  options = strip.options
-  Model {
-    slides: strip.slides,
-    view: strip.view_width(),
-    may_loop: options.loops,
-    gap: options.gap,
-  }
+  Model { slides: strip.slides, view: strip.view_width(), options: strip.options }
 }
 
 // A loop that fits the view stays in some lap, which the model calls 0.
@@ -77,7 +75,7 @@ fn place_of(strip: Carousel) -> Int {
   if strip.slides.is_empty() { return 0 }
   row = model_of(strip)
   var moved = copy strip
-  for distance in 0..=row.gap + 1 {
+  for distance in 0..=row.options.gap + 1 {
     if moved.frame().slides.first() is some(first) {
       place = (first.lap - home_lap(strip)) * row.length() + row.start(first.index) - first.x
       return place + moved.distance_left() - strip.distance_left()
@@ -105,10 +103,10 @@ fn expect_frame_matches_model(strip: Carousel) {
   expect frame.slides.map(placed => (placed.id, placed.lap - home, placed.x))
     == row.copies_at(place)
   expect frame.dot_count == row.stops().size and (frame.dot is none) == row.slides.is_empty()
-  expect row.loops() or 0 <= place <= row.farthest()
+  expect row.within_ends(place) == place
 
   dot = frame.dot else return
-  expect destination_of(strip).floor_mod(row.length()) == row.stops()[dot]
+  expect row.dot_at(destination_of(strip)) == dot
   wanted = row.ids_around(dot, strip.options.preload_pages).difference(row.ids_at(place))
   listed = Set.of(frame.preload)
   expect listed.size == frame.preload.size and not listed.has_any(row.ids_at(place))
@@ -192,6 +190,7 @@ test "slides that barely overhang the view match the plain carousel" (session: S
 // Ties and near misses need an exact distance, which generated steps seldom hit.
 test "each swipe at each stage of a glide matches the plain carousel" {
   loops = each(false, true)
+  layout = each(Layout {}, Layout { gap: 1, peek: 1 })
   first = each(Step.next, :previous, :jump(2), :jump(3))
   for ms in [0, 10, 30, 60, 100] {
     for distance in -24..=24 {
@@ -205,6 +204,7 @@ test "each swipe at each stage of a glide matches the plain carousel" {
         glides: true,
         preload_pages: 1,
         steps,
+        layout,
       }.play_beside_plain()
     }
   }
