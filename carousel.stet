@@ -110,10 +110,10 @@ pub type Carousel {
     }
   }
   claim every pub method except [set_pointing, set_focused, set_paused] { @viewer == old @viewer }
-  claim every pub method { @options == old @options }
+  claim every pub method except [set_layout] { @options == old @options }
   claim every pub method except [resize] { @view_width() == old @view_width() }
   claim every pub method except [set_slides, insert, remove] { @slides == old @slides }
-  claim every pub method except [set_slides, insert, remove, resize] {
+  claim every pub method except [set_slides, insert, remove, resize, set_layout] {
     identical(@track, old @track) and (@dot() == old @dot() or @waited == 0s)
   }
   // Whatever happens, a slide that has just become current or been let go gets a whole wait.

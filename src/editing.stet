@@ -1,4 +1,4 @@
-// Changing the slides or the view while the carousel runs.
+// Changing the slides, the view or the layout while the carousel runs.
 
 part of carousel
 
@@ -21,7 +21,7 @@ export fn Carousel.set_slides(edit self, take slides: List<Slide>) fails Problem
   (index, crosses_seam) = @current_among(slides, indexes, track.loops)
   lap = if crosses_seam { add_laps(@lap, 1) } else { @lap }
   held = @copy_to_hold(@placements().filter(placed => indexes.has(placed.id)))
-  @rearrange(slides, track, index, lap, held)
+  @rearrange(slides, @options, track, index, lap, held)
 }
 
 // Adds a slide at an index, which may be the number of slides to put it last.
@@ -69,7 +69,36 @@ export fn Carousel.resize(edit self, view_width: Int) fails Problem {
   claim @keeps_something_seen(old self, (old self).placements())
 
   track = lay_out(@slides, checked_view(view_width), @options)
-  @rearrange(@slides, track, @current_index, @lap, @copy_to_hold(@placements()))
+  @rearrange(@slides, @options, track, @current_index, @lap, @copy_to_hold(@placements()))
+}
+
+// Changes the gap, the peek and centering, as at a breakpoint. It follows the rules of `resize`.
+export fn Carousel.set_layout(edit self, gap: Int, peek: Int, centered: Bool) fails Problem {
+  claim succeeds
+    == (0 <= gap <= max_length and 0 <= peek <= max_length and are_valid(old @slides, gap))
+
+  claim if succeeds {
+    @options == Options { ..old @options, gap, peek, centered }
+  } else {
+    identical(self, old self)
+  }
+
+  claim if @options == old @options { identical(self, old self) }
+  claim @keeps_current(old self)
+  claim @holds_picture(old self, (old self).placements())
+  claim @keeps_something_seen(old self, (old self).placements())
+
+  options = Options {
+    ..@options,
+    gap: Spacing.of(gap) else fail :bad_gap(gap),
+    peek: Spacing.of(peek) else fail :bad_peek(peek),
+    centered,
+  }
+
+  if options == @options { return }
+  check_slides(@slides, options.gap)
+  track = lay_out(@slides, @track.view, options)
+  @rearrange(@slides, options, track, @current_index, @lap, @copy_to_hold(@placements()))
 }
 
 fn index_by_id(slides: [Slide]) -> Map<Str, Size> {
@@ -144,13 +173,15 @@ fn Carousel.copy_to_hold(self, survivors: [Placement]) -> Placement? {
 fn Carousel.rearrange(
   edit self,
   take slides: List<Slide>,
+  options: Options,
   take track: Track,
   current_index: Size,
   lap: Int,
   held: Placement?,
 ) {
-  proved require are_valid(slides, @options.gap) and current_index < max(slides.size, 1)
-  proved require measures(track, slides) and obeys(track, @options)
+  proved require are_valid(slides, options.gap) and current_index < max(slides.size, 1)
+  proved require measures(track, slides) and obeys(track, options)
+  proved require options.glide_time == @options.glide_time
   proved require track.loops or lap == @lap
   proved require if held is some(placed) {
     @motion is not :resting
@@ -160,7 +191,7 @@ fn Carousel.rearrange(
   }
 
   claim @slides == old slides and identical(@track, old track) and @current_index == current_index
-  claim @options == old @options and @viewer == old @viewer
+  claim @options == options and @viewer == old @viewer
   claim if @current() == old @current() {
     @is_on_section(old @section) and @waited == old @waited
   } else {
@@ -184,7 +215,7 @@ fn Carousel.rearrange(
   has_lost_current = slides.get(current_index)?.id != @current()
   if has_lost_current { @waited = 0s }
   if slides.is_empty() {
-    self = Carousel { ..self, slides, track, current_index, lap, motion: :resting }
+    self = Carousel { ..self, slides, options, track, current_index, lap, motion: :resting }
     return
   }
 
@@ -214,6 +245,7 @@ fn Carousel.rearrange(
   }
 
   @slides = slides
+  @options = options
   @track = track
   @current_index = current_index
   @section = section

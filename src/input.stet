@@ -14,6 +14,8 @@ pub type Problem =
   | bad_index(Int)
   | no_such_dot(Int)
   | no_such_slide(Text)
+  | bad_gap(Int)
+  | bad_peek(Int)
 
 Problem is Shown {
   fn text(self) -> Text {
@@ -25,6 +27,8 @@ Problem is Shown {
       :bad_index(index) => "a slide can't be inserted at index {index}"
       :no_such_dot(dot) => "there is no dot {dot}"
       :no_such_slide(id) => "no slide has the id {id}"
+      :bad_gap(gap) => "the gap must be from 0 to {max_length}, not {gap}"
+      :bad_peek(peek) => "the peek must be from 0 to {max_length}, not {peek}"
     }
   }
 }

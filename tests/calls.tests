@@ -19,6 +19,7 @@ pub type Call =
   | insert(Int, Slide)
   | remove(Text)
   | resize(Int)
+  | set_layout(Int, Int, Bool)
 
 // Makes a call, and returns why it was refused, if it was.
 pub fn perform(edit strip: Carousel, call: Call) -> Problem? {
@@ -40,6 +41,7 @@ pub fn perform(edit strip: Carousel, call: Call) -> Problem? {
       :insert(index, slide) => strip.insert(index, slide)
       :remove(id) => strip.remove(id)
       :resize(width) => strip.resize(width)
+      :set_layout(gap, peek, centered) => strip.set_layout(gap, peek, centered)
     }
   } catch problem {
     return problem
@@ -77,6 +79,7 @@ pub type Step =
   | resize_several([SlideWidth?; 8])
   | replace_slides(List<(Name, SlideWidth)>)
   | resize(ViewWidth)
+  | set_layout(Layout)
   | repeat_layout
   | blunder(Blunder)
 
@@ -93,10 +96,13 @@ pub type Blunder =
   | repeat_an_id
   | close_view
   | widen_view_too_far
+  | overlap_slides
+  | peek_too_far
 
 // Returns the calls that a step stands for, given what the carousel holds now.
 pub fn Step.calls(self, strip: Carousel) -> List<Call> {
   slides = strip.slides
+  options = strip.options
   count = slides.size
   match self {
     :next => [:next]
@@ -129,7 +135,12 @@ pub fn Step.calls(self, strip: Carousel) -> List<Call> {
       :set_slides(Map.of_pairs(pairs).map((name, width) => { Slide { id: name.name, width } })),
     ]
     :resize(width) => [:resize(width)]
-    :repeat_layout => [:set_slides(slides), :resize(strip.view_width())]
+    :set_layout(layout) => [:set_layout(layout.gap, layout.peek, layout.centered)]
+    :repeat_layout => [
+      :set_slides(slides),
+      :resize(strip.view_width()),
+      :set_layout(options.gap, options.peek, options.centered),
+    ]
     :blunder(blunder) => [blunder.call(strip)]
   }
 }
@@ -150,5 +161,7 @@ fn Blunder.call(self, strip: Carousel) -> Call {
     :repeat_an_id => :set_slides([extra] + strip.slides + [extra])
     :close_view => :resize(0)
     :widen_view_too_far => :resize(1 << 31)
+    :overlap_slides => :set_layout(-1, 1, true)
+    :peek_too_far => :set_layout(1, 1 << 31, true)
   }
 }

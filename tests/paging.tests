@@ -66,4 +66,6 @@ test message {
   :bad_index(-1)        => "a slide can't be inserted at index -1"
   :no_such_dot(3)       => "there is no dot 3"
   :no_such_slide("z")   => "no slide has the id z"
+  :bad_gap(-1)          => "the gap must be from 0 to 2147483647, not -1"
+  :bad_peek(-1)         => "the peek must be from 0 to 2147483647, not -1"
 }

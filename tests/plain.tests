@@ -52,10 +52,13 @@ pub fn PlainCarousel.perform(edit self, call: Call) -> Problem? {
     :set_pointing(is_pointing) => @is_pointing = is_pointing
     :set_focused(is_focused) => @is_focused = is_focused
     :set_paused(is_paused) => @is_paused = is_paused
-    :set_slides(new) => @change_row(new, @row.view)
-    :insert(index, slide) => @change_row(slides[..index] + [slide] + slides[index..], @row.view)
-    :remove(id) => @change_row(slides.filter(slide => slide.id != id), @row.view)
-    :resize(view) => @change_row(slides, view)
+    :set_slides(new) => @change_slides(new)
+    :insert(index, slide) => @change_slides(slides[..index] + [slide] + slides[index..])
+    :remove(id) => @change_slides(slides.filter(slide => slide.id != id))
+    :resize(view) => @change_row(Model { ..@row, view })
+    :set_layout(gap, peek, centered) => {
+      @change_row(Model { ..@row, options: Options { ..@row.options, gap, peek, centered } })
+    }
   }
 
   if @is_pointing or @is_focused or @is_paused or @movement is :held(_, _) { @waited = 0s }
@@ -74,6 +77,9 @@ fn PlainCarousel.refusal(self, call: Call) -> Problem? {
     :insert(_, slide) => fault_in(slides + [slide], @row.options.gap)
     :set_slides(new) => fault_in(new, @row.options.gap)
     :resize(view) if not (1 <= view <= widest) => :bad_view_width(view)
+    :set_layout(gap, _, _) if not (0 <= gap <= widest) => :bad_gap(gap)
+    :set_layout(_, peek, _) if not (0 <= peek <= widest) => :bad_peek(peek)
+    :set_layout(gap, _, _) => fault_in(slides, gap)
     else => none
   }
 }
@@ -155,9 +161,12 @@ fn PlainCarousel.tick(edit self, elapsed: Duration) {
   }
 }
 
-fn PlainCarousel.change_row(edit self, slides: [Slide], view: Int) {
+fn PlainCarousel.change_slides(edit self, slides: [Slide]) { @change_row(Model { ..@row, slides }) }
+
+fn PlainCarousel.change_row(edit self, row: Model) {
   before = copy self
-  @row = Model { ..@row, slides, view }
+  slides = row.slides
+  @row = row
   if not slides.any(slide => slide.id == @current) { @hand_over(before.row) }
 
   if slides.is_empty() or before.row.slides.is_empty() {

@@ -127,6 +127,7 @@ fn expect_same_after(edit strip: Carousel, edit plain: PlainCarousel, calls: [Ca
     expect perform(edit strip, call) == plain.perform(call)
     expect strip.current() == plain.current and strip.frame() == plain.frame()
     expect strip.slides == plain.row.slides and strip.view_width() == plain.row.view
+    expect strip.options == plain.row.options
     expect strip.distance_left() == plain.destination() - plain.place()
   }
 }

@@ -53,6 +53,30 @@ test("the distance left still fits a number after a billion laps become long", (
   assert.equal(strip.distanceLeft(), -8 * (2 ** 31 - 1));
 });
 
+test("the layout can be given at the start, and changed later", () => {
+  const strip = new Carousel(numbered([300, 300, 300]), 600, { gap: 10, peek: 40, glideTime: 0 });
+  const xs = () => strip.frame().slides.map((placed) => placed.x);
+  assert.deepEqual(xs(), [40, 350]);
+  strip.setLayout(20, 0, true);
+  assert.deepEqual(xs(), [150, 470]);
+  for (const bad of [-1, 2 ** 31]) {
+    assert.throws(() => strip.setLayout(bad, 0, false), { tag: "bad_gap" });
+    assert.throws(() => strip.setLayout(0, bad, false), { tag: "bad_peek" });
+    assert.throws(() => new Carousel([], 600, { gap: bad }), InvalidArgument);
+    assert.throws(() => new Carousel([], 600, { peek: bad }), InvalidArgument);
+  }
+  assert.deepEqual(xs(), [150, 470]);
+});
+
+test("100,000 slides can have the widest gaps and peek", () => {
+  const count = 100_000;
+  const strip = new Carousel(numbered(Array(count).fill(1)), 101, { loops: true, glideTime: 0 });
+  strip.setLayout(Math.floor((2 ** 31 - 1) / count) - 1, 2 ** 31 - 1, false);
+  strip.previous();
+  assert.equal(strip.dot(), count - 1);
+  assert.deepEqual(strip.frame().slides.map(({ lap, x }) => [lap, x]), [[-1, 50]]);
+});
+
 for (const count of [2, 200, 100_000]) {
   test(`one lap shows all of ${count} slides`, () => {
     const widths = Array.from({ length: count }, (_, index) => 100 + ((index * 7919) % 900));
