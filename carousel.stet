@@ -14,7 +14,9 @@ import ./src/layout { Layout }
 import ./src/motion { Drag, Motion, Offset, glide, time_closes_in }
 import ./src/preload { slides_to_preload }
 import ./src/sections { section_at, section_start }
-import ./src/track { Direction, Position, Route, Tile, Track, Width, horizon, max_length }
+import ./src/track {
+  Direction, Position, Route, Tile, Track, Width, horizon, max_length, page_shows,
+}
 
 pub type Slide = input.Slide
 pub type Problem = input.Problem
@@ -181,6 +183,7 @@ export fn Carousel.frame(self) -> Frame {
   claim result.slides.size <= @slides.size + 1
   claim if result.is_resting { @has_page_shown_by(result.slides) }
   claim if result.is_resting { @has_section_shown_by(result.slides) }
+  claim if result.is_resting { @rests_by_layout() }
 
   Frame {
     slides: @placements(),
@@ -204,7 +207,23 @@ fn Carousel.placements(self) -> List<Placement> {
     every earlier in 0..later { result[earlier].x < result[later].x }
   }
 
+  claim @is_spaced_in(result) and result.size <= @slides.size + 1
+  claim if @wraps() { @is_filled_by(result) }
+  claim if @fits() { @is_shown_once_by(result) }
+  claim if @motion is :resting { @has_page_shown_by(result) }
+  claim if @motion is :resting { @has_section_shown_by(result) }
+
   if @slides.is_empty() { return [] }
+  prove if @motion is :resting { @position() == @stop() }
+  proof page_shows(@track, @current_index, @section)
+  prove every index, slide in @slides {
+    if @dot() == @track.page_of(index, 0) and slide.width <= @view_width() {
+      0 <= @track.edges[index] - @stop() <= @view_width() - slide.width
+    }
+  } by {
+    page_shows(@track, index, 0)
+  }
+
   @track.tiles(@position()).map(tile => {
     slide = @slides[tile.slide]
     Placement {
@@ -271,6 +290,12 @@ export fn Carousel.go_to_slide(edit self, id: Str) fails Problem {
 }
 
 fn Carousel.index_of(self, id: Str) -> Size fails Problem {
+  claim succeeds == @slides.any(slide => slide.id == id)
+  claim if succeeds { result < @slides.size and @slides[result].id == id }
+  claim if succeeds {
+    @slides.without(result) == @slides.filter(slide => slide.id != id)
+  }
+
   @slides.find_where(slide => slide.id == id) else fail :no_such_slide(id)
 }
 
@@ -279,6 +304,9 @@ fn Carousel.can_turn(self, direction: Direction) -> Bool {
 }
 
 fn Carousel.turn(edit self, direction: Direction) {
+  claim @has_turned(direction, old self) and @only_moves(old self)
+  claim if (old self).has_page_beside(direction) { @waited == 0s and @slack() == 0 }
+
   page = @dot() else return
   route = @track.extend(Route { page, distance: @distance_left() }, direction) else return
   @follow(route)
@@ -288,6 +316,9 @@ fn Carousel.turn(edit self, direction: Direction) {
 fn Carousel.follow(edit self, route: Route) {
   proved require route.page < @track.page_count()
   proved require @track.loops or @track.is_stop(route.page, @position() + route.distance)
+  claim @dot() == route.page and @has_set_off(route.distance, old self)
+  claim @current_index
+    == if old @dot() == route.page { old @current_index } else { @track.page(route.page).first }
 
   page = @track.page(route.page)
   index = if @dot() == route.page { @current_index } else { page.first }
@@ -299,11 +330,7 @@ fn Carousel.move_to(edit self, index: Size, section: Size, distance: Position) {
   proved require index < @slides.size and section < @track.sections_of(index)
   proved require @track.loops
     or @track.is_stop(@track.page_of(index, section), @position() + distance)
-  claim if @track.is_stop(@track.page_of(index, section), old @position() + distance)
-      and distance.abs() < @track.length() {
-    @destination() == (old self).place() + distance
-      and @place() == if @options.glide_time > 0s { (old self).place() } else { @destination() }
-  }
+  claim @current_index == index and @section == section and @has_set_off(distance, old self)
 
   // Quick presses or a long drag can leave the view laps from its stop. Those look alike, so skip
   // them.

@@ -13,8 +13,6 @@ pub fn is_shown_within_a_lap(edit strip: Carousel, index: Size, point: Size) -> 
   claim result
 
   spec goal = strip.dot_showing(index, point)
-  view = strip.view_width()
-  fits = strip.slides[index].width <= view
   strip.cancel_drag()
   count = strip.dot_count()
   for presses in 0..count {
@@ -23,19 +21,27 @@ pub fn is_shown_within_a_lap(edit strip: Carousel, index: Size, point: Size) -> 
     invariant strip.wraps() or (strip.dot() is some(dot) and dot <= goal)
 
     if not strip.frame().is_resting { strip.tick(strip.options.glide_time) }
-    drawn = strip.frame().slides
-    is_shown = if fits {
-      drawn.any(placed => placed.index == index and placed.is_fully_visible)
-    } else {
-      drawn.first() is some(placed) and placed.index == index and -point <= placed.x < view - point
-    }
-
-    prove if fits and strip.dot() == goal { is_shown }
-    prove if not fits and strip.dot() == goal { is_shown }
-    if is_shown { return true }
+    if shows(strip, index, point) { return true }
     prove strip.dot() != goal
     strip.next()
   }
 
   false
+}
+
+// Whether the frame has all of a slide that fits the view, or else a point of one that doesn't.
+fn shows(strip: Carousel, index: Size, point: Size) -> Bool {
+  proved require strip.slides.get(index) is some(slide)
+    and point < slide.width
+    and not (0 < slide.width - strip.view_width() <= strip.view_width() / 10)
+
+  claim if strip.frame().is_resting and strip.dot() == strip.dot_showing(index, point) { result }
+
+  view = strip.view_width()
+  drawn = strip.frame().slides
+  if strip.slides[index].width <= view {
+    drawn.any(placed => placed.index == index and placed.is_fully_visible)
+  } else {
+    drawn.first() is some(placed) and placed.index == index and -point <= placed.x < view - point
+  }
 }

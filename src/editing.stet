@@ -250,4 +250,8 @@ fn Carousel.rearrange(
   @current_index = current_index
   @section = section
   @lap = add_laps(lap, skipped)
+  prove if held is not none { @position() == position }
+  prove if held is some(placed) {
+    @slides[tile.slide].id == placed.id and @has_copy_at(tile.slide, placed.lap, placed.x)
+  }
 }

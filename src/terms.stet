@@ -171,6 +171,23 @@ spec fn Carousel.sets_off_from(self, before: Carousel) -> Bool {
   @place() == if @options.glide_time > 0s { before.place() } else { @destination() }
 }
 
+// Whether nothing has changed but where the view is, which page is current, and the wait.
+spec fn Carousel.only_moves(self, before: Carousel) -> Bool {
+  @has_layout_of(before) and @viewer == before.viewer
+}
+
+// Whether the view is bound for the current page's stop, with a whole wait to come. If that stop
+// was this distance away, and less than a lap, the view goes just that far.
+spec fn Carousel.has_set_off(self, distance: Int, before: Carousel) -> Bool {
+  dot = @dot() else return false
+  @only_moves(before)
+    and not @is_dragged()
+    and @waited == 0s
+    and if @track.is_stop(dot, before.position() + distance) and distance.abs() < @track.length() {
+      @destination() == before.place() + distance and @sets_off_from(before)
+    }
+}
+
 // Whether the view sets off from where it was before, and on a loop has at most half a lap to go.
 spec fn Carousel.takes_shorter_way(self, before: Carousel) -> Bool {
   travel = @destination() - before.place()
@@ -245,6 +262,8 @@ spec fn Carousel.is_true_copy(self, placed: Placement) -> Bool {
 
 // Whether placements have the slides in order, exactly the gap apart.
 spec fn Carousel.is_spaced_in(self, drawn: [Placement]) -> Bool {
+  opaque
+
   every at in 1..drawn.size {
     drawn[at].x == drawn[at - 1].x + drawn[at - 1].width + @options.gap
       and drawn[at].index == (drawn[at - 1].index + 1) % @slides.size
@@ -254,18 +273,24 @@ spec fn Carousel.is_spaced_in(self, drawn: [Placement]) -> Bool {
 // Whether placements leave at most a gap blank at each side of the view. There may only be none if
 // the whole view is inside a gap.
 spec fn Carousel.is_filled_by(self, drawn: [Placement]) -> Bool {
+  opaque
+
   last = drawn.last() else return @track.shows_only_a_gap(@position())
   drawn[0].x <= @options.gap and last.x + last.width + @options.gap >= @view_width()
 }
 
 // Whether placements show each slide exactly once, in order and in full.
 spec fn Carousel.is_shown_once_by(self, drawn: [Placement]) -> Bool {
+  opaque
+
   drawn.size == @slides.size
     and every index, placed in drawn { placed.index == index and placed.is_fully_visible }
 }
 
 // Whether placements show in full each slide of the current page that fits the view.
 spec fn Carousel.has_page_shown_by(self, drawn: [Placement]) -> Bool {
+  opaque
+
   every index, slide in @slides {
     if @dot() == @track.page_of(index, 0) and slide.width <= @view_width() {
       drawn.any(placed => placed.index == index and placed.is_fully_visible)
@@ -275,10 +300,19 @@ spec fn Carousel.has_page_shown_by(self, drawn: [Placement]) -> Bool {
 
 // Whether placements show the current section, if the current slide has several.
 spec fn Carousel.has_section_shown_by(self, drawn: [Placement]) -> Bool {
+  opaque
+
   slide = @slides.get(@current_index) else return true
   start = section_start(slide.width, @track.view, @section)
   @track.sections_of(@current_index) == 1
     or (drawn.first() is some(placed) and placed.index == @current_index and placed.x == -start)
+}
+
+// Whether the current page is where the peek and centering put it.
+spec fn Carousel.rests_by_layout(self) -> Bool {
+  dot = @dot() else return true
+  page = @track.page(dot)
+  @track.rests_at(page, @x_of(page.first, @lap))
 }
 
 pub spec fn Carousel.has_layout_of(self, other: Carousel) -> Bool {

@@ -305,9 +305,11 @@ fn Track.page_behind(self, position: Position) -> Size {
 // Returns the route that carries on to the page beside this route's, if there is one.
 pub fn Track.extend(self, route: Route, direction: Direction) -> Route? {
   proved require route.page < @page_count() and route.distance.abs() <= 15 * max_length
+  claim result?.page == @neighbor(route.page, direction)
   claim if result is some(found) {
     step = found.distance - route.distance
     0 < (if direction is :forward { step } else { -step }) < @length()
+      and @is_stop(found.page, @page(route.page).stop + step)
   }
 
   page = try @neighbor(route.page, direction)
@@ -350,6 +352,12 @@ pub fn Track.tiles(self, position: Position) -> List<Tile> {
   // No slide of this lap that starts in view is left out.
   claim every index in 0..@slide_count() {
     if 0 <= @edges[index] - position < @view { has_tile(result, index, @edges[index] - position) }
+  }
+
+  claim every index in 0..@slide_count() {
+    if 0 <= position - @edges[index] < @width_of(index) {
+      result.size > 0 and result[0].slide == index and result[0].x == @edges[index] - position
+    }
   }
 
   first = @first_tile(position)
@@ -401,7 +409,7 @@ fn Track.tile_after(self, tile: Tile) -> Tile {
 }
 
 proof fn stops_ascend(row: Track, earlier: Size, later: Size) {
-  require earlier < later < row.page_count() and (earlier == 0 or earlier == later - 1)
+  require earlier < later < row.page_count()
   claim row.page(earlier).stop < row.page(later).stop
 
   page = row.page(later)
@@ -410,12 +418,25 @@ proof fn stops_ascend(row: Track, earlier: Size, later: Size) {
   }
 }
 
+// At its stop, a page has each of its slides that fits the view in full, or else one section.
+pub proof fn page_shows(row: Track, slide: Size, section: Size) {
+  require slide < row.slide_count() and section < row.sections_of(slide)
+
+  spec width = row.width_of(slide)
+  spec x = row.edges[slide] - row.page(row.page_of(slide, section)).stop
+
+  claim if width <= row.view { 0 <= x <= row.view - width }
+  claim if width > row.view { x == -section_start(width, row.view, section) }
+}
+
 pub spec fn Page.has(self, slide: Int, section: Int) -> Bool {
   @first <= slide < @end and @section == section
 }
 
 // Whether a page is where the layout says, when its first slide is at an x.
 pub spec fn Track.rests_at(self, page: Page, x: Int) -> Bool {
+  opaque
+
   if not (page.first < page.end <= @slide_count() and page.section < @sections_of(page.first)) {
     return false
   }
@@ -429,7 +450,7 @@ pub spec fn Track.rests_at(self, page: Page, x: Int) -> Bool {
 pub spec fn Track.is_stop(self, page: Int, position: Int) -> Bool {
   0 <= page < @page_count()
     and if @loops {
-      position.floor_mod(@length()) == @page(page).stop
+      @earliest + (position - @earliest).floor_mod(@length()) == @page(page).stop
     } else {
       position == @page(page).stop
     }
@@ -517,6 +538,8 @@ spec fn shows_in_full(group: Group, edges: [Length], gap: Length, view: Int) -> 
 // Whether a group has as many slides as fit between the peeks, and at least one. If the row fits
 // the view, it has them all.
 spec fn is_full(group: Group, edges: [Length], layout: Layout, view: Int) -> Bool {
+  opaque
+
   if not (group.first < group.end < edges.size) { return false }
   count = edges.size - 1
   if edges[count] - layout.gap <= view { return group.first == 0 and group.end == count }
@@ -533,6 +556,8 @@ spec fn rests_by_layout(
   view: Int,
   loops: Bool,
 ) -> Bool {
+  opaque
+
   if not (group.first < group.end < edges.size) { return false }
   left = edges[group.first] - group.stop
   right = group.stop + view - (edges[group.end] - layout.gap)
@@ -547,6 +572,8 @@ spec fn reach(group: Group, edges: [Length], gap: Length, view: Int) -> Int {
 // Whether each group rests further on than all that come before it reach, as does the first group
 // of the next lap.
 spec fn rest_in_order(groups: [Group], edges: [Length], gap: Length, view: Int) -> Bool {
+  opaque
+
   length = edges.last() else return false
   (every group in groups { reach(group, edges, gap, view) < groups[0].stop + length })
     and every later in 0..groups.size {
