@@ -7,7 +7,7 @@ pub module
 
 must only panic explicitly
 
-part src/autoplay, src/dragging, src/editing, src/terms
+part src/autoplay, src/dragging, src/editing, src/lemmas, src/terms
 
 import ./src/input { are_valid, check_slides, checked_view }
 import ./src/layout { Layout }
@@ -185,8 +185,10 @@ export fn Carousel.frame(self) -> Frame {
   claim if result.is_resting { @has_section_shown_by(result.slides) }
   claim if result.is_resting { @rests_by_layout() }
 
+  slides = @placements()
+  proof shows_page_at_rest(self, slides)
   Frame {
-    slides: @placements(),
+    slides,
     preload: @ids_to_preload(),
     dot: @dot(),
     dot_count: @dot_count(),
@@ -210,20 +212,9 @@ fn Carousel.placements(self) -> List<Placement> {
   claim @is_spaced_in(result) and result.size <= @slides.size + 1
   claim if @wraps() { @is_filled_by(result) }
   claim if @fits() { @is_shown_once_by(result) }
-  claim if @motion is :resting { @has_page_shown_by(result) }
-  claim if @motion is :resting { @has_section_shown_by(result) }
+  claim @leaves_none_out(result)
 
   if @slides.is_empty() { return [] }
-  prove if @motion is :resting { @position() == @stop() }
-  proof page_shows(@track, @current_index, @section)
-  prove every index, slide in @slides {
-    if @dot() == @track.page_of(index, 0) and slide.width <= @view_width() {
-      0 <= @track.edges[index] - @stop() <= @view_width() - slide.width
-    }
-  } by {
-    page_shows(@track, index, 0)
-  }
-
   @track.tiles(@position()).map(tile => {
     slide = @slides[tile.slide]
     Placement {

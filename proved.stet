@@ -20,13 +20,32 @@ pub fn is_shown_within_a_lap(edit strip: Carousel, index: Size, point: Size) -> 
     invariant strip.presses_to(goal) < count - presses
     invariant strip.wraps() or (strip.dot() is some(dot) and dot <= goal)
 
-    if not strip.frame().is_resting { strip.tick(strip.options.glide_time) }
+    settle(edit strip)
     if shows(strip, index, point) { return true }
     prove strip.dot() != goal
-    strip.next()
+    press_next(edit strip)
   }
 
   false
+}
+
+fn settle(edit strip: Carousel) {
+  proved require not strip.is_dragged()
+  claim strip.has_layout_of(old strip) and strip.dot() == old strip.dot()
+  claim strip.is_at_rest()
+
+  if not strip.frame().is_resting { strip.tick(strip.options.glide_time) }
+}
+
+fn press_next(edit strip: Carousel) {
+  proved require not strip.is_dragged()
+  claim strip.has_layout_of(old strip) and not strip.is_dragged()
+  claim if old strip.dot() is some(dot) {
+    strip.dot()
+      == if dot + 1 < strip.dot_count() { dot + 1 } else if strip.wraps() { 0 } else { dot }
+  }
+
+  strip.next()
 }
 
 // Whether the frame has all of a slide that fits the view, or else a point of one that doesn't.
@@ -35,7 +54,7 @@ fn shows(strip: Carousel, index: Size, point: Size) -> Bool {
     and point < slide.width
     and not (0 < slide.width - strip.view_width() <= strip.view_width() / 10)
 
-  claim if strip.frame().is_resting and strip.dot() == strip.dot_showing(index, point) { result }
+  claim if strip.is_at_rest() and strip.dot() == strip.dot_showing(index, point) { result }
 
   view = strip.view_width()
   drawn = strip.frame().slides

@@ -219,6 +219,7 @@ spec fn Carousel.has_turned(self, direction: Direction, before: Carousel) -> Boo
     and if before.motion is :resting { 0 < progress < @track.length() and @sets_off_from(before) }
 }
 
+pub spec fn Carousel.is_at_rest(self) -> Bool { @motion is :resting }
 pub spec fn Carousel.is_dragged(self) -> Bool { @motion is :dragging(_) }
 
 spec fn Carousel.is_held(self) -> Bool {
@@ -285,6 +286,20 @@ spec fn Carousel.is_shown_once_by(self, drawn: [Placement]) -> Bool {
 
   drawn.size == @slides.size
     and every index, placed in drawn { placed.index == index and placed.is_fully_visible }
+}
+
+// Whether placements have each slide of the current lap that starts in view, and begin with the one
+// that's at the view's left edge.
+spec fn Carousel.leaves_none_out(self, drawn: [Placement]) -> Bool {
+  opaque
+
+  every index, slide in @slides {
+    x = @track.edges[index] - @position()
+    (if 0 <= x < @view_width() { drawn.any(placed => placed.index == index and placed.x == x) })
+      and if -slide.width < x <= 0 {
+        drawn.size > 0 and drawn[0].index == index and drawn[0].x == x
+      }
+  }
 }
 
 // Whether placements show in full each slide of the current page that fits the view.

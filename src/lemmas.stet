@@ -1,0 +1,23 @@
+// Lemmas that keep the carousel's proofs short. A project that adds the package proves it again,
+// without proofs/found, so no claim may need a long search.
+
+part of carousel
+
+proof fn shows_page_at_rest(strip: Carousel, drawn: [Placement]) {
+  require strip.leaves_none_out(drawn) and every placed in drawn { strip.is_true_copy(placed) }
+  claim if strip.motion is :resting { strip.has_page_shown_by(drawn) }
+  claim if strip.motion is :resting { strip.has_section_shown_by(drawn) }
+  claim if strip.motion is :resting { strip.rests_by_layout() }
+
+  if strip.motion is :resting and strip.slides.size > 0 {
+    prove strip.position() == strip.stop()
+    page_shows(strip.track, strip.current_index, strip.section)
+    prove every index, slide in strip.slides {
+      if strip.dot() == strip.track.page_of(index, 0) and slide.width <= strip.view_width() {
+        0 <= strip.track.edges[index] - strip.stop() <= strip.view_width() - slide.width
+      }
+    } by {
+      page_shows(strip.track, index, 0)
+    }
+  }
+}
