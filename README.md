@@ -25,6 +25,28 @@ fn main() {
 }
 ```
 
+This is a centered loop with gaps, which changes its layout at a breakpoint:
+
+```stet
+import ui/carousel { Carousel, Options, Slide }
+
+fn main() {
+  slides: List<Slide> = [
+    Slide { id: "lamp", width: 600 },
+    Slide { id: "sofa", width: 700 },
+    Slide { id: "rug", width: 500 },
+  ]
+
+  var strip = Carousel(slides, 1000, Options { loops: true, gap: 20, centered: true })
+
+  // rug at -320, lamp at 200, sofa at 820
+  for placed in strip.frame().slides { Console.print("{placed.id} at {placed.x}") }
+
+  strip.resize(760)
+  strip.set_layout(gap: 10, peek: 30, centered: false)
+}
+```
+
 For JavaScript, build it with `stet release carousel.stet --lib js -o dist/js`. Names are then in camelCase, and times are in milliseconds.
 
 ```js
@@ -49,8 +71,9 @@ console.log(strip.current()); // rug
 | The pointer or the focus comes or goes | `set_pointing(is_pointing)`, `set_focused(is_focused)` |
 | A pause button is pressed | `set_paused(is_paused)` |
 | The slides or the view change | `set_slides(slides)`, `insert(index, slide)`, `remove(id)`, `resize(view_width)` |
+| The layout changes, as at a breakpoint | `set_layout(gap, peek, centered)` |
 
-A frame has `slides`, `preload`, `dot`, `dot_count`, `has_previous`, `has_next`, `is_resting`, and `autoplay`, which says whether automatic advance is running or why it isn't. A loop may show a slide twice, so key what you draw by its `id` and `lap` together.
+A frame has `slides`, `preload`, `dot`, `dot_count`, `has_previous`, `has_next`, `is_resting`, and `autoplay`, which says whether automatic advance is running or why it isn't. A loop may show a slide twice, so key what you draw by its `id` and `lap` together. If only a gap is in view, `slides` is empty.
 
 | Option | Default | Meaning |
 |-|-|-|
@@ -59,27 +82,33 @@ A frame has `slides`, `preload`, `dot`, `dot_count`, `has_previous`, `has_next`,
 | `glide_time` | 300ms | How long the view takes to reach a stop. Use 0s for reduced motion |
 | `swipe_distance` | 40 | How far a drag has to go to turn the page |
 | `preload_pages` | 1 | How many pages to preload on each side |
+| `gap` | 0 | The space between neighboring slides, and across a loop's seam |
+| `peek` | 0 | How much of the view a page leaves on each side, where its neighbors show. The gap takes up part of it |
+| `centered` | false | Whether each page rests in the middle of the view |
+
+A row that fits the view is one page. Otherwise a page takes as many whole slides as fit between the peeks, and at least one. It rests the peek from the view's left edge, or from its right if it's the last of several on a row with ends. If `centered` is set, or the page has no room for both peeks, it rests in the middle. A slide that's wider than the view always starts at the left edge. A row with ends goes no further than its first and last pages, even if that leaves blank space.
 
 A slide that's more than a tenth wider than the view gets several evenly spaced pages, each with its own dot, so the arrows reach all of it. They take no memory, but a very narrow view can make `dot_count` huge, so check it before you draw a dot for each.
 
-Lengths are whole numbers of any one unit, so round fractional pixels or use a finer unit. Count any gap as part of a slide's width. A call fails with a `Problem` if two slides share an id, if a width is less than 1, or if the row or the view is wider than 2,147,483,647. A tick can't be negative, so measure it with a monotonic clock.
+Lengths are whole numbers of any one unit, so round fractional pixels or use a finer unit. A call fails with a `Problem` if two slides share an id, if a width is less than 1, or if the view is wider than 2,147,483,647, or the slides are, with a gap after each. A gap or a peek must be from 0 to that limit, or `set_layout` fails too, and the options can't be made. A tick can't be negative, so measure it with a monotonic clock.
 
 A frame's cost goes by what it draws and preloads: about a microsecond in native code, with 200 slides or two million. An edit takes time in proportion to the number of slides, so make many changes with one `set_slides`.
 
 ## What's proved
-The proofs are about what the Stet code returns, for any slides and any order of calls. They stop at the frame, so they say nothing of what a host draws, or of the JavaScript that's generated. Here a loop that fits the view counts as a row with ends.
+The proofs are about what the Stet code returns, for any slides, any layout and any order of calls. They stop at the frame, so they say nothing of what a host draws, or of the JavaScript that's generated. Here a loop that fits the view counts as a row with ends.
 
 **Paging and jumping**
 - Paging forward through one lap, and letting each page come to rest, shows every slide that fits the view in full, and every part of one that's more than a tenth wider. A lap starts at any page of a loop, and otherwise at the first (proved.stet).
-- A slide that's more than a tenth wider than the view has as many pages as it takes to cover it. They run from its left edge to its right, with no gap. Every other page has as many whole slides as fit, and at least one. It rests with its first slide at the view's left edge, as far as the row's ends allow.
+- A slide that's more than a tenth wider than the view has as many pages as it takes to cover it. They run from its left edge to its right, and leave none of it out.
+- Every other page has the slides, and rests in the place, that are described above. Each page rests further on than the one before.
 - Going to a slide goes to its first page, or to the current page if it's already current.
 - An arrow turns to the page beside the current one, and makes its first slide current. From rest, it moves the view its own way and by less than a lap. If there's no such page, the frame says so and the arrow changes nothing.
 - A jump to a dot or a slide on a loop travels at most half a lap from where the view is.
 - Ticks never take a glide away from its stop, or past it.
-- A frame of a loop that's wider than the view fills it, with the slides in order and no gap or overlap. A row that fits the view shows each slide exactly once, in full. No frame has more copies than the number of slides plus one.
+- Neighboring copies are in order and exactly the gap apart, and a loop that's wider than the view leaves nothing else blank. A row that fits the view shows each slide exactly once, in full. No frame has more copies than the number of slides plus one.
 
 **Edits**
-- Adding, removing, reordering or resizing slides never changes which one is current, as long as it's still there. Nor does resizing the view. A wide slide stays on the same one of its pages, or its last if that has gone.
+- Adding, removing, reordering or resizing slides never changes which one is current, as long as it's still there. Nor does resizing the view or changing the layout, and setting the same layout changes nothing. A wide slide stays on the same one of its pages, or its last if that has gone.
 - At rest, such an edit leaves that slide where it is, with the same key, as far as the row's ends allow. With a `glide_time` of 0s, the view goes to its stop at once instead.
 - During a drag or a glide, an edit leaves one of the drawn copies where it is, with the same key, if any survives and as far as the row's ends allow. It's the current slide's copy if that's among them, and otherwise the leftmost.
 - No edit leaves a drag or a glide running on past an end of the row, where the view would stick.
@@ -91,7 +120,7 @@ The proofs are about what the Stet code returns, for any slides and any order of
 - Pointing, focus and a pause change nothing else, and `autoplay` gives the first reason that applies, of `off`, `paused`, `dragging`, `focused`, `pointed_at` and `finished`.
 
 **Refusals and limits**
-- A call fails with a `Problem` only for a bad width, id, index or dot, and then changes nothing.
+- A call fails with a `Problem` only for a bad width, gap, peek, id, index or dot, and then changes nothing.
 - No index is out of range and no sum overflows, apart from the count of laps below.
 
 ## What's checked at run time
@@ -107,4 +136,4 @@ The count of laps would panic at 2^63. A negative tick or an option that's out o
 - What's preloaded, and in what order.
 - Which `Problem` a refused call gives, and its message.
 
-Besides examples, generated sessions make every kind of call, good and bad, on the package and on a plain carousel that keeps its own state (tests/plain.tests). They compare the whole frame and the current slide after each call, and the wait after each step. Those sessions have at most eight narrow slides. test/hosts.sh tries the JavaScript build, with the widest row, the widest slide in a view of 1, and 100,000 slides. NOTES.md has the finer rules.
+Besides examples, generated sessions make every kind of call, good and bad, on the package and on a plain carousel that keeps its own state (tests/plain.tests). They compare the whole frame and the current slide after each call, and the wait after each step. Those sessions have at most eight narrow slides. test/hosts.sh tries the JavaScript build, with the widest row, the widest slide in a view of 1, and 100,000 slides. test/adding.sh adds the package to a new project, and slow/dependency.sh, which is run by hand, also proves it there. NOTES.md has the finer rules.
