@@ -1,18 +1,19 @@
 # Notes
 
 ## Open questions
-None.
+- What should happen to a last dot that barely moves the row, if the last two pages together are wider than the view? A joined page would cut off a slide, which rule 1 forbids, so they aren't joined. With no peek, or only two pages, that's always so. Slides of 500, 500 and 10 in a view of 1,000 still have a second dot that moves the row by 10.
 
 ## Rules that must always hold
 1. In any layout, each page rests further on than the one before, and paging forward through one lap shows every slide that fits the view in full at least once, and every part of every slide that has several pages.
 2. Jumping to a dot on a loop takes the shorter way around.
-3. Adding or removing other slides never changes which slide is current.
+3. Adding or removing other slides never changes which slide is current. Nor does joining or parting the last two pages.
 4. The carousel never advances by itself while I'm pointing at it, focused inside it or dragging it.
 5. Neighboring copies are always in order and exactly the gap apart, and a loop that's wider than the view leaves nothing else blank.
 6. A call that's refused changes nothing.
 7. An edit during a drag or a glide keeps a surviving slide that I can see where it is, as far as the row's ends allow.
 8. A row that fits the view shows each slide exactly once. No frame has more copies than the number of slides plus one.
 9. Adding the package to a new project passes, and so does proving that project's dependencies.
+10. Joining pages changes no answer for a loop that's wider than the view, or for a row whose pages don't join.
 
 ## Other rules
 - The gap lies between neighboring slides and across a loop's seam. It's no part of a slide, so a frame with only a gap in view draws nothing. The width of a page or of the row counts the gaps between its slides, and a lap has one gap more.
@@ -22,6 +23,8 @@ None.
   2. If pages are centered, or the spare room is less than twice the peek, the first slide's x is half the spare room, rounded down.
   3. On a row with ends, the last of several pages ends the peek short of the view's right edge.
   4. The first slide's x is the peek.
+- Once pages are grouped and placed, the last is joined to the one before if it rests by the third of those rules, it rests at most a tenth of the view further on, and the slides of both fit in the view together. So a page of a slide that's wider than the view is never joined.
+- The joined page is an ordinary last page, with one dot. It never has room for both peeks, so it rests in the middle. It isn't joined again, and every edit decides afresh whether the pages join.
 - A row with ends goes no further than where its first and last pages rest, even if that leaves blank space, except that it can be dragged to see a last slide's small overhang.
 - A gap or a peek is from 0 to 2,147,483,647, and the slides, with a gap after each, are never wider than that.
 - Setting the gap, the peek and centering is an edit, with all of a resize's rules. Setting the same values changes nothing.
