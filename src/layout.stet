@@ -9,13 +9,17 @@ pub fn Layout.room(self, view: Width, row_fits: Bool) -> Int {
   if row_fits { view } else { view - 2 * @peek }
 }
 
-// Returns the x of a page's first slide at rest. `spare` is the view's width less the page's, and
-// `is_at_end` says whether it's the last of several on a row with ends.
+// Whether a page rests the peek from an edge of the view. `spare` is the view's width less the
+// page's.
+pub fn Layout.rests_by_edge(self, spare: Int) -> Bool { not @centered and spare >= 2 * @peek }
+
+// Returns the x of a page's first slide at rest. `is_at_end` says whether it's the last of several
+// on a row with ends.
 pub fn Layout.inset(self, spare: Int, is_at_end: Bool) -> Length {
   proved require spare <= max_length
 
   if spare < 0 { return 0 }
-  if @centered or spare < 2 * @peek { return spare / 2 }
+  if not @rests_by_edge(spare) { return spare / 2 }
   if is_at_end { spare - @peek } else { @peek }
 }
 

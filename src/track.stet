@@ -70,7 +70,11 @@ pub type Track {
   claim if @loops { @edges[@edges.size - 1] - @layout.gap > @view }
   claim divides(@groups, @edges.size - 1)
   claim every group in @groups { shows_in_full(group, @edges, @layout.gap, @view) }
-  claim every group in @groups { is_full(group, @edges, @layout, @view) }
+  claim every group in @groups {
+    is_full(group, @edges, @layout, @view)
+      or (not @loops and is_joined(group, @edges, @layout, @view))
+  }
+  claim @loops or has_none_to_join(@groups, @edges, @layout, @view)
   claim every group in @groups { rests_by_layout(group, @edges, @layout, @view, @loops) }
   claim rest_in_order(@groups, @edges, @layout.gap, @view)
   claim if @groups.last() is some(last) {
@@ -90,7 +94,8 @@ pub fn Track.new(widths: [Int], view: Width, may_loop: Bool, layout: Layout = La
   edges = edges_of(widths, layout.gap)
   overflow = edges[widths.size] - layout.gap - view
   loops = may_loop and overflow > 0
-  groups = group_slides(edges, layout, view, loops)
+  var groups = group_slides(edges, layout, view, loops)
+  if not loops { join_last_pages(edit groups, edges, layout, view) }
   first_pages = number_pages(groups, edges, layout.gap, view)
   earliest = groups.first()?.stop else 0
   farthest = max(groups.last()?.stop else 0, overflow)
@@ -146,6 +151,24 @@ fn group_slides(edges: [Length], layout: Layout, view: Width, loops: Bool) -> Li
   }
 
   groups
+}
+
+// Joins the last two pages of a row with ends, if the last rests by the view's right edge and moves
+// the row by at most a tenth of the view.
+fn join_last_pages(edit groups: List<Group>, edges: [Length], layout: Layout, view: Width) {
+  proved require are_edges(edges, layout.gap) and divides(groups, edges.size - 1)
+
+  [.., before, last] = groups else return
+  if not layout.rests_by_edge(view - span(edges, layout.gap, last.first, last.end)) { return }
+  if 10 * (last.stop - before.stop) > view { return }
+
+  // A page that's wider than the view would cut off a slide. This also leaves a wide slide's alone.
+  spare = view - span(edges, layout.gap, before.first, last.end)
+  if spare < 0 { return }
+
+  stop = edges[before.first] - layout.inset(spare, is_at_end: true)
+  groups.truncate(groups.size - 2)
+  groups.push(Group { first: before.first, end: last.end, stop })
 }
 
 fn number_pages(groups: [Group], edges: [Length], gap: Length, view: Width) -> List<Length> {
@@ -546,6 +569,37 @@ spec fn is_full(group: Group, edges: [Length], layout: Layout, view: Int) -> Boo
   limit = edges[group.first] + view - 2 * layout.peek
   (group.end == group.first + 1 or edges[group.end] - layout.gap <= limit)
     and (group.end == count or edges[group.end + 1] - layout.gap > limit)
+}
+
+// Whether two full groups meet at the slide `seam`, and are the last two pages of a row with ends,
+// which have to be joined. The earlier one starts at the slide `first`.
+spec fn should_join(first: Size, seam: Size, edges: [Length], layout: Layout, view: Int) -> Bool {
+  if not (first < seam < edges.size - 1) { return false }
+  row_end = edges[edges.size - 1] - layout.gap
+  earlier_spare = view - (edges[seam] - layout.gap - edges[first])
+  earlier_stop = edges[first] - min(layout.peek, earlier_spare / 2)
+  last_stop = row_end + layout.peek - view
+  is_full(Group { first, end: seam, stop: 0 }, edges, layout, view)
+    and not layout.centered
+    and row_end - edges[seam] <= view - 2 * layout.peek
+    and row_end - edges[first] <= view
+    and 10 * (last_stop - earlier_stop) <= view
+}
+
+// Whether a group has just the slides of two pages that had to be joined.
+spec fn is_joined(group: Group, edges: [Length], layout: Layout, view: Int) -> Bool {
+  opaque
+
+  group.end == edges.size - 1
+    and any seam in 0..group.end { should_join(group.first, seam, edges, layout, view) }
+}
+
+// Whether no two groups have been left apart that had to be joined.
+spec fn has_none_to_join(groups: [Group], edges: [Length], layout: Layout, view: Int) -> Bool {
+  opaque
+
+  [.., before, last] = groups else return true
+  not should_join(before.first, last.first, edges, layout, view)
 }
 
 // Whether a group's stop puts it where the layout says.

@@ -57,9 +57,23 @@ fn Model.resting_x(self, width: Int, is_last_of_several: Bool) -> Int {
   @options.peek
 }
 
-// A wide slide is on several pages in a row.
 pub fn Model.pages(self) -> List<Page> {
   runs = @runs()
+  pages = @place(runs)
+  [.., before, last] = runs else return pages
+  rests_by_right_edge =
+    not @loops() and not @options.centered and @view - @width_of(last) >= 2 * @options.peek
+  barely_moves = 10 * (pages[pages.size - 1].stop - pages[pages.size - 2].stop) <= @view
+  has_wide_slide = (before + last).any(slide => slide.width > @view)
+  if not rests_by_right_edge or not barely_moves or has_wide_slide { return pages }
+
+  // A lap has to show each of their slides in full.
+  if @width_of(before + last) > @view { return pages }
+  @place(runs[..runs.size - 2] + [before + last])
+}
+
+// A wide slide is on several pages in a row.
+fn Model.place(self, runs: [List<Slide>]) -> List<Page> {
   var pages = List<Page>(), start = 0
   for index, run in runs {
     ids = run.map(slide => slide.id)
