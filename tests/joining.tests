@@ -2,6 +2,7 @@
 
 import carousel { Carousel, Options, Slide }
 import ./helpers { lettered, picture }
+import ./model { Model }
 
 const usual = Options { gap: 20, peek: 60, glide_time: 0s }
 
@@ -126,4 +127,31 @@ test "pages that don't fit the view together stay apart, so that a lap shows eac
   strip.next()
   expect picture(strip) == "b@-11 c@959"
   expect row([500, 500, 10], Options {}).dot_count() == 2
+}
+
+type Card = Int where 1 <= it <= 45
+type Space = Int where 0 <= it <= 8
+
+// Trying each width for the last slide crosses every limit on joining.
+test "a lap matches the model and shows each slide that fits, whatever the last one's width" (
+  widths: [Card; 4],
+  gap: Space,
+  peek: Space,
+) {
+  options = Options { gap, peek, glide_time: 0s }
+  for last_width in 1..=45 {
+    slides = lettered(widths.map(width => Int(width)) + [last_width])
+    model = Model { slides, view: 40, options }
+    var strip = Carousel(slides, 40, options), seen = Set<Text>()
+    expect strip.dot_count() == model.pages().size
+    for page in model.pages() {
+      drawn = strip.frame().slides
+      expect strip.current() == page.ids[0]
+      expect drawn.map(placed => (placed.id, placed.lap, placed.x)) == model.copies_at(page.stop)
+      seen.extend(drawn.filter(placed => placed.is_fully_visible).map(placed => placed.id))
+      strip.next()
+    }
+
+    expect slides.all(slide => seen.has(slide.id) == (slide.width <= 40))
+  }
 }

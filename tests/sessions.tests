@@ -1,7 +1,7 @@
 // Generated sessions, in which any call can follow any other.
 
 import carousel { Carousel, Options }
-import ./calls { Call, Layout, Pull, SlideWidth, Step, ViewWidth, perform }
+import ./calls { Call, Layout, Name, Pull, SlideWidth, Step, ViewWidth, perform }
 import ./helpers { lettered }
 import ./model { Model }
 import ./plain { PlainCarousel }
@@ -186,6 +186,25 @@ test "slides that barely overhang the view match the plain carousel" (session: S
   }
 
   Session { ..session, widths, view: 10 }.play_beside_plain()
+}
+
+// Few generated rows have pages to join, so this keeps coming back to one that does.
+test "steps on a row whose last pages join and part match the plain carousel" (session: Session) {
+  widths: [SlideWidth; 6] = [3, 4, 8, 2, 3, 2]
+  layout = Layout { gap: 1, peek: 2 }
+  joined = Session { ..session, widths, count: 0, view: 12, loops: false, layout }
+  expect joined.start().dot_count() == 3
+
+  slides = List.filled_by(6, index => (Name.all[index], widths[index]))
+  var steps = List<Step>()
+  for index, step in session.steps {
+    steps.push(step)
+    if index % 3 == 2 {
+      steps += [:replace_slides(slides), :resize(12), :set_layout(layout)]
+    }
+  }
+
+  Session { ..joined, steps }.play_beside_plain()
 }
 
 // Ties and near misses need an exact distance, which generated steps seldom hit.

@@ -77,6 +77,17 @@ test("100,000 slides can have the widest gaps and peek", () => {
   assert.deepEqual(strip.frame().slides.map(({ lap, x }) => [lap, x]), [[-1, 50]]);
 });
 
+test("the last pages of the longest row join, and part when the view narrows", () => {
+  const view = 2 ** 30;
+  const options = { peek: 2 ** 20, glideTime: 0 };
+  const strip = new Carousel(numbered([view - 1, view - 1, 1]), view, options);
+  strip.goToSlide("2");
+  assert.deepEqual([strip.current(), strip.dot(), strip.dotCount()], ["2", 1, 2]);
+  assert.deepEqual(strip.frame().slides.map((placed) => placed.x), [0, view - 1]);
+  strip.resize(view - 1);
+  assert.deepEqual([strip.current(), strip.dot(), strip.dotCount()], ["2", 2, 3]);
+});
+
 for (const count of [2, 200, 100_000]) {
   test(`one lap shows all of ${count} slides`, () => {
     const widths = Array.from({ length: count }, (_, index) => 100 + ((index * 7919) % 900));
