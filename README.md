@@ -88,6 +88,8 @@ A frame has `slides`, `preload`, `dot`, `dot_count`, `has_previous`, `has_next`,
 
 A row that fits the view is one page. Otherwise a page takes as many whole slides as fit between the peeks, and at least one. It rests the peek from the view's left edge, or from its right if it's the last of several on a row with ends. If `centered` is set, or the page has no room for both peeks, it rests in the middle. A slide that's wider than the view always starts at the left edge. A row with ends goes no further than its first and last pages, even if that leaves blank space.
 
+If a last page that rests by the right edge would move the row by a tenth of the view or less, it's joined to the page before. The joined page has one dot, rests in the middle, and isn't joined again. Five cards of 280 and one of 290, in a view of 1,000 with a gap of 20 and a peek of 60, have two dots and not three. The slides of both pages have to fit in the view together, or one would be cut off, so pages never join without a peek, and nor does a wide slide's. Loops and centered rows keep all their dots. Each edit, resize or change of layout decides this afresh.
+
 A slide that's more than a tenth wider than the view gets several evenly spaced pages, each with its own dot, so the arrows reach all of it. They take no memory, but a very narrow view can make `dot_count` huge, so check it before you draw a dot for each.
 
 Lengths are whole numbers of any one unit, so round fractional pixels or use a finer unit. A call fails with a `Problem` if two slides share an id, if a width is less than 1, or if the view is wider than 2,147,483,647, or the slides are, with a gap after each. A gap or a peek must be from 0 to that limit, or `set_layout` fails too, and the options can't be made. A tick can't be negative, so measure it with a monotonic clock.
@@ -100,7 +102,7 @@ The proofs are about what the Stet code returns, for any slides, any layout and 
 **Paging and jumping**
 - Paging forward through one lap, and letting each page come to rest, shows every slide that fits the view in full, and every part of one that's more than a tenth wider. A lap starts at any page of a loop, and otherwise at the first (proved.stet).
 - A slide that's more than a tenth wider than the view has as many pages as it takes to cover it. They run from its left edge to its right, and leave none of it out.
-- Every other page has the slides, and rests in the place, that are described above. Each page rests further on than the one before.
+- Every other page has the slides, and rests in the place, that are described above, and the last two are joined just when that says. Each page rests further on than the one before.
 - Going to a slide goes to its first page, or to the current page if it's already current.
 - An arrow turns to the page beside the current one, and makes its first slide current. From rest, it moves the view its own way and by less than a lap. If there's no such page, the frame says so and the arrow changes nothing.
 - A jump to a dot or a slide on a loop travels at most half a lap from where the view is.
@@ -108,7 +110,7 @@ The proofs are about what the Stet code returns, for any slides, any layout and 
 - Neighboring copies are in order and exactly the gap apart, and a loop that's wider than the view leaves nothing else blank. A row that fits the view shows each slide exactly once, in full. No frame has more copies than the number of slides plus one.
 
 **Edits**
-- Adding, removing, reordering or resizing slides never changes which one is current, as long as it's still there. Nor does resizing the view or changing the layout, and setting the same layout changes nothing. A wide slide stays on the same one of its pages, or its last if that has gone.
+- Adding, removing, reordering or resizing slides never changes which one is current, as long as it's still there. Nor does resizing the view or changing the layout, even if the last two pages join or part. Setting the same layout changes nothing. A wide slide stays on the same one of its pages, or its last if that has gone.
 - At rest, such an edit leaves that slide where it is, with the same key, as far as the row's ends allow. With a `glide_time` of 0s, the view goes to its stop at once instead.
 - During a drag or a glide, an edit leaves one of the drawn copies where it is, with the same key, if any survives and as far as the row's ends allow. It's the current slide's copy if that's among them, and otherwise the leftmost.
 - No edit leaves a drag or a glide running on past an end of the row, where the view would stick.
@@ -134,6 +136,7 @@ The count of laps would panic at 2^63. A negative tick or an option that's out o
 - Where a new carousel starts, and which slide is current after a jump to a dot, or after all the slides are replaced.
 - That a row with ends, if it's wider than the view, draws every slide that's partly in view.
 - What's preloaded, and in what order.
+- That joining changes no other answer for a loop, or for a row whose pages don't join. Only their pages are proved.
 - Which `Problem` a refused call gives, and its message.
 
 Besides examples, generated sessions make every kind of call, good and bad, on the package and on a plain carousel that keeps its own state (tests/plain.tests). They compare the whole frame and the current slide after each call, and the wait after each step. Those sessions have at most eight narrow slides. test/hosts.sh tries the JavaScript build, with the widest row, the widest slide in a view of 1, and 100,000 slides. test/adding.sh adds the package to a new project, and slow/dependency.sh, which is run by hand, also proves it there. NOTES.md has the finer rules.
