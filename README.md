@@ -100,9 +100,10 @@ A frame's cost goes by what it draws and preloads: about a microsecond in native
 The proofs are about what the Stet code returns, for any slides, any layout and any order of calls. They stop at the frame, so they say nothing of what a host draws, or of the JavaScript that's generated. Here a loop that fits the view counts as a row with ends.
 
 **Paging and jumping**
-- Paging forward through one lap, and letting each page come to rest, shows every slide that fits the view in full, and every part of one that's more than a tenth wider. A lap starts at any page of a loop, and otherwise at the first (proved.stet).
+- Paging forward through one lap, and letting each page come to rest, shows every slide that fits the view in full, and every part of one that's more than a tenth wider. A lap starts at any page of a loop, and otherwise at the first (proved.stet). A slide that's wider than the view by a tenth or less isn't covered: its right edge is cut off on its one page.
 - A slide that's more than a tenth wider than the view has as many pages as it takes to cover it. They run from its left edge to its right, and leave none of it out.
-- Every other page has the slides, and rests in the place, that are described above, and the last two are joined just when that says. Each page rests further on than the one before.
+- The remaining slides are grouped into pages, and those pages are placed, as "Using it" describes. The last two pages are joined just when it says they are.
+- Each page rests further on than the one before.
 - Going to a slide goes to its first page, or to the current page if it's already current.
 - An arrow turns to the page beside the current one, and makes its first slide current. From rest, it moves the view its own way and by less than a lap. If there's no such page, the frame says so and the arrow changes nothing.
 - A jump to a dot or a slide on a loop travels at most half a lap from where the view is.
@@ -113,13 +114,13 @@ The proofs are about what the Stet code returns, for any slides, any layout and 
 - Adding, removing, reordering or resizing slides never changes which one is current, as long as it's still there. Nor does resizing the view or changing the layout, even if the last two pages join or part. Setting the same layout changes nothing. A wide slide stays on the same one of its pages, or its last if that has gone.
 - At rest, such an edit leaves that slide where it is, with the same key, as far as the row's ends allow. With a `glide_time` of 0s, the view goes to its stop at once instead.
 - During a drag or a glide, an edit leaves one of the drawn copies where it is, with the same key, if any survives and as far as the row's ends allow. It's the current slide's copy if that's among them, and otherwise the leftmost.
-- No edit leaves a drag or a glide running on past an end of the row, where the view would stick.
-- If the current slide is removed, the next one that's left takes over, or at the end of a row that doesn't loop, the previous one. That goes by the row that the edit produces, and the slide starts on its first page.
+- An edit never makes a drag or a glide stick at an end of the row. But if the pointer had already pulled past an end that's still there, it may have to come back that far before the row moves.
+- If the current slide is removed, the next one that's left takes over, or at the end of a row that doesn't loop, the previous one. What counts is whether the row loops after the edit. The slide that takes over starts on its first page.
 
 **Automatic advance**
-- A tick never turns the page while the viewer is pointing, focused or dragging, or has paused it. Otherwise it turns to the next page, if there is one, when the wait is up.
-- The wait is the time that has been ticked at rest while automatic advance was running. It starts over when the viewer lets go, at a jump or a page turn, and whenever the current slide changes. An edit that keeps the current slide leaves it alone, and so does a report that nobody is there.
-- Pointing, focus and a pause change nothing else, and `autoplay` gives the first reason that applies, of `off`, `paused`, `dragging`, `focused`, `pointed_at` and `finished`.
+- A tick never turns the page while the viewer is pointing, focused or dragging, or has paused it. Otherwise it turns to the next page, if there is one, when the wait is up. A page turn by an arrow, a jump, or removing all the slides ends a drag, even if the pointer is still down.
+- The wait is the time that has been ticked at rest while automatic advance was running. It starts over when the viewer lets go, at a jump or a page turn, and whenever the current slide changes. An edit that keeps the current slide doesn't restart it, and nor does reporting again that nobody is pointing, focused or pausing.
+- Pointing, focus and a pause affect only automatic advance. When it isn't running, `autoplay` gives the first reason that applies, of `off`, `paused`, `dragging`, `focused`, `pointed_at` and `finished`.
 
 **Refusals and limits**
 - A call fails with a `Problem` only for a bad width, gap, peek, id, index or dot, and then changes nothing.
