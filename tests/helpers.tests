@@ -28,3 +28,9 @@ pub fn picture(strip: Carousel) -> Text {
 pub fn keys(strip: Carousel) -> Text {
   strip.frame().slides.map(placed => "{placed.id}{placed.lap}").join(" ")
 }
+
+// Says which slide is current, what's drawn and which dot is lit, as in "a: a@0 b@40, dot 0 of 2".
+pub fn summary(strip: Carousel) -> Text {
+  current = strip.current() else "none"
+  "{current}: {picture(strip)}, dot {strip.dot() else -1} of {strip.dot_count()}"
+}

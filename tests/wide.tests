@@ -1,7 +1,7 @@
 // Slides that are wide enough to have several pages.
 
 import carousel { Carousel, Options, Slide }
-import ./helpers { bounded, gliding, keys, lettered, picture }
+import ./helpers { bounded, gliding, keys, lettered, picture, summary }
 
 fn phone(width: Int) -> Carousel {
   Carousel(lettered([375, width]), 375, Options { glide_time: 0s })
@@ -31,11 +31,6 @@ test "going to a wide slide goes to its first page, unless it's already current"
   strip.go_to_slide("a")
   strip.go_to_slide("b")
   expect strip.dot() == 1
-}
-
-fn summary(strip: Carousel) -> Text {
-  current = strip.current() else "none"
-  "{current}: {picture(strip)}, dot {strip.dot() else -1} of {strip.dot_count()}"
 }
 
 test "an edit keeps a wide slide's page, or else its last" {
