@@ -111,6 +111,10 @@ pub type Carousel {
       @slack() == 0 or (@is_dragged() and @slack() == (old self).slack())
     }
   }
+  // Only the pointer changes how far the row has moved since it was grabbed.
+  claim every pub method except [drag] {
+    if @is_dragged() { @dragged_by() == (old self).dragged_by() }
+  }
   claim every pub method except [set_pointing, set_focused, set_paused] { @viewer == old @viewer }
   claim every pub method except [set_layout] { @options == old @options }
   claim every pub method except [resize] { @view_width() == old @view_width() }

@@ -16,6 +16,7 @@ export fn Carousel.grab(edit self) {
 export fn Carousel.drag(edit self, distance: i32) {
   claim if (old self).is_dragged() { @is_dragged() } else { identical(self, old self) }
   claim @current() == old @current() and @destination() == (old self).destination()
+  claim @follows_pointer(old self)
 
   if edit @motion is :dragging(drag) { drag.distance = distance }
 }
@@ -24,6 +25,7 @@ export fn Carousel.drag(edit self, distance: i32) {
 export fn Carousel.release(edit self) {
   claim @motion is not :dragging(_)
   claim if not (old self).is_dragged() { identical(self, old self) }
+  claim @ends_past_grab(old self)
 
   :dragging(drag) = @motion else return
   if Int(drag.distance).abs() >= @options.swipe_distance {

@@ -219,6 +219,34 @@ spec fn Carousel.has_turned(self, direction: Direction, before: Carousel) -> Boo
     and if before.motion is :resting { 0 < progress < @track.length() and @sets_off_from(before) }
 }
 
+// How far forward the row has moved since it was grabbed.
+spec fn Carousel.dragged_by(self) -> Int {
+  if @motion is :dragging(drag) { @offset() - drag.from } else { 0 }
+}
+
+// Whether the row has gone the pointer's way or stood still, and just that has counted as movement.
+spec fn Carousel.follows_pointer(self, before: Carousel) -> Bool {
+  :dragging(was) = before.motion else return true
+  :dragging(drag) = @motion else return false
+  pull = was.distance - drag.distance
+  step = @place() - before.place()
+  min(pull, 0) <= step <= max(pull, 0) and @dragged_by() == before.dragged_by() + step
+}
+
+// Whether a swipe is bound for somewhere past where the row was grabbed, unless the row had been
+// dragged the other way, or there's no page beyond.
+spec fn Carousel.ends_past_grab(self, before: Carousel) -> Bool {
+  :dragging(drag) = before.motion else return true
+  gain = before.dragged_by() + @destination() - before.place()
+  if drag.distance <= -@options.swipe_distance and before.dragged_by() >= 0 {
+    gain > 0 or not @has_page_beside(:forward)
+  } else if drag.distance >= @options.swipe_distance and before.dragged_by() <= 0 {
+    gain < 0 or not @has_page_beside(:backward)
+  } else {
+    true
+  }
+}
+
 pub spec fn Carousel.is_at_rest(self) -> Bool { @motion is :resting }
 pub spec fn Carousel.is_dragged(self) -> Bool { @motion is :dragging(_) }
 

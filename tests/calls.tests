@@ -145,6 +145,17 @@ pub fn Step.calls(self, strip: Carousel) -> List<Call> {
   }
 }
 
+pub fn Step.is_edit(self) -> Bool {
+  self is :add_or_remove(_, _, _)
+    | :reverse_slides
+    | :remove_several(_)
+    | :resize_several(_)
+    | :replace_slides(_)
+    | :resize(_)
+    | :set_layout(_)
+    | :repeat_layout
+}
+
 fn letter_of(slide: Slide) -> Int { slide.id[0] - 'a' }
 
 fn Blunder.call(self, strip: Carousel) -> Call {
