@@ -14,6 +14,7 @@
 8. A row that fits the view shows each slide exactly once. No frame has more copies than the number of slides plus one.
 9. Adding the package to a new project passes, and so does proving that project's dependencies.
 10. Joining pages changes no answer for a loop that's wider than the view, or for a row whose pages don't join.
+11. Whatever edits come during it, a swipe whose pointer moves only one way never ends the other way from where the row was grabbed, unless there's no page to turn to.
 
 ## Other rules
 - The gap lies between neighboring slides and across a loop's seam. It's no part of a slide, so a frame with only a gap in view draws nothing. The width of a page or of the row counts the gaps between its slides, and a lap has one gap more.
@@ -36,7 +37,8 @@
 - Turning to a page makes its first slide current, but a jump or a drag that ends on the current page keeps the current slide. The dot changes as a glide begins, and during a drag only on release.
 - At rest, an edit holds the current slide's place on screen, and a slide that takes over from it gets that place. If the pages regroup, the view then glides to the current page.
 - During a drag or a glide, an edit holds the current slide's copy if that's drawn and survives, and otherwise the leftmost drawn copy whose slide survives. If none does, it holds the current slide's place, in view or not.
-- The held copy keeps its id, lap and x, as far as the row's ends allow, and where the row was grabbed moves with it. A glide goes on to the current page, and starts over if its remaining distance changed. A drag or a glide carries on at once, even if an end has just pushed the view back, or one that it was pulling against has gone.
+- The held copy keeps its id, lap and x, as far as the row's ends allow. A glide goes on to the current page, and starts over if its remaining distance changed. A drag or a glide carries on at once, even if an end has just pushed the view back, or one that it was pulling against has gone.
+- No edit changes how far the row has moved since it was grabbed, even one that makes an end push the view. Pulling against an end isn't movement.
 - On a loop that's wider than the view, the current slide's copy is the one on the page where the view will rest. Adding, removing or resizing slides, resizing the view or changing the layout doesn't change its key (id and lap). The exception is an edit that would leave that copy more than 8 × 2,147,483,647 from the view, as when a tiny loop is dragged a billion laps and then made long. Whole laps beyond that distance are skipped, which shortens `distance_left` and doesn't change what's drawn.
 - If the current slide is removed, the next one that's left takes over. At the end of a row that doesn't loop, the previous one does. If none is left, the first of the new slides does.
 - If quick presses or a long drag leave the view whole laps from its stop, the glide skips those laps.

@@ -115,6 +115,7 @@ The proofs are about what the Stet code returns, for any slides, any layout and 
 - At rest, such an edit leaves that slide where it is, with the same key, as far as the row's ends allow. With a `glide_time` of 0s, the view goes to its stop at once instead.
 - During a drag or a glide, an edit leaves one of the drawn copies where it is, with the same key, if any survives and as far as the row's ends allow. It's the current slide's copy if that's among them, and otherwise the leftmost.
 - An edit never makes a drag or a glide stick at an end of the row. But if the pointer had already pulled past an end that's still there, it may have to come back that far before the row moves.
+- No edit changes how far the row has moved since it was grabbed, and the row only ever goes the way that the pointer does, or stands still. So whatever edits come during it, a swipe whose pointer moves only one way ends that way from where the row was grabbed, unless there's no page beyond the one that it ends on.
 - If the current slide is removed, the next one that's left takes over, or at the end of a row that doesn't loop, the previous one. What counts is whether the row loops after the edit. The slide that takes over starts on its first page.
 
 **Automatic advance**
@@ -124,13 +125,13 @@ The proofs are about what the Stet code returns, for any slides, any layout and 
 
 **Refusals and limits**
 - A call fails with a `Problem` only for a bad width, gap, peek, id, index or dot, and then changes nothing.
-- No index is out of range and no sum overflows, apart from the count of laps below.
+- No index is out of range and no sum overflows, apart from the two counts below.
 
 ## What's checked at run time
-The count of laps would panic at 2^63. A negative tick or an option that's out of range is stopped where it's passed in.
+The count of laps would panic at 2^63, and so would the distance that one drag has moved the row, which takes billions of edits. A negative tick or an option that's out of range is stopped where it's passed in.
 
 ## What's only tested
-- How the row follows the pointer, before or after an edit, and where a swipe or a canceled drag lands.
+- That the row goes as far as the pointer does, before or after an edit, and which stop a swipe or a canceled drag lands on.
 - How far an arrow moves the view when it's pressed during a glide or a drag, and the skipping of whole laps.
 - The easing, that a glide ends on time, and that an edit restarts it just when its remaining distance changes.
 - That a wide slide's pages are evenly spaced.

@@ -102,8 +102,8 @@ pub type Carousel {
   claim if @motion is :gliding(_) { is_on_track(@motion, @track, @current_index, @section) }
   // However edits move a drag, the pointer can still come back from past an end.
   claim if @motion is :dragging(drag) and not @track.loops {
-    grabbed = @track.edges[@current_index] + drag.from
-    @track.earliest - max_length - 1 <= grabbed <= @track.farthest + max_length
+    from = @track.edges[@current_index] + drag.from
+    @track.earliest - max_length - 1 <= from <= @track.farthest + max_length
   }
   // The row never sticks, unless the pointer itself has pulled it against an end.
   claim every pub method except [drag] {

@@ -8,7 +8,7 @@ export fn Carousel.grab(edit self) {
   claim @current() == old @current() and @destination() == (old self).destination()
 
   if @slides.is_empty() or @motion is :dragging(_) { return }
-  @motion = :dragging(Drag { from: @offset() })
+  @motion = :dragging(Drag { grabbed: @offset(), from: @offset() })
 }
 
 // Reports how far the pointer is to the right of where it went down, so a negative distance pulls
@@ -48,10 +48,19 @@ export fn Carousel.cancel_drag(edit self) {
 // over during the drag, reaching its page does count as getting somewhere.
 fn Carousel.route_after_swipe(self, drag: Drag) -> Route {
   proved require @slides.size > 0
+  claim @track.is_stop(result.page, @position() + result.distance)
+  claim result.distance.abs() < @track.length()
+  claim if drag.distance < 0 and drag.grabbed <= @offset() {
+    @offset() + result.distance > drag.grabbed or @track.neighbor(result.page, :forward) is none
+  }
+
+  claim if drag.distance > 0 and drag.grabbed >= @offset() {
+    @offset() + result.distance < drag.grabbed or @track.neighbor(result.page, :backward) is none
+  }
 
   direction: Direction = if drag.distance < 0 { :forward } else { :backward }
   nearest = @track.route_to_nearest(@position())
-  gain = @offset() + nearest.distance - drag.from
+  gain = i128(@offset()) + nearest.distance - drag.grabbed
   is_past_grab = if direction is :forward { gain > 0 } else { gain < 0 }
   is_same_page = nearest.distance == @distance_left() and not drag.has_lost_current
   if is_past_grab and not is_same_page { return nearest }

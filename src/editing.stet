@@ -201,6 +201,7 @@ fn Carousel.rearrange(
   claim @slack() == 0 or @slack() == (old self).slack()
   claim @is_in_lap(lap, old self)
   claim if @slides.size > 0 { @is_dragged() == (old self).is_dragged() }
+  claim if @is_dragged() { @dragged_by() == (old self).dragged_by() }
   claim if held is some(placed) { @keeps_copy(placed) }
   claim if held is none and @slides.size > 0 {
     if old @slides.size > 0 {
@@ -210,6 +211,7 @@ fn Carousel.rearrange(
     }
   }
 
+  old_offset = @offset()
   old_distance = @distance_left()
   old_slack = @slack()
   has_lost_current = slides.get(current_index)?.id != @current()
@@ -226,7 +228,7 @@ fn Carousel.rearrange(
     // There's no place to hold, so the row starts where a new one would.
     Tile { slide: 0, lap: 0, x: -track.earliest }
   } else {
-    Tile { slide: current_index, lap: 0, x: -@offset() }
+    Tile { slide: current_index, lap: 0, x: -old_offset }
   }
 
   // The held copy stays where it was, unless an end of the row pushes the view back.
@@ -235,10 +237,14 @@ fn Carousel.rearrange(
   section = if has_lost_current { 0 } else { min(@section, track.sections_of(current_index) - 1) }
   distance = track.page(track.page_of(current_index, section)).stop - position
   if edit @motion is :dragging(drag) {
+    offset = position - track.edges[current_index]
+    drag.grabbed =
+      drag.grabbed.checked_add(offset - old_offset) else panic("no drag moves the row by 2^63")
+
     // If an end has just pushed the view or let it go, the drag carries on from there, so that the
     // row doesn't stick or jump.
     slack = if track.confine(wanted + old_slack) == wanted { old_slack } else { 0 }
-    drag.from = position + slack - track.edges[current_index] + drag.distance
+    drag.from = offset + slack + drag.distance
     if has_lost_current { drag.has_lost_current = true }
   } else if distance != old_distance {
     @motion = glide(distance, @options.glide_time)

@@ -11,6 +11,11 @@ pub type Motion = resting | gliding(Glide) | dragging(Drag)
 pub data Glide { travel: Position, left: Duration, total: Duration } where 0s < left <= total
 
 pub data Drag {
+  // Where the row was grabbed, measured like an Offset. Edits move it along with the view, and
+  // enough of them could take it any distance from the current slide.
+  grabbed: Int,
+  // What the pointer's distance counts from. That's the same place, until an edit lets go of an end
+  // that the pointer was pulling against.
   from: Offset,
   // How far the pointer has moved to the right since it grabbed the row.
   distance: i32 = 0,

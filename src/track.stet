@@ -306,11 +306,24 @@ pub fn Track.route_to(self, page: Size, from: Position) -> Route {
 // Returns the route to whichever stop is nearest.
 pub fn Track.route_to_nearest(self, from: Position) -> Route {
   proved require @slide_count() > 0 and @confine(from) == from
-  claim @is_stop(result.page, from + result.distance)
+  claim @is_stop(result.page, from + result.distance) and result.distance.abs() < @length()
+
+  // The position lies between the stops of the pages on each side.
+  claim if @neighbor(result.page, :forward) is not none {
+    0 < result.distance + @step_after(result.page) < @length()
+  }
+
+  claim if @neighbor(result.page, :backward) is some(before) {
+    0 < @step_after(before) - result.distance < @length()
+  }
 
   behind = @route_to(@page_behind(from), from)
+  proof steps_fit_a_lap(self, behind.page)
+  proof goes_straight_or_around(self, behind, from)
   next_page = @neighbor(behind.page, :forward) else return behind
   ahead = @route_to(next_page, from)
+  proof steps_fit_a_lap(self, ahead.page)
+  proof goes_straight_or_around(self, ahead, from)
   if ahead.distance.abs() <= behind.distance.abs() { ahead } else { behind }
 }
 
@@ -318,6 +331,7 @@ pub fn Track.route_to_nearest(self, from: Position) -> Route {
 fn Track.page_behind(self, position: Position) -> Size {
   proved require @slide_count() > 0
   claim result < @page_count()
+  claim 0 <= @in_first_lap(position) - @page(result).stop < @step_after(result)
 
   within_lap = @earliest + (position - @earliest).floor_mod(@length())
   at = @groups.partition_point(group => group.stop <= within_lap) - 1
@@ -333,6 +347,7 @@ pub fn Track.extend(self, route: Route, direction: Direction) -> Route? {
     step = found.distance - route.distance
     0 < (if direction is :forward { step } else { -step }) < @length()
       and @is_stop(found.page, @page(route.page).stop + step)
+      and step.abs() == @step_after(if direction is :forward { route.page } else { found.page })
   }
 
   page = try @neighbor(route.page, direction)
@@ -441,6 +456,33 @@ proof fn stops_ascend(row: Track, earlier: Size, later: Size) {
   }
 }
 
+// The steps to a page and on from it both go forward, and together they're at most a lap.
+proof fn steps_fit_a_lap(row: Track, page: Size) {
+  require page < row.page_count()
+
+  spec before = if page > 0 { page - 1 } else { row.page_count() - 1 }
+
+  claim row.page(0).stop == row.earliest
+  claim row.step_after(before) > 0 and row.step_after(page) > 0
+  claim if before != page {
+    row.step_after(before) + row.step_after(page) <= row.length()
+  }
+
+  if page > 0 { stops_ascend(row, page - 1, page) }
+  if page + 1 < row.page_count() { stops_ascend(row, page, page + 1) }
+  if page == 0 and before > 1 { stops_ascend(row, 1, before) }
+}
+
+// A route that's shorter than a lap crosses a loop's seam at most once.
+proof fn goes_straight_or_around(row: Track, route: Route, from: Position) {
+  require row.is_stop(route.page, from + route.distance) and row.confine(from) == from
+  require route.distance.abs() < row.length()
+
+  spec detour = route.distance - (row.page(route.page).stop - row.in_first_lap(from))
+
+  claim detour == 0 or (row.loops and detour.abs() == row.length())
+}
+
 // At its stop, a page has each of its slides that fits the view in full, or else one section.
 pub proof fn page_shows(row: Track, slide: Size, section: Size) {
   require slide < row.slide_count() and section < row.sections_of(slide)
@@ -469,11 +511,26 @@ pub spec fn Track.rests_at(self, page: Page, x: Int) -> Bool {
   @layout.allows_margins(left, right, not @loops and page.first > 0 and page.end == @slide_count())
 }
 
+// How far it is from a page's stop to the next page's, or from the last to the next lap's first.
+spec fn Track.step_after(self, page: Size) -> Int {
+  require page < @page_count()
+
+  next_stop = if page + 1 < @page_count() { @page(page + 1).stop } else { @earliest + @length() }
+  next_stop - @page(page).stop
+}
+
+// The same position in the lap that begins at the first page's stop.
+spec fn Track.in_first_lap(self, position: Int) -> Int {
+  require @length() > 0
+
+  @earliest + (position - @earliest).floor_mod(@length())
+}
+
 // Whether a position is a page's stop, in any lap.
 pub spec fn Track.is_stop(self, page: Int, position: Int) -> Bool {
   0 <= page < @page_count()
     and if @loops {
-      @earliest + (position - @earliest).floor_mod(@length()) == @page(page).stop
+      @in_first_lap(position) == @page(page).stop
     } else {
       position == @page(page).stop
     }

@@ -16,8 +16,11 @@ pub type PlainCarousel {
   lap: Int = 0,
   // What a frame calls lap 0, which is the only lap of a row with ends.
   first_lap: Int = 0,
-  // A glide has where it began and the time left. A drag has where it began and its distance.
+  // A glide has where it began and the time left. A drag has where the pointer's distance counts
+  // from, and that distance.
   movement: Movement = :still,
+  // How far forward the pointer has moved the row during this drag.
+  dragged_by: Int = 0,
   // Whether the current slide has been removed during this drag.
   has_lost_current: Bool = false,
   is_pointing: Bool = false,
@@ -46,8 +49,12 @@ pub fn PlainCarousel.perform(edit self, call: Call) -> Problem? {
     }
     :tick(elapsed) => @tick(elapsed)
     :grab => if slides.size > 0 and @movement is not :held(_, _) { @movement = :held(@place(), 0) }
-    :drag(distance) => if @movement is :held(from, _) { @movement = :held(from, distance) }
-    :release => if @movement is :held(from, distance) { @release(from, distance) }
+    :drag(distance) => if @movement is :held(from, _) {
+      place = @place()
+      @movement = :held(from, distance)
+      @dragged_by += @place() - place
+    }
+    :release => if @movement is :held(_, distance) { @release(distance) }
     :cancel_drag => if @movement is :held(_, _) { @go_to_stop(@destination()) }
     :set_pointing(is_pointing) => @is_pointing = is_pointing
     :set_focused(is_focused) => @is_focused = is_focused
@@ -62,7 +69,11 @@ pub fn PlainCarousel.perform(edit self, call: Call) -> Problem? {
   }
 
   if @is_pointing or @is_focused or @is_paused or @movement is :held(_, _) { @waited = 0s }
-  if @movement is not :held(_, _) { @has_lost_current = false }
+  if @movement is not :held(_, _) {
+    @dragged_by = 0
+    @has_lost_current = false
+  }
+
   none
 }
 
@@ -143,9 +154,10 @@ fn PlainCarousel.turn(edit self, way: Int) {
   if @row.stop_after(@destination(), way) is some(stop) { @go_to_stop(stop) }
 }
 
-fn PlainCarousel.release(edit self, grabbed: Int, distance: Int) {
+fn PlainCarousel.release(edit self, distance: Int) {
   if distance.abs() < @row.options.swipe_distance { return @go_to_stop(@destination()) }
   way = -distance.sign()
+  grabbed = @place() - @dragged_by
   nearest = @row.nearest_stop(@place())
   goes_further =
     (nearest == @destination() and not @has_lost_current) or (nearest - grabbed).sign() != way
