@@ -1,6 +1,6 @@
 // Where a swipe ends when edits come during it.
 
-import carousel { Carousel, Slide }
+import carousel { Carousel, Options, Slide }
 import ./helpers { lettered, picture, summary }
 
 // Returns a row that's been grabbed at rest on its second page.
@@ -53,4 +53,59 @@ test "a swipe against the start goes backward when slides load in front" {
   strip.set_slides([Slide { id: "y", width: 300 }, Slide { id: "z", width: 300 }] + strip.slides)
   settle(edit strip)
   expect summary(strip) == "a: y@0 z@300 a@600 b@900, dot 0 of 2"
+}
+
+test "a swipe stops on the page that new slides have just filled" {
+  var strip = four_cards()
+  strip.set_slides(lettered([300; 9]))
+  strip.drag(each(-320, -750))
+  settle(edit strip)
+  expect summary(strip) == "d: d@0 e@300 f@600 g@900, dot 1 of 3"
+}
+
+test "reaching a stop is a page turn only if edits moved it more than a tenth of the view" {
+  (width, distance_left, end) =
+    each((900, 100, "e: e@0 f@300 g@600 h@900, dot 2 of 4"), (899, 101, "d: d@0 e@899, dot 1 of 4"))
+
+  var strip = grabbed_on_second_page([300, 300, 300, width])
+  strip.set_slides(lettered([300, 300, 300, width, 300, 300, 300, 300]))
+  expect strip.distance_left() == distance_left
+  strip.drag(-60)
+  settle(edit strip)
+  expect summary(strip) == end
+}
+
+test "that tenth is of the view's width at release" {
+  (view, current) = each((1000, "e"), (999, "d"))
+  var strip = grabbed_on_second_page([300, 300, 300, 900])
+  strip.set_slides(lettered([300, 300, 300, 900, 300, 300, 300, 300]))
+  strip.resize(view)
+  expect strip.distance_left() == 100
+  strip.drag(-60)
+  settle(edit strip)
+  expect strip.current() == current
+}
+
+test "edits that move the stop add up, and can cancel out" {
+  // Centering b moves its stop back by half of the room that it leaves.
+  (widths, current) = each(([880, 760], "b"), ([760, 880], "a"))
+  var strip = Carousel(lettered([1000; 3]), 1000, Options { centered: true })
+  strip.next()
+  strip.tick(300ms)
+  strip.grab()
+  for width in widths { strip.set_slides(lettered([1000, width, 1000])) }
+  strip.drag(70)
+  settle(edit strip)
+  expect strip.current() == current
+}
+
+test "a backward swipe stops on the page that slides in front have just filled" {
+  var strip = Carousel(lettered([300; 7]), 1000)
+  strip.go_to_dot(1)
+  strip.tick(300ms)
+  strip.grab()
+  strip.insert(0, Slide { id: "z", width: 300 })
+  strip.drag(200)
+  settle(edit strip)
+  expect summary(strip) == "d: c@0 d@300 e@600 f@900, dot 1 of 3"
 }
