@@ -319,6 +319,21 @@ test "whatever edits come, a swipe ends its own way from where the row was grabb
   })
 }
 
+test "whatever edits come, a swipe from rest skips no stop but one close to where it was grabbed" (
+  session: Session,
+) {
+  session.each_edited_swipe(100ms, (dragged, way, moved) => {
+    var strip = copy dragged
+    strip.release()
+    row = model_of(strip)
+    dropped = place_of(strip)
+    if row.stop_after(dropped + strip.distance_left(), -way) is some(before_end) {
+      ahead = way * (before_end - dropped)
+      expect ahead < 0 or 10 * (moved + ahead) <= row.view
+    }
+  })
+}
+
 test "the picture doesn't jump when a glide begins" (session: Session, pick: u8) {
   strip = Session { ..session, glides: true }.play()
   steps: List<Step> = [:next, :previous, :jump(pick), :show(pick), :release, :cancel_drag]
