@@ -42,7 +42,7 @@
 - On a loop that's wider than the view, the current slide's copy is the one on the page where the view will rest. Adding, removing or resizing slides, resizing the view or changing the layout doesn't change its key (id and lap). The exception is an edit that would leave that copy more than 8 × 2,147,483,647 from the view, as when a tiny loop is dragged a billion laps and then made long. Whole laps beyond that distance are skipped, which shortens `distance_left` and doesn't change what's drawn.
 - If the current slide is removed, the next one that's left takes over. At the end of a row that doesn't loop, the previous one does. If none is left, the first of the new slides does.
 - If quick presses or a long drag leave the view whole laps from its stop, the glide skips those laps.
-- A swipe ends at the nearest stop, or one further if that's the current page's stop or isn't past where the row was grabbed. Once the current slide has been removed during the drag, only the second reason counts. Of two stops that are equally near, it takes the later. Its speed doesn't matter. A row with ends can't be dragged past them, and the pointer has to come back as far as it overshot before the row moves again.
+- A swipe ends at the nearest stop, or one further if that's the current page's stop or isn't past where the row was grabbed. Only the second reason counts once the current slide has been removed during the drag, or if edits during it have, in all, moved the current page's stop on screen by more than a tenth of the view in the swipe's direction. That goes by the view's width at release. Of two stops that are equally near, it takes the later. Its speed doesn't matter. A row with ends can't be dragged past them, and the pointer has to come back as far as it overshot before the row moves again.
 - An arrow counts from the current page, even if a drag has taken the view beyond the next one.
 - An arrow, or a jump to a dot or a slide, ends a drag, and the rest of that gesture is ignored. So is a second grab during a drag. An arrow that has no page to turn to does nothing, even during a drag.
 - Automatic advance only counts time at rest, and a tick turns at most one page, however long it was.

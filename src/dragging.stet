@@ -8,7 +8,8 @@ export fn Carousel.grab(edit self) {
   claim @current() == old @current() and @destination() == (old self).destination()
 
   if @slides.is_empty() or @motion is :dragging(_) { return }
-  @motion = :dragging(Drag { grabbed: @offset(), from: @offset() })
+  @motion =
+    :dragging(Drag { grabbed: @offset(), from: @offset(), distance_to_stop: @distance_left() })
 }
 
 // Reports how far the pointer is to the right of where it went down, so a negative distance pulls
@@ -44,8 +45,7 @@ export fn Carousel.cancel_drag(edit self) {
 }
 
 // A swipe ends at the nearest stop. But it should get somewhere, so it goes one further if that's
-// the current page's stop, or isn't past where the row was grabbed. If the current slide only took
-// over during the drag, reaching its page does count as getting somewhere.
+// the current page's stop, or isn't past where the row was grabbed.
 fn Carousel.route_after_swipe(self, drag: Drag) -> Route {
   proved require @slides.size > 0
   claim @track.is_stop(result.page, @position() + result.distance)
@@ -62,7 +62,14 @@ fn Carousel.route_after_swipe(self, drag: Drag) -> Route {
   nearest = @track.route_to_nearest(@position())
   gain = i128(@offset()) + nearest.distance - drag.grabbed
   is_past_grab = if direction is :forward { gain > 0 } else { gain < 0 }
-  is_same_page = nearest.distance == @distance_left() and not drag.has_lost_current
+  is_same_page = nearest.distance == @distance_left() and not @has_new_stop(drag, direction)
   if is_past_grab and not is_same_page { return nearest }
   @track.extend(nearest, direction) else nearest
+}
+
+// Whether edits during a drag have made reaching the current page's stop count as a page turn. They
+// have if its slide only just took over, or if they've moved it over a tenth of the view that way.
+fn Carousel.has_new_stop(self, drag: Drag, direction: Direction) -> Bool {
+  shift = i128(@rest_offset()) - drag.grabbed - drag.distance_to_stop
+  drag.has_lost_current or 10 * (if direction is :forward { shift } else { -shift }) > @track.view
 }

@@ -19,6 +19,8 @@ pub data Drag {
   from: Offset,
   // How far the pointer has moved to the right since it grabbed the row.
   distance: i32 = 0,
+  // How far ahead the current page's stop was then.
+  distance_to_stop: Int,
   // Whether an edit has removed the current slide since then.
   has_lost_current: Bool = false,
 }

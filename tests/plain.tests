@@ -21,6 +21,8 @@ pub type PlainCarousel {
   movement: Movement = :still,
   // How far forward the pointer has moved the row during this drag.
   dragged_by: Int = 0,
+  // How far forward edits have moved the current page's stop on screen during this drag.
+  stop_moved_by: Int = 0,
   // Whether the current slide has been removed during this drag.
   has_lost_current: Bool = false,
   is_pointing: Bool = false,
@@ -71,6 +73,7 @@ pub fn PlainCarousel.perform(edit self, call: Call) -> Problem? {
   if @is_pointing or @is_focused or @is_paused or @movement is :held(_, _) { @waited = 0s }
   if @movement is not :held(_, _) {
     @dragged_by = 0
+    @stop_moved_by = 0
     @has_lost_current = false
   }
 
@@ -159,8 +162,8 @@ fn PlainCarousel.release(edit self, distance: Int) {
   way = -distance.sign()
   grabbed = @place() - @dragged_by
   nearest = @row.nearest_stop(@place())
-  goes_further =
-    (nearest == @destination() and not @has_lost_current) or (nearest - grabbed).sign() != way
+  is_a_turn = @has_lost_current or 10 * way * @stop_moved_by > @row.view
+  goes_further = (nearest == @destination() and not is_a_turn) or (nearest - grabbed).sign() != way
   @go_to_stop(if goes_further { @row.stop_after(nearest, way) else nearest } else { nearest })
 }
 
@@ -208,6 +211,7 @@ fn PlainCarousel.change_row(edit self, row: Model) {
   wanted = before.place() + shift
   place = @row.within_ends(wanted)
   if @movement is :held(from, distance) {
+    @stop_moved_by += (@destination() - place) - (before.destination() - before.place())
     @movement = :held(from + shift, distance)
     if @place() != wanted { @movement = :held(place + distance, distance) }
   } else if @destination() - place != before.destination() - before.place() {
