@@ -14,6 +14,7 @@ export fn Carousel.set_slides(edit self, take slides: List<Slide>) fails Problem
   claim if @current() != old @current() { @is_on_section(0) }
   claim @holds_picture(old self, (old self).placements())
   claim @keeps_something_seen(old self, (old self).placements())
+  claim @takes_nearest_copy(old self, (old self).placements())
 
   check_slides(slides, @options.gap)
   track = lay_out(slides, @track.view, @options)

@@ -119,6 +119,35 @@ spec fn Carousel.may_have_joined_laps(self, before: Carousel) -> Bool {
   before.motion is not :resting and before.wraps() and not @wraps()
 }
 
+// Whether two slides that are in both lists have changed order.
+spec fn reorders(before: [Slide], after: [Slide]) -> Bool {
+  opaque
+
+  any later in 0..before.size {
+    any earlier in 0..later { comes_before(before[later].id, before[earlier].id, after) }
+  }
+}
+
+spec fn comes_before(first: Str, second: Str, slides: [Slide]) -> Bool {
+  any later in 0..slides.size {
+    any earlier in 0..later { slides[earlier].id == first and slides[later].id == second }
+  }
+}
+
+// Whether an edit has changed the order of a moving loop's slides.
+spec fn Carousel.has_reordered_loop(self, before: Carousel) -> Bool {
+  before.motion is not :resting and @wraps() and reorders(before.slides, @slides)
+}
+
+// Whether such an edit, if it had a drawn copy to hold, has left the current copy within half a lap
+// of where the one before was on screen. A tie takes the later.
+spec fn Carousel.takes_nearest_copy(self, before: Carousel, drawn: [Placement]) -> Bool {
+  if @has_reordered_loop(before) and drawn.any(placed => @has_slide_of(placed)) {
+    shift = before.offset() - @offset()
+    -@track.length() < 2 * shift <= @track.length() or @may_have_skipped_laps(before)
+  }
+}
+
 // Whether an edit has left the current slide in this lap, unless it had a reason not to.
 spec fn Carousel.is_in_lap(self, lap: Int, before: Carousel) -> Bool {
   @lap == lap or @may_have_skipped_laps(before) or @may_have_joined_laps(before)

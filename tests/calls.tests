@@ -75,6 +75,7 @@ pub type Step =
   | walk_away
   | add_or_remove(Name, SlideWidth, u8)
   | reverse_slides
+  | send_to_back(u8)
   | remove_several([Bool; 8])
   | resize_several([SlideWidth?; 8])
   | replace_slides(List<(Name, SlideWidth)>)
@@ -125,6 +126,10 @@ pub fn Step.calls(self, strip: Carousel) -> List<Call> {
       [:insert(Int(pick) % (count + 1), Slide { id: name.name, width })]
     }
     :reverse_slides => [:set_slides(slides.reversed())]
+    :send_to_back(pick) => {
+      sent = Int(pick) % (count + 1)
+      [:set_slides(slides[sent..] + slides[..sent])]
+    }
     :remove_several(goes) => [:set_slides(slides.filter(slide => not goes[letter_of(slide)]))]
     :resize_several(widths) => [
       :set_slides(slides.map(slide => {
@@ -148,6 +153,7 @@ pub fn Step.calls(self, strip: Carousel) -> List<Call> {
 pub fn Step.is_edit(self) -> Bool {
   self is :add_or_remove(_, _, _)
     | :reverse_slides
+    | :send_to_back(_)
     | :remove_several(_)
     | :resize_several(_)
     | :replace_slides(_)
