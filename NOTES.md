@@ -15,6 +15,7 @@
 9. Adding the package to a new project passes, and so does proving that project's dependencies.
 10. Joining pages changes no answer for a loop that's wider than the view, or for a row whose pages don't join.
 11. Whatever edits come during it, a swipe whose pointer moves only one way never ends the other way from where the row was grabbed, unless there's no page to turn to.
+12. If moving slides from one end of a loop's list to the other leaves its pages as they were, the row moves just as it would have.
 
 ## Other rules
 - The gap lies between neighboring slides and across a loop's seam. It's no part of a slide, so a frame with only a gap in view draws nothing. The width of a page or of the row counts the gaps between its slides, and a lap has one gap more.
@@ -40,6 +41,7 @@
 - The held copy keeps its id, lap and x, as far as the row's ends allow. A glide goes on to the current page, and starts over if its remaining distance changed. A drag or a glide carries on at once, even if an end has just pushed the view back, or one that it was pulling against has gone.
 - No edit changes how far the row has moved since it was grabbed, even one that makes an end push the view. Pulling against an end isn't movement.
 - On a loop that's wider than the view, the current slide's copy is the one on the page where the view will rest. Adding, removing or resizing slides, resizing the view or changing the layout doesn't change its key (id and lap). The exception is an edit that would leave that copy more than 8 × 2,147,483,647 from the view, as when a tiny loop is dragged a billion laps and then made long. Whole laps beyond that distance are skipped, which shortens `distance_left` and doesn't change what's drawn.
+- On such a loop, when an edit changes the order of the slides that survive, the current slide's copy is the one nearest on screen to where the current copy was, going by their left edges. A tie takes the later. That goes for drags and glides, and for a slide that takes over, and its lap may change.
 - If the current slide is removed, the next one that's left takes over. At the end of a row that doesn't loop, the previous one does. If none is left, the first of the new slides does.
 - If quick presses or a long drag leave the view whole laps from its stop, the glide skips those laps.
 - A swipe ends at the nearest stop, or one further if that's the current page's stop or isn't past where the row was grabbed. Only the second reason counts once the current slide has been removed during the drag, or if edits during it have, in all, moved the current page's stop on screen by more than a tenth of the view in the swipe's direction. That goes by the view's width at release. Of two stops that are equally near, it takes the later. Its speed doesn't matter. A row with ends can't be dragged past them, and the pointer has to come back as far as it overshot before the row moves again.

@@ -114,6 +114,7 @@ The proofs are about what the Stet code returns, for any slides, any layout and 
 - Adding, removing, reordering or resizing slides never changes which one is current, as long as it's still there. Nor does resizing the view or changing the layout, even if the last two pages join or part. Setting the same layout changes nothing. A wide slide stays on the same one of its pages, or its last if that has gone.
 - At rest, such an edit leaves that slide where it is, with the same key, as far as the row's ends allow. With a `glide_time` of 0s, the view goes to its stop at once instead.
 - During a drag or a glide, an edit leaves one of the drawn copies where it is, with the same key, if any survives and as far as the row's ends allow. It's the current slide's copy if that's among them, and otherwise the leftmost.
+- If such an edit reorders a loop, the row heads for the copy of the current slide that's nearest to where the current copy was, and of two that are equally near, the later. This leaves out a view that's more than 8 × 2,147,483,647 from that copy, where whole laps are skipped.
 - An edit never makes a drag or a glide stick at an end of the row. But if the pointer had already pulled past an end that's still there, it may have to come back that far before the row moves.
 - No edit changes how far the row has moved since it was grabbed, and the row only ever goes the way that the pointer does, or stands still. So whatever edits come during it, a swipe whose pointer moves only one way ends that way from where the row was grabbed, unless there's no page beyond the one that it ends on.
 - If the current slide is removed, the next one that's left takes over, or at the end of a row that doesn't loop, the previous one. What counts is whether the row loops after the edit. The slide that takes over starts on its first page.
@@ -134,6 +135,7 @@ The count of laps would panic at 2^63, and so would the distance that one drag h
 - That the row goes as far as the pointer does, before or after an edit, and which stop a swipe or a canceled drag lands on.
 - How far an arrow moves the view when it's pressed during a glide or a drag, and the skipping of whole laps.
 - The easing, that a glide ends on time, and that an edit restarts it just when its remaining distance changes.
+- That a loop moves just as it would have when slides go from one end of its list to the other, if that leaves its pages as they were.
 - That a wide slide's pages are evenly spaced.
 - Where a new carousel starts, and which slide is current after a jump to a dot, or after all the slides are replaced.
 - That a row with ends, if it's wider than the view, draws every slide that's partly in view.

@@ -9,7 +9,7 @@ must only panic explicitly
 
 part src/autoplay, src/dragging, src/editing, src/lemmas, src/terms
 
-import ./src/input { are_valid, check_slides, checked_view }
+import ./src/input { are_valid, check_slides, checked_view, have_own_ids }
 import ./src/layout { Layout }
 import ./src/motion { Drag, Motion, Offset, glide, time_closes_in }
 import ./src/preload { slides_to_preload }

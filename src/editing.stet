@@ -5,7 +5,8 @@ part of carousel
 // Replaces the slides, which may add, remove, reorder or resize any of them. The current slide
 // stays current if its id is still there. Otherwise the next slide that's left takes over, or at
 // the end of a row that doesn't loop, the previous one. During a drag or a glide, a slide that's in
-// view stays where it is.
+// view stays where it is, and a loop whose slides change order heads for the copy of the current
+// one that's nearest to where it was.
 export fn Carousel.set_slides(edit self, take slides: List<Slide>) fails Problem {
   claim succeeds == are_valid(old slides, @options.gap)
   claim if succeeds { @slides == old slides } else { identical(self, old self) }
@@ -20,9 +21,19 @@ export fn Carousel.set_slides(edit self, take slides: List<Slide>) fails Problem
   track = lay_out(slides, @track.view, @options)
   indexes = index_by_id(slides)
   (index, crosses_seam) = @current_among(slides, indexes, track.loops)
-  lap = if crosses_seam { add_laps(@lap, 1) } else { @lap }
   held = @copy_to_hold(@placements().filter(placed => indexes.has(placed.id)))
+  lap = if held is some(placed) and track.loops and changes_order(@slides, slides, indexes) {
+    // A lap counts from wherever the list begins, so the old one may now be anywhere on screen.
+    tile = Tile { slide: indexes.get(placed.id) else never, lap: 0, x: placed.x }
+    add_laps(placed.lap, track.nearest_lap(index, -@offset(), tile))
+  } else {
+    add_laps(@lap, if crosses_seam { 1 } else { 0 })
+  }
+
   @rearrange(slides, @options, track, index, lap, held)
+  if held is some(placed) {
+    proof places_current_by_copy(self, placed)
+  }
 }
 
 // Adds a slide at an index, which may be the number of slides to put it last.
@@ -108,6 +119,25 @@ fn index_by_id(slides: [Slide]) -> Map<Str, Size> {
   var indexes = Map<Str, Size>()
   for index, slide in slides { indexes[slide.id] = index }
   indexes
+}
+
+// Whether the slides that are in both lists have changed order. `indexes` is of the later list.
+fn changes_order(before: [Slide], after: [Slide], indexes: Map<Str, Size>) -> Bool {
+  proved require is_index_of(indexes, after) and have_own_ids(after)
+  claim result == reorders(before, after)
+
+  var highest = 0
+  for at, slide in before {
+    invariant highest == 0 or before[..at].any(done => indexes.get(done.id) == highest)
+    invariant every done in before[..at] { (indexes.get(done.id) else 0) <= highest }
+    invariant not reorders(before[..at], after)
+
+    index = indexes.get(slide.id) else continue
+    if index < highest { return true }
+    highest = index
+  }
+
+  false
 }
 
 // Returns the index in a new list of the slide that should be current, and whether that slide is in

@@ -55,7 +55,11 @@ pub fn check_slides(slides: [Slide], gap: Length) fails Problem {
 pub spec fn are_valid(slides: [Slide], gap: Int) -> Bool {
   (every slide in slides { slide.width >= 1 })
     and slides.sum(slide => slide.width + gap) <= max_length
-    and every later in 0..slides.size {
-      every earlier in 0..later { slides[earlier].id != slides[later].id }
-    }
+    and have_own_ids(slides)
+}
+
+pub spec fn have_own_ids(slides: [Slide]) -> Bool {
+  every later in 0..slides.size {
+    every earlier in 0..later { slides[earlier].id != slides[later].id }
+  }
 }

@@ -21,3 +21,18 @@ proof fn shows_page_at_rest(strip: Carousel, drawn: [Placement]) {
     }
   }
 }
+
+// On a loop, where any one copy is settles where the current slide's is.
+proof fn places_current_by_copy(strip: Carousel, placed: Placement) {
+  require strip.keeps_copy(placed)
+
+  spec row = strip.track
+  spec laps_on = strip.lap - placed.lap
+
+  claim every index, slide in strip.slides {
+    if strip.wraps() and slide.id == placed.id {
+      -strip.offset()
+        == placed.x + laps_on * row.length() + row.edges[strip.current_index] - row.edges[index]
+    }
+  }
+}

@@ -153,6 +153,11 @@ spec fn Carousel.is_in_lap(self, lap: Int, before: Carousel) -> Bool {
   @lap == lap or @may_have_skipped_laps(before) or @may_have_joined_laps(before)
 }
 
+// The same, except that a reordered loop may head for another copy.
+spec fn Carousel.keeps_lap(self, lap: Int, before: Carousel) -> Bool {
+  @is_in_lap(lap, before) or @has_reordered_loop(before)
+}
+
 // Whether the current slide is on this one of its pages, or on its last if it has no such page.
 spec fn Carousel.is_on_section(self, section: Int) -> Bool {
   @slides.is_empty() or @section == min(section, @track.sections_of(@current_index) - 1)
@@ -162,7 +167,7 @@ spec fn Carousel.is_on_section(self, section: Int) -> Bool {
 spec fn Carousel.keeps_current(self, before: Carousel) -> Bool {
   @current() == before.current()
     and @is_on_section(before.section)
-    and @is_in_lap(before.lap, before)
+    and @keeps_lap(before.lap, before)
     and @waited == before.waited
 }
 
@@ -172,7 +177,7 @@ spec fn Carousel.follows_heir(self, before: Carousel) -> Bool {
   every index, slide in before.slides {
     if before.is_heir(index, @slides, @wraps()) {
       crosses_seam = @wraps() and index < before.current_index
-      @current() == slide.id and @is_in_lap(before.lap + if crosses_seam { 1 } else { 0 }, before)
+      @current() == slide.id and @keeps_lap(before.lap + if crosses_seam { 1 } else { 0 }, before)
     }
   }
 }

@@ -223,6 +223,20 @@ pub fn Track.position_with(self, tile: Tile) -> (Position, Int) {
   (Int(exact - skipped * @length()), Int(skipped))
 }
 
+// Returns the lap of the copy of a slide that's nearest to an x on a loop, given where a tile of
+// lap 0 is. A tie takes the later.
+pub fn Track.nearest_lap(self, slide: Size, x: Position, tile: Tile) -> Int {
+  proved require slide < @slide_count() and tile.slide < @slide_count()
+  proved require tile.x.abs() <= max_length
+
+  spec found = tile.x + result * @length() + @edges[slide] - @edges[tile.slide]
+
+  claim -@length() < 2 * (found - x) <= @length() and result.abs() <= 19 * max_length
+
+  x_in_lap_0 = tile.x + @edges[slide] - @edges[tile.slide]
+  (2 * (x - x_in_lap_0) + @length()).floor_div(2 * @length())
+}
+
 fn Track.slide_at(self, position: Position) -> Size {
   proved require @slide_count() > 0
 

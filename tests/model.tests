@@ -29,6 +29,10 @@ pub fn Model.within_ends(self, place: Int) -> Int {
 
 pub fn Model.index_of(self, id: Str) -> Size? { @slides.find_where(slide => slide.id == id) }
 
+pub fn Model.ids_also_in(self, other: Model) -> List<Text> {
+  @slides.map(slide => slide.id).filter(id => other.index_of(id) is not none)
+}
+
 // Returns where a copy of a slide starts.
 pub fn Model.start_of(self, id: Str, lap: Int) -> Int {
   lap * @length() + @start(@index_of(id) else panic("it's in the row"))

@@ -201,6 +201,10 @@ fn PlainCarousel.change_row(edit self, row: Model) {
     @anchor() - before.anchor()
   }
 
+  if @row.loops() and before.row.ids_also_in(row) != row.ids_also_in(before.row) {
+    @take_copy_nearest(before.anchor() + shift)
+  }
+
   if not @row.loops() {
     held_lap = held.map(found => found.1) else @lap
     @first_lap += held_lap
@@ -219,6 +223,12 @@ fn PlainCarousel.change_row(edit self, row: Model) {
   } else if @movement is :gliding(from, left) {
     @movement = :gliding(from + place - before.place(), left)
   }
+}
+
+// Steps a lap at a time to the current slide's copy that's nearest to a place. A tie goes forward.
+fn PlainCarousel.take_copy_nearest(edit self, place: Int) {
+  while 2 * (@anchor() - place) > @row.length() { @lap -= 1 }
+  while 2 * (place - @anchor()) >= @row.length() { @lap += 1 }
 }
 
 // Returns the drawn copy that an edit holds during a drag or a glide, if any survives it.
