@@ -80,3 +80,45 @@ test "the widest slide has a page for each unit of the narrowest view" {
   strip.go_to_dot(2_147_483_646)
   expect summary(strip) == "a: a@-2147483646, dot 2147483646 of 2147483647"
 }
+
+fn wide_then_six(options: Options) -> Carousel {
+  Carousel(lettered([5000, 1000, 1000, 1000, 1000, 1000, 1000]), 1000, options)
+}
+
+test "removing a wide slide on its last page leaves the next one at rest" {
+  var strip = wide_then_six(Options {})
+  strip.go_to_dot(4)
+  strip.tick(300ms)
+  strip.remove("a")
+  expect summary(strip) == "b: b@0, dot 0 of 6" and strip.frame().is_resting
+}
+
+test "removing a wide slide during a drag leaves the next one where that page was" {
+  var strip = wide_then_six(Options { loops: true })
+  strip.go_to_dot(2)
+  strip.tick(300ms)
+  strip.grab()
+  strip.drag(-100)
+  strip.remove("a")
+  expect picture(strip) == "b@-100 c@900"
+  strip.drag(-110)
+  expect picture(strip) == "b@-110 c@890"
+}
+
+test "removing a wide slide during a glide leaves the glide as it was" {
+  var strip = wide_then_six(Options { loops: true })
+  strip.go_to_dot(2)
+  strip.tick(150ms)
+  strip.remove("a")
+  expect picture(strip) == "g@-750 b@250" and strip.distance_left() == 250
+  strip.tick(150ms)
+  expect picture(strip) == "b@0" and strip.frame().is_resting
+}
+
+test "when all the slides are replaced, the first gets the place of a wide slide's page" {
+  var strip = wide_then_six(Options { loops: true })
+  strip.go_to_dot(2)
+  strip.tick(300ms)
+  strip.set_slides(strip.slides.map(slide => Slide { id: "{slide.id}2", width: 1000 }))
+  expect picture(strip) == "a2@0" and strip.frame().is_resting
+}
