@@ -71,12 +71,25 @@ spec fn Carousel.keeps_something_seen(self, before: Carousel, drawn: [Placement]
   }
 }
 
-// Whether an edit has left the current slide's copy where it was on screen, as far as the row's
-// ends allow. Without glides, a view that isn't held is at its stop at once.
+// Where on screen the current page of a wide slide begins, or else the current slide.
+spec fn Carousel.x_of_section(self) -> Int {
+  slide = @slides.get(@current_index) else return 0
+  @x_of(@current_index, @lap) + section_start(slide.width, @track.view, @section)
+}
+
+// Whether an edit has left the current slide's copy where it was on screen, or put the one that
+// took over where its page was, as far as the row's ends allow. Without glides, a view that isn't
+// held is at its stop at once.
 spec fn Carousel.stays_in_place(self, before: Carousel) -> Bool {
   if not @wraps() and @lap != before.lap { return false }
   if @is_dragged() or @options.glide_time > 0s {
-    @has_copy_at(@current_index, @lap, before.x_of(before.current_index, before.lap))
+    x = if @current() == before.current() {
+      before.x_of(before.current_index, before.lap)
+    } else {
+      before.x_of_section()
+    }
+
+    @has_copy_at(@current_index, @lap, x)
   } else {
     @place() == @destination()
   }

@@ -357,6 +357,21 @@ test "a glide only gets closer, and arrives on time" (session: Session) {
   expect strip.frame().is_resting
 }
 
+test "at rest, the slide that takes over from a removed one is in view at once" (session: Session) {
+  var start = Session { ..session, glides: true }.start()
+  for dot in 0..start.dot_count() {
+    start.go_to_dot(dot)
+    start.tick(100ms)
+    for step in session.steps.filter(step => step.is_edit()) {
+      var strip = copy start
+      apply(edit strip, step)
+      if strip.current() is some(id) and id != start.current() {
+        expect strip.frame().slides.any(placed => placed.id == id and placed.x >= 0)
+      }
+    }
+  }
+}
+
 // Moves a loop's first few slides to the back, choosing among the ways that keep its pages.
 fn rotate_pages(edit strip: Carousel, pick: Int) {
   row = model_of(strip)
