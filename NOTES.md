@@ -37,6 +37,7 @@
 - The shorter way is by the distance that the row moves, from wherever it is at that moment. A tie goes forward.
 - Turning to a page makes its first slide current, but a jump or a drag that ends on the current page keeps the current slide. The dot changes as a glide begins, and during a drag only on release.
 - At rest, an edit holds the current slide's place on screen, and a slide that takes over from it gets that place. If the pages regroup, the view then glides to the current page.
+- Where a slide takes over the place of a removed one with several pages, it gets the place of the page that was current, and not that of the slide's left edge. That holds at rest, and in a drag or a glide where nothing drawn survives.
 - During a drag or a glide, an edit holds the current slide's copy if that's drawn and survives, and otherwise the leftmost drawn copy whose slide survives. If none does, it holds the current slide's place, in view or not.
 - The held copy keeps its id, lap and x, as far as the row's ends allow. A glide goes on to the current page, and starts over if its remaining distance changed. A drag or a glide carries on at once, even if an end has just pushed the view back, or one that it was pulling against has gone.
 - No edit changes how far the row has moved since it was grabbed, even one that makes an end push the view. Pulling against an end isn't movement.

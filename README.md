@@ -117,7 +117,7 @@ The proofs are about what the Stet code returns, for any slides, any layout and 
 - If such an edit reorders a loop, the row heads for the copy of the current slide that's nearest to where the current copy was, and of two that are equally near, the later. This leaves out a view that's more than 8 × 2,147,483,647 from that copy, where whole laps are skipped.
 - An edit never makes a drag or a glide stick at an end of the row. But if the pointer had already pulled past an end that's still there, it may have to come back that far before the row moves.
 - No edit changes how far the row has moved since it was grabbed, and the row only ever goes the way that the pointer does, or stands still. So whatever edits come during it, a swipe whose pointer moves only one way ends that way from where the row was grabbed, unless there's no page beyond the one that it ends on.
-- If the current slide is removed, the next one that's left takes over, or at the end of a row that doesn't loop, the previous one. What counts is whether the row loops after the edit. The slide that takes over starts on its first page.
+- If the current slide is removed, the next one that's left takes over, or at the end of a row that doesn't loop, the previous one. What counts is whether the row loops after the edit. The slide that takes over starts on its first page. At rest, or if nothing drawn survives, it gets the removed one's place as far as the row's ends allow, and if that one had several pages, the place of the page that was current. Here too, a `glide_time` of 0s goes to the stop at once, and whole laps may be skipped.
 
 **Automatic advance**
 - A tick never turns the page while the viewer is pointing, focused or dragging, or has paused it. Otherwise it turns to the next page, if there is one, when the wait is up. A page turn by an arrow, a jump, or removing all the slides ends a drag, even if the pointer is still down.

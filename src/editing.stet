@@ -258,6 +258,11 @@ fn Carousel.rearrange(
   } else if @slides.is_empty() {
     // There's no place to hold, so the row starts where a new one would.
     Tile { slide: 0, lap: 0, x: -track.earliest }
+  } else if has_lost_current {
+    // The slide that takes over gets the place of the page, since a wide slide's edge may be far
+    // off.
+    start = section_start(@track.width_of(@current_index), @track.view, @section)
+    Tile { slide: current_index, lap: 0, x: start - old_offset }
   } else {
     Tile { slide: current_index, lap: 0, x: -old_offset }
   }

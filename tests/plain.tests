@@ -132,6 +132,11 @@ fn PlainCarousel.anchor(self) -> Int {
   @row.start_of(id, @lap)
 }
 
+// Returns where the part of that copy starts that the current page shows.
+fn PlainCarousel.start_of_page_in_slide(self) -> Int {
+  if @pages_in > 0 { @destination() } else { @anchor() }
+}
+
 fn PlainCarousel.glide_from(edit self, from: Int) {
   time = @row.options.glide_time
   @movement = if from == @destination() or time == 0s { :still } else { :gliding(from, time) }
@@ -197,11 +202,15 @@ fn PlainCarousel.change_row(edit self, row: Model) {
   held = before.held_copy(slides)
   var shift = if held is some((id, lap, _)) {
     @row.start_of(id, lap) - before.row.start_of(id, lap)
+  } else if @current != before.current {
+    @anchor() - before.start_of_page_in_slide()
   } else {
     @anchor() - before.anchor()
   }
 
-  if @row.loops() and before.row.ids_also_in(row) != row.ids_also_in(before.row) {
+  if @row.loops()
+      and held is not none
+      and before.row.ids_also_in(row) != row.ids_also_in(before.row) {
     @take_copy_nearest(before.anchor() + shift)
   }
 

@@ -44,12 +44,12 @@ test "an edit keeps a wide slide's page, or else its last" {
   expect summary(strip) == "b: b@0, dot 1 of 2"
 }
 
-test "a slide that takes over gets the removed one's place, and glides to its first page" {
+test "a slide that takes over gets the place of the removed one's page, and is on its first" {
   var strip = gliding([300, 300], loops: false)
   strip.go_to_dot(2)
   strip.tick(1s)
   strip.remove("a")
-  expect summary(strip) == "b: b@-200, dot 0 of 3"
+  expect summary(strip) == "b: b@0, dot 0 of 3"
   strip.tick(1s)
   expect picture(strip) == "b@0"
 }
