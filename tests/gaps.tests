@@ -1,6 +1,6 @@
 // The space between slides.
 
-import carousel { Carousel, Options, Slide }
+import carousel { Carousel, Options, Slide, Spacing }
 import ./helpers { keys, lettered, picture }
 
 test "a page counts the gaps between its slides, and none outside" {
@@ -47,4 +47,17 @@ test "the limit on a row counts a gap after each slide" {
   expect strip.set_slides(lettered([100, 102])) fails :row_too_long
   strip.set_slides(lettered([100, 101]))
   expect Carousel([], 100, Options { gap: 2_147_483_647 }).dot_count() == 0
+}
+
+const too_long = "the slides, with a gap after each, add up to more than 2147483647"
+
+// Returns why a carousel can't be made, if it can't.
+fn refusal(widths: [Int], gap: Spacing) -> Text? {
+  _ = Carousel(lettered(widths), 1000, Options { gap }) catch problem { return "{problem}" }
+  none
+}
+
+test "a row that's too long is refused in the same words, whatever the gap" {
+  expect refusal([100, 100], 1_073_741_724) == too_long
+  expect refusal([1, 2_147_483_647], 0) == too_long
 }

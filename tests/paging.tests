@@ -62,7 +62,7 @@ test message {
   :bad_view_width(0)    => "the view's width must be from 1 to 2147483647, not 0"
   :bad_slide_width("a") => "the width of slide a must be at least 1"
   :duplicate_id("a")    => "two slides have the id a"
-  :row_too_long         => "the slides' widths add up to more than 2147483647"
+  :row_too_long         => "the slides, with a gap after each, add up to more than 2147483647"
   :bad_index(-1)        => "a slide can't be inserted at index -1"
   :no_such_dot(3)       => "there is no dot 3"
   :no_such_slide("z")   => "no slide has the id z"
