@@ -1,6 +1,7 @@
 // The space between slides.
 
 import carousel { Carousel, Options, Slide, Spacing }
+import ./calls { Call, perform }
 import ./helpers { keys, lettered, picture }
 
 test "a page counts the gaps between its slides, and none outside" {
@@ -60,4 +61,29 @@ fn refusal(widths: [Int], gap: Spacing) -> Text? {
 test "a row that's too long is refused in the same words, whatever the gap" {
   expect refusal([100, 100], 1_073_741_724) == too_long
   expect refusal([1, 2_147_483_647], 0) == too_long
+}
+
+test "each call's refusal for length is true, however slides and gaps share the row" (
+  widths: [u16; 3],
+  share: Spacing,
+  is_over: Bool,
+) {
+  gap = share / 5
+  short = widths.map(width => Int(width) + 1)
+  last = 2_147_483_647 - short.sum() - 4 * gap + if is_over { 1 } else { 0 }
+  slides = lettered(short + [last])
+  var messages: List<Text?> = [refusal(short + [last], gap)]
+  for call in [Call.set_slides(slides), :insert(0, slides[3])] {
+    var strip = Carousel(slides[..3], 1000, Options { gap })
+    messages.push(perform(edit strip, call).map(problem => "{problem}"))
+  }
+
+  if gap > 0 {
+    var strip = Carousel(slides, 1000)
+    messages.push(perform(edit strip, :set_layout(gap, 0, false)).map(problem => "{problem}"))
+  }
+
+  for message in messages {
+    expect message == if is_over { too_long } else { none }
+  }
 }
