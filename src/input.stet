@@ -23,7 +23,7 @@ Problem is Shown {
       :bad_view_width(width) => "the view's width must be from 1 to {max_length}, not {width}"
       :bad_slide_width(id) => "the width of slide {id} must be at least 1"
       :duplicate_id(id) => "two slides have the id {id}"
-      :row_too_long => "the slides' widths add up to more than {max_length}"
+      :row_too_long => "the slides, with a gap after each, add up to more than {max_length}"
       :bad_index(index) => "a slide can't be inserted at index {index}"
       :no_such_dot(dot) => "there is no dot {dot}"
       :no_such_slide(id) => "no slide has the id {id}"
