@@ -53,6 +53,41 @@ test("the distance left still fits a number after a billion laps become long", (
   assert.equal(strip.distanceLeft(), -8 * (2 ** 31 - 1));
 });
 
+test("a drag of a billion laps carries on when the slides are reordered and made long", () => {
+  const strip = new Carousel(numbered([1, 1]), 1, { loops: true });
+  strip.grab();
+  strip.drag(-(2 ** 31));
+  strip.setSlides(numbered([1, 2 ** 31 - 2]).reverse());
+  assert.deepEqual(strip.frame().slides.map(({ id, x }) => [id, x]), [["0", 0]]);
+  assert.equal(strip.distanceLeft(), -(2 ** 31 - 1));
+});
+
+test("the longest pull against an end goes forward when the row becomes the longest", () => {
+  const view = 2 ** 30;
+  const strip = new Carousel(numbered([view]), view, { glideTime: 0 });
+  strip.grab();
+  strip.drag(-(2 ** 31));
+  strip.setSlides(numbered([view, view - 1]));
+  strip.release();
+  assert.equal(strip.current(), "1");
+});
+
+test("sending a slide to the back of 100,000 leaves a jump as it was", () => {
+  const slides = numbered(Array(100_000).fill(21_474));
+  const strip = new Carousel(slides, 21_474, { loops: true });
+  strip.goToDot(2);
+  strip.setSlides([...slides.slice(1), slides[0]]);
+  assert.equal(strip.distanceLeft(), 2 * 21_474);
+});
+
+test("the last page of the widest slide hands its place over", () => {
+  const strip = new Carousel(numbered([2 ** 31 - 3, 1, 1]), 1, { loops: true });
+  strip.goToDot(2 ** 31 - 4);
+  strip.tick(300);
+  strip.remove("0");
+  assert.deepEqual([strip.current(), strip.frame().isResting], ["1", true]);
+});
+
 test("the layout can be given at the start, and changed later", () => {
   const strip = new Carousel(numbered([300, 300, 300]), 600, { gap: 10, peek: 40, glideTime: 0 });
   const xs = () => strip.frame().slides.map((placed) => placed.x);
