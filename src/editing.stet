@@ -22,12 +22,12 @@ export fn Carousel.set_slides(edit self, take slides: List<Slide>) fails Problem
   indexes = index_by_id(slides)
   (index, crosses_seam) = @current_among(slides, indexes, track.loops)
   held = @copy_to_hold(@placements().filter(placed => indexes.has(placed.id)))
-  lap = if held is some(placed) and track.loops and changes_order(@slides, slides, indexes) {
-    // A lap counts from wherever the list begins, so the old one may now be anywhere on screen.
+  var lap = if crosses_seam { add_laps(@lap, 1) } else { @lap }
+  if held is some(placed) and track.loops {
+    // A lap counts from wherever the list begins, so after a reorder that copy may be anywhere.
     tile = Tile { slide: indexes.get(placed.id) else never, lap: 0, x: placed.x }
-    add_laps(placed.lap, track.nearest_lap(index, -@offset(), tile))
-  } else {
-    add_laps(@lap, if crosses_seam { 1 } else { 0 })
+    nearest = add_laps(placed.lap, track.nearest_lap(index, -@offset(), tile))
+    if nearest != lap and changes_order(@slides, slides, indexes) { lap = nearest }
   }
 
   @rearrange(slides, @options, track, index, lap, held)
@@ -259,8 +259,7 @@ fn Carousel.rearrange(
     // There's no place to hold, so the row starts where a new one would.
     Tile { slide: 0, lap: 0, x: -track.earliest }
   } else if has_lost_current {
-    // The slide that takes over gets the place of the page, since a wide slide's edge may be far
-    // off.
+    // It takes the place of the current page, since a wide slide's edge may be far out of view.
     start = section_start(@track.width_of(@current_index), @track.view, @section)
     Tile { slide: current_index, lap: 0, x: start - old_offset }
   } else {
