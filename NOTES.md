@@ -1,7 +1,7 @@
 # Notes
 
 ## Open questions
-- What should happen to a last dot that barely moves the row, if the last two pages together are wider than the view? A joined page would cut off a slide, which rule 1 forbids, so they aren't joined. With no peek, or only two pages, that's always so. Slides of 500, 500 and 10 in a view of 1,000 still have a second dot that moves the row by 10.
+- If one edit removes a wide current slide and reorders the rest, while something drawn survives, should the nearest copy be measured from the page that was current? It's measured from the slide's left edge, as the rules below have it, which can pick a copy that's far out of view. On a loop of a of 5,000 and b to g of 1,000 in a view of 1,000, drag a's last page to −100 and set c to g and then b. b is drawn at 900, but its current copy is at −5,100, and canceling the drag goes there.
 
 ## Rules that must always hold
 1. In any layout, each page rests further on than the one before, and paging forward through one lap shows every slide that fits the view in full at least once, and every part of every slide that has several pages.
@@ -25,7 +25,7 @@
   2. If pages are centered, or the spare room is less than twice the peek, the first slide's x is half the spare room, rounded down.
   3. On a row with ends, the last of several pages ends the peek short of the view's right edge.
   4. The first slide's x is the peek.
-- Once pages are grouped and placed, the last is joined to the one before if it rests by the third of those rules, it rests at most a tenth of the view further on, and the slides of both fit in the view together. So a page of a slide that's wider than the view is never joined.
+- Once pages are grouped and placed, the last is joined to the one before if it rests by the third of those rules, it rests at most a tenth of the view further on, and the slides of both fit in the view together. So a page of a slide that's wider than the view is never joined, and two pages that together are wider than the view stay apart, since showing every slide in full matters more than dropping a dot.
 - The joined page is an ordinary last page, with one dot. It never has room for both peeks, so it rests in the middle. It isn't joined again, and every edit decides afresh whether the pages join.
 - A row with ends goes no further than where its first and last pages rest, even if that leaves blank space, except that it can be dragged to see a last slide's small overhang.
 - A gap or a peek is from 0 to 2,147,483,647, and the slides, with a gap after each, are never wider than that.
@@ -41,7 +41,7 @@
 - During a drag or a glide, an edit holds the current slide's copy if that's drawn and survives, and otherwise the leftmost drawn copy whose slide survives. If none does, it holds the current slide's place, in view or not.
 - The held copy keeps its id, lap and x, as far as the row's ends allow. A glide goes on to the current page, and starts over if its remaining distance changed. A drag or a glide carries on at once, even if an end has just pushed the view back, or one that it was pulling against has gone.
 - No edit changes how far the row has moved since it was grabbed, even one that makes an end push the view. Pulling against an end isn't movement.
-- On a loop that's wider than the view, the current slide's copy is the one on the page where the view will rest. Adding, removing or resizing slides, resizing the view or changing the layout doesn't change its key (id and lap). The exception is an edit that would leave that copy more than 8 × 2,147,483,647 from the view, as when a tiny loop is dragged a billion laps and then made long. Whole laps beyond that distance are skipped, which shortens `distance_left` and doesn't change what's drawn.
+- On a loop that's wider than the view, the current slide's copy is the one on the page where the view will rest. Adding, removing or resizing slides, resizing the view or changing the layout doesn't change its key (id and lap), if the slides that survive keep their order. The exception is an edit that would leave that copy more than 8 × 2,147,483,647 from the view, as when a tiny loop is dragged a billion laps and then made long. Whole laps beyond that distance are skipped, which shortens `distance_left` and doesn't change what's drawn.
 - On such a loop, when an edit changes the order of the slides that survive, the current slide's copy is the one nearest on screen to where the current copy was, going by their left edges. A tie takes the later. That goes for drags and glides, and for a slide that takes over, and its lap may change.
 - If the current slide is removed, the next one that's left takes over. At the end of a row that doesn't loop, the previous one does. If none is left, the first of the new slides does.
 - If quick presses or a long drag leave the view whole laps from its stop, the glide skips those laps.

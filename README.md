@@ -114,10 +114,10 @@ The proofs are about what the Stet code returns, for any slides, any layout and 
 - Adding, removing, reordering or resizing slides never changes which one is current, as long as it's still there. Nor does resizing the view or changing the layout, even if the last two pages join or part. Setting the same layout changes nothing. A wide slide stays on the same one of its pages, or its last if that has gone.
 - At rest, such an edit leaves that slide where it is, with the same key, as far as the row's ends allow. With a `glide_time` of 0s, the view goes to its stop at once instead.
 - During a drag or a glide, an edit leaves one of the drawn copies where it is, with the same key, if any survives and as far as the row's ends allow. It's the current slide's copy if that's among them, and otherwise the leftmost.
-- If such an edit reorders a loop, the row heads for the copy of the current slide that's nearest to where the current copy was, and of two that are equally near, the later. This leaves out a view that's more than 8 × 2,147,483,647 from that copy, where whole laps are skipped.
+- If that edit also changes the order of a loop's slides, the current slide's copy is the one nearest to where the current copy was, and a tie takes the later. That isn't proved of a view that ends up 8 × 2,147,483,647 or more from the start of that copy's lap, where whole laps may be skipped.
 - An edit never makes a drag or a glide stick at an end of the row. But if the pointer had already pulled past an end that's still there, it may have to come back that far before the row moves.
 - No edit changes how far the row has moved since it was grabbed, and the row only ever goes the way that the pointer does, or stands still. So whatever edits come during it, a swipe whose pointer moves only one way ends that way from where the row was grabbed, unless there's no page beyond the one that it ends on.
-- If the current slide is removed, the next one that's left takes over, or at the end of a row that doesn't loop, the previous one. What counts is whether the row loops after the edit. The slide that takes over starts on its first page. At rest, or if nothing drawn survives, it gets the removed one's place as far as the row's ends allow, and if that one had several pages, the place of the page that was current. Here too, a `glide_time` of 0s goes to the stop at once, and whole laps may be skipped.
+- If the current slide is removed, the next one that's left takes over, or at the end of a row that doesn't loop, the previous one. What counts is whether the row loops after the edit. The slide that takes over starts on its first page. At rest, or if nothing drawn survives, it gets the removed one's place as far as the row's ends allow, and if that one had several pages, the place of the page that was current. The exceptions above apply, for a `glide_time` of 0s and for skipped laps.
 
 **Automatic advance**
 - A tick never turns the page while the viewer is pointing, focused or dragging, or has paused it. Otherwise it turns to the next page, if there is one, when the wait is up. A page turn by an arrow, a jump, or removing all the slides ends a drag, even if the pointer is still down.
@@ -132,7 +132,7 @@ The proofs are about what the Stet code returns, for any slides, any layout and 
 The count of laps would panic at 2^63, and so would the distance that one drag has moved the row, which takes billions of edits. A negative tick or an option that's out of range is stopped where it's passed in.
 
 ## What's only tested
-- That the row goes as far as the pointer does, before or after an edit, and which stop a swipe or a canceled drag lands on.
+- That the row goes as far as the pointer does, before or after an edit, and which stop a swipe or a canceled drag lands on, including that a swipe doesn't skip a page that edits have just filled.
 - How far an arrow moves the view when it's pressed during a glide or a drag, and the skipping of whole laps.
 - The easing, that a glide ends on time, and that an edit restarts it just when its remaining distance changes.
 - That a loop moves just as it would have when slides go from one end of its list to the other, if that leaves its pages as they were.
@@ -143,4 +143,4 @@ The count of laps would panic at 2^63, and so would the distance that one drag h
 - That joining changes no other answer for a loop, or for a row whose pages don't join. Only their pages are proved.
 - Which `Problem` a refused call gives, and its message.
 
-Besides examples, generated sessions make every kind of call, good and bad, on the package and on a plain carousel that keeps its own state (tests/plain.tests). They compare the whole frame and the current slide after each call, and the wait after each step. Those sessions have at most eight narrow slides. test/hosts.sh tries the JavaScript build, with the widest row, the widest slide in a view of 1, and 100,000 slides. test/adding.sh adds the package to a new project, and slow/dependency.sh, which is run by hand, also proves it there. NOTES.md has the finer rules.
+Besides examples, generated sessions make every kind of call, good and bad, on the package and on a plain carousel that keeps its own state (tests/plain.tests). They compare the whole frame and the current slide after each call, and the wait after each step. Other generated tests make edits during swipes, remove the current slide on each page, and compare a loop with one whose list keeps beginning somewhere else. All of these have at most eight narrow slides. test/hosts.sh tries the JavaScript build, with the widest row, the widest slide in a view of 1, and 100,000 slides. test/adding.sh adds the package to a new project, and slow/dependency.sh, which is run by hand, also proves it there. NOTES.md has the finer rules.
