@@ -130,6 +130,8 @@ fn changes_order(before: [Slide], after: [Slide], indexes: Map<Str, Size>) -> Bo
   for at, slide in before {
     invariant highest == 0 or before[..at].any(done => indexes.get(done.id) == highest)
     invariant every done in before[..at] { (indexes.get(done.id) else 0) <= highest }
+
+    // The survivors so far are in order, so only one that's behind the highest can be out of it.
     invariant not reorders(before[..at], after)
 
     index = indexes.get(slide.id) else continue

@@ -482,9 +482,7 @@ proof fn steps_fit_a_lap(row: Track, page: Size) {
     row.step_after(before) + row.step_after(page) <= row.length()
   }
 
-  if page > 0 { stops_ascend(row, page - 1, page) }
   if page + 1 < row.page_count() { stops_ascend(row, page, page + 1) }
-  if page == 0 and before > 1 { stops_ascend(row, 1, before) }
 }
 
 // A route that's shorter than a lap crosses a loop's seam at most once.
