@@ -22,18 +22,10 @@ export fn Carousel.set_slides(edit self, take slides: List<Slide>) fails Problem
   indexes = index_by_id(slides)
   (index, crosses_seam) = @current_among(slides, indexes, track.loops)
   held = @copy_to_hold(@placements().filter(placed => indexes.has(placed.id)))
-  var lap = if crosses_seam { add_laps(@lap, 1) } else { @lap }
-  if held is some(placed) and track.loops {
-    // A lap counts from wherever the list begins, so after a reorder that copy may be anywhere.
-    tile = Tile { slide: indexes.get(placed.id) else never, lap: 0, x: placed.x }
-    nearest = add_laps(placed.lap, track.nearest_lap(index, -@offset(), tile))
-    if nearest != lap and changes_order(@slides, slides, indexes) { lap = nearest }
-  }
-
+  usual_lap = if crosses_seam { add_laps(@lap, 1) } else { @lap }
+  lap = @lap_among(slides, indexes, track, index, usual_lap, held)
   @rearrange(slides, @options, track, index, lap, held)
-  if held is some(placed) {
-    proof places_current_by_copy(self, placed)
-  }
+  proof finds_nearest_copy(self, old self, lap, held)
 }
 
 // Adds a slide at an index, which may be the number of slides to put it last.
@@ -119,6 +111,37 @@ fn index_by_id(slides: [Slide]) -> Map<Str, Size> {
   var indexes = Map<Str, Size>()
   for index, slide in slides { indexes[slide.id] = index }
   indexes
+}
+
+// Returns the lap that the slide at `index` should be current in. A lap counts from wherever the
+// list begins, so if a moving loop is reordered, the copy in the usual lap may be anywhere on
+// screen.
+fn Carousel.lap_among(
+  self,
+  slides: [Slide],
+  indexes: Map<Str, Size>,
+  track: Track,
+  index: Size,
+  usual_lap: Int,
+  held: Placement?,
+) -> Int {
+  proved require is_index_of(indexes, slides) and have_own_ids(slides) and measures(track, slides)
+  proved require if held is some(placed) {
+    index < slides.size and indexes.has(placed.id) and placed.x.abs() <= max_length
+  }
+
+  claim if held is some(placed) and track.loops and reorders(@slides, slides) {
+    (placed.lap - result).abs() <= 20 * max_length
+      and is_nearest_lap(result, index, -@offset(), placed, slides, track)
+  } else {
+    result == usual_lap
+  }
+
+  placed = held else return usual_lap
+  if not track.loops { return usual_lap }
+  tile = Tile { slide: indexes.get(placed.id) else never, lap: 0, x: placed.x }
+  nearest = add_laps(placed.lap, track.nearest_lap(index, -@offset(), tile))
+  if nearest != usual_lap and changes_order(@slides, slides, indexes) { nearest } else { usual_lap }
 }
 
 // Whether the slides that are in both lists have changed order. `indexes` is of the later list.

@@ -22,17 +22,20 @@ proof fn shows_page_at_rest(strip: Carousel, drawn: [Placement]) {
   }
 }
 
-// On a loop, where any one copy is settles where the current slide's is.
-proof fn places_current_by_copy(strip: Carousel, placed: Placement) {
-  require strip.keeps_copy(placed)
-
-  spec row = strip.track
-  spec laps_on = strip.lap - placed.lap
-
-  claim every index, slide in strip.slides {
-    if strip.wraps() and slide.id == placed.id {
-      -strip.offset()
-        == placed.x + laps_on * row.length() + row.edges[strip.current_index] - row.edges[index]
-    }
+// On a loop, where the held copy is settles where the current slide's is.
+proof fn finds_nearest_copy(strip: Carousel, before: Carousel, lap: Int, held: Placement?) {
+  claim if held is some(placed)
+      and strip.wraps()
+      and strip.lap == lap
+      and strip.keeps_copy(placed)
+      and is_nearest_lap(
+        lap,
+        strip.current_index,
+        -before.offset(),
+        placed,
+        strip.slides,
+        strip.track,
+      ) {
+    -strip.track.length() < 2 * (before.offset() - strip.offset()) <= strip.track.length()
   }
 }

@@ -161,6 +161,23 @@ spec fn Carousel.takes_nearest_copy(self, before: Carousel, drawn: [Placement]) 
   }
 }
 
+// Whether a lap has the copy of a slide that's nearest to an x, when another copy is so placed.
+spec fn is_nearest_lap(
+  lap: Int,
+  index: Size,
+  x: Int,
+  placed: Placement,
+  slides: [Slide],
+  row: Track,
+) -> Bool {
+  opaque
+
+  measures(row, slides) and index < slides.size and every at, slide in slides {
+    found = placed.x + (lap - placed.lap) * row.length() + row.edges[index] - row.edges[at]
+    if slide.id == placed.id { -row.length() < 2 * (found - x) <= row.length() }
+  }
+}
+
 // Whether an edit has left the current slide in this lap, unless it had a reason not to.
 spec fn Carousel.is_in_lap(self, lap: Int, before: Carousel) -> Bool {
   @lap == lap or @may_have_skipped_laps(before) or @may_have_joined_laps(before)
