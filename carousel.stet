@@ -219,7 +219,8 @@ fn Carousel.placements(self) -> List<Placement> {
   claim @leaves_none_out(result)
 
   if @slides.is_empty() { return [] }
-  @track.tiles(@position()).map(tile => {
+  tiles = @track.tiles(@position())
+  drawn = tiles.map(tile => {
     slide = @slides[tile.slide]
     Placement {
       id: slide.id,
@@ -230,6 +231,9 @@ fn Carousel.placements(self) -> List<Placement> {
       is_fully_visible: tile.x >= 0 and tile.x + slide.width <= @track.view,
     }
   })
+
+  proof spaces_like_tiles(self, tiles, drawn)
+  drawn
 }
 
 fn Carousel.ids_to_preload(self) -> List<Text> {

@@ -39,3 +39,16 @@ proof fn finds_nearest_copy(strip: Carousel, before: Carousel, lap: Int, held: P
     -strip.track.length() < 2 * (before.offset() - strip.offset()) <= strip.track.length()
   }
 }
+
+proof fn spaces_like_tiles(strip: Carousel, tiles: [Tile], drawn: [Placement]) {
+  require drawn.size == tiles.size
+  require every at in 1..tiles.size { strip.track.adjoins(tiles[at - 1], tiles[at]) }
+  require every at, tile in tiles {
+    tile.slide < strip.slides.size
+      and drawn[at].index == tile.slide
+      and drawn[at].x == tile.x
+      and drawn[at].width == strip.slides[tile.slide].width
+  }
+
+  claim strip.is_spaced_in(drawn)
+}
