@@ -317,6 +317,8 @@ fn Carousel.rearrange(
   @section = section
   @lap = add_laps(lap, skipped)
   prove if held is not none { @position() == position }
+
+  // The tile's slide is the one that has the held copy.
   prove if held is some(placed) {
     @slides[tile.slide].id == placed.id and @has_copy_at(tile.slide, placed.lap, placed.x)
   }
