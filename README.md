@@ -116,7 +116,7 @@ The proofs are about what the Stet code returns, for any slides, any layout and 
 - During a drag or a glide, an edit leaves one of the drawn copies where it is, with the same key, if any survives and as far as the row's ends allow. It's the current slide's copy if that's among them, and otherwise the leftmost.
 - If that edit also changes the order of a loop's slides, the current slide's copy is the one nearest to where the current copy was, and a tie takes the later. That isn't proved of a view that ends up 8 × 2,147,483,647 or more from the start of that copy's lap, where whole laps may be skipped.
 - An edit never makes a drag or a glide stick at an end of the row. But if the pointer had already pulled past an end that's still there, it may have to come back that far before the row moves.
-- No edit changes how far the row has moved since it was grabbed, and the row only ever goes the way that the pointer does, or stands still. So whatever edits come during it, a swipe whose pointer moves only one way ends that way from where the row was grabbed, unless there's no page beyond the one that it ends on.
+- No edit changes how far the row has moved since it was grabbed, and a move of the pointer never takes the row the other way. So whatever edits come during it, a swipe whose pointer moves only one way ends that way from where the row was grabbed, unless there's no page beyond the one that it ends on.
 - If the current slide is removed, the next one that's left takes over, or at the end of a row that doesn't loop, the previous one. What counts is whether the row loops after the edit. The slide that takes over starts on its first page. At rest, or if nothing drawn survives, it gets the removed one's place as far as the row's ends allow, and if that one had several pages, the place of the page that was current. The exceptions above apply, for a `glide_time` of 0s and for skipped laps.
 
 **Automatic advance**
