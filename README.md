@@ -96,6 +96,15 @@ Lengths are whole numbers of any one unit, so round fractional pixels or use a f
 
 A frame's cost goes by what it draws and preloads: about a microsecond in native code, with 200 slides or two million. An edit takes time in proportion to the number of slides, so make many changes with one `set_slides`.
 
+## Limits
+- A resize keeps a wide slide's page number, and not the part that was in view.
+- An empty list ends a drag and forgets the current slide, so reload in one call.
+- Slides that are added during a jump don't turn it around, even if its way is now the longer one.
+- A swipe that catches a glide counts from where the row is, so very quick swipes can turn fewer pages.
+- Presses that add up to a whole lap before the next tick don't move the row.
+- The arrows never bring an overhang of a tenth of the view or less to rest in view.
+- If one edit removes a wide current slide and reorders a moving loop, the row may glide the long way.
+
 ## What's proved
 The proofs are about what the Stet code returns, for any slides, any layout and any order of calls. They stop at the frame, so they say nothing of what a host draws, or of the JavaScript that's generated. Here a loop that fits the view counts as a row with ends.
 
