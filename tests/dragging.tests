@@ -1,11 +1,5 @@
-import carousel { Carousel, Slide }
-import ./helpers { bounded, gliding, looping, picture }
-
-fn swipe(edit strip: Carousel, distance: i32) {
-  strip.grab()
-  strip.drag(distance)
-  strip.release()
-}
+import carousel { Slide }
+import ./helpers { bounded, gliding, looping, picture, swipe }
 
 test "the row follows the pointer, across the seam" {
   var strip = looping([100, 100, 100])

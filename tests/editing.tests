@@ -1,10 +1,9 @@
-import carousel { Carousel, Slide }
-import ./helpers { bounded, gliding, keys, lettered, looping, picture }
+import carousel { Slide }
+import ./helpers { bounded, gliding, keys, lettered, looping, picture, rest_on_dot }
 
 test "adding a page before the current slide moves its dot, but not the picture" (loops: Bool) {
   var strip = gliding([100, 100, 100], loops)
-  strip.next()
-  strip.tick(1s)
+  rest_on_dot(edit strip, 1)
   strip.insert(0, Slide { id: "new", width: 100 })
   expect strip.current() == "b" and strip.dot() == 2
   expect picture(strip) == "b@0" and strip.frame().is_resting
@@ -12,8 +11,7 @@ test "adding a page before the current slide moves its dot, but not the picture"
 
 test "when pages regroup, the current slide glides to its new place" {
   var strip = gliding([50, 50, 50, 50, 50])
-  strip.next()
-  strip.tick(1s)
+  rest_on_dot(edit strip, 1)
   strip.remove("a")
   expect strip.current() == "c" and picture(strip) == "c@0 d@50"
   strip.tick(1s)
@@ -121,16 +119,14 @@ test "a glide that one edit held at the row's end doesn't jump at the next" {
 
 test "an edit that pushes the view to its stop leaves it at rest" {
   var strip = gliding([100, 100, 100], loops: false)
-  strip.go_to_dot(2)
-  strip.tick(1s)
+  rest_on_dot(edit strip, 2)
   strip.resize(150)
   expect picture(strip) == "b@-50 c@50" and strip.frame().is_resting
 }
 
 test "a glide goes straight on when an edit pushes the view back" {
   var strip = gliding([100; 20], loops: false)
-  strip.go_to_dot(19)
-  strip.tick(1s)
+  rest_on_dot(edit strip, 19)
   strip.go_to_dot(0)
   strip.set_slides(lettered([100, 100]))
   expect picture(strip) == "b@0"

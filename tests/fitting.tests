@@ -1,6 +1,6 @@
 // Loops whose slides all fit in the view.
 
-import carousel { Carousel, Options, Slide }
+import carousel { Carousel, Options }
 import ./helpers { keys, lettered, looping, picture }
 
 test "a loop that fits is drawn once, and has nowhere to go" {

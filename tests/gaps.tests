@@ -2,7 +2,7 @@
 
 import carousel { Carousel, Options, Slide, Spacing }
 import ./calls { Call, perform }
-import ./helpers { keys, lettered, picture }
+import ./helpers { desktop, keys, lettered, picture }
 
 test "a page counts the gaps between its slides, and none outside" {
   var strip = Carousel(lettered([384; 7]), 1200, Options { gap: 24, glide_time: 0s })
@@ -54,7 +54,7 @@ const too_long = "the slides, with a gap after each, add up to more than 2147483
 
 // Returns why a carousel can't be made, if it can't.
 fn refusal(widths: [Int], gap: Spacing) -> Text? {
-  _ = Carousel(lettered(widths), 1000, Options { gap }) catch problem { return "{problem}" }
+  _ = desktop(widths, Options { gap }) catch problem { return "{problem}" }
   none
 }
 

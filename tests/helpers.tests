@@ -1,11 +1,20 @@
+// Helpers that make a carousel, bring it to rest, and describe what it shows.
+
 import carousel { Carousel, Options, Slide }
+
+pub const wide_then_six = [5000, 1000, 1000, 1000, 1000, 1000, 1000]
 
 // Makes slides named a, b, c and so on.
 pub fn lettered(widths: [Int]) -> List<Slide> {
   List.filled_by(widths.size, index => Slide { id: "{Char(u8(97 + index))}", width: widths[index] })
 }
 
-// These two reach each stop at once.
+// Makes a carousel with a view of 1,000.
+pub fn desktop(widths: [Int], options: Options = Options {}) -> Carousel {
+  Carousel(lettered(widths), 1000, options)
+}
+
+// These two have a view of 100, and reach each stop at once.
 pub fn looping(widths: [Int]) -> Carousel {
   Carousel(lettered(widths), 100, Options { loops: true, glide_time: 0s })
 }
@@ -14,9 +23,34 @@ pub fn bounded(widths: [Int]) -> Carousel {
   Carousel(lettered(widths), 100, Options { glide_time: 0s })
 }
 
-// This one takes a second.
+// This one has a view of 100, and takes a second.
 pub fn gliding(widths: [Int], loops: Bool = true) -> Carousel {
   Carousel(lettered(widths), 100, Options { loops, glide_time: 1s })
+}
+
+pub fn swipe(edit strip: Carousel, distance: i32) {
+  strip.grab()
+  strip.drag(distance)
+  strip.release()
+}
+
+fn finish_glide(edit strip: Carousel) {
+  if not strip.frame().is_resting { strip.tick(strip.options.glide_time) }
+}
+
+pub fn rest_on_dot(edit strip: Carousel, dot: Int) {
+  strip.go_to_dot(dot)
+  finish_glide(edit strip)
+}
+
+pub fn rest_on_slide(edit strip: Carousel, id: Str) {
+  strip.go_to_slide(id)
+  finish_glide(edit strip)
+}
+
+pub fn release_and_rest(edit strip: Carousel) {
+  strip.release()
+  finish_glide(edit strip)
 }
 
 // Describes what's drawn and where, as in "a@0 b@40".

@@ -1,17 +1,13 @@
 // Joining the last two pages of a row with ends, when the last barely moves the row.
 
 import carousel { Carousel, Options, Slide }
-import ./helpers { lettered, picture }
+import ./helpers { desktop, lettered, picture, rest_on_slide }
 import ./model { Model }
 
 const usual = Options { gap: 20, peek: 60, glide_time: 0s }
 
-fn row(widths: [Int], options: Options = usual) -> Carousel {
-  Carousel(lettered(widths), 1000, options)
-}
-
 fn six_cards(last_width: Int = 290, options: Options = usual) -> Carousel {
-  row([280, 280, 280, 280, 280, last_width], options)
+  desktop([280, 280, 280, 280, 280, last_width], options)
 }
 
 test "a last page that barely moves the row is joined to the one before" {
@@ -46,7 +42,7 @@ test "a move of more than a tenth keeps its dot" {
 }
 
 test "automatic advance finishes on the joined page" {
-  var strip = row([400, 900, 10, 10], Options { ..usual, advance_every: 1s })
+  var strip = desktop([400, 900, 10, 10], Options { ..usual, advance_every: 1s })
   expect strip.dot_count() == 2
   strip.tick(1s)
   expect picture(strip) == "b@20 c@940 d@970"
@@ -55,8 +51,7 @@ test "automatic advance finishes on the joined page" {
 
 test "edits part the pages and join them again, and keep the current slide" {
   var strip = six_cards(options: Options { ..usual, glide_time: 300ms })
-  strip.go_to_slide("f")
-  strip.tick(300ms)
+  rest_on_slide(edit strip, "f")
   strip.insert(6, Slide { id: "g", width: 280 })
   expect strip.current() == "f" and picture(strip) == "c@-245 d@55 e@355 f@655 g@965"
   expect strip.dot() == 2 and strip.dot_count() == 3 and strip.distance_left() == 305
@@ -85,7 +80,7 @@ test "a loop and a centered row keep their last dot" {
 }
 
 test "a last page that a huge peek puts in the middle keeps its dot" {
-  var strip = row([900, 50, 50], Options { ..usual, peek: 500 })
+  var strip = desktop([900, 50, 50], Options { ..usual, peek: 500 })
   expect strip.dot_count() == 3
   strip.go_to_dot(1)
   expect picture(strip) == "a@-445 b@475 c@545"
@@ -94,22 +89,22 @@ test "a last page that a huge peek puts in the middle keeps its dot" {
 }
 
 test "a last page with just room for both peeks rests by the edge, so it's joined" {
-  expect row([880, 10, 880]).dot_count() == 2
-  expect row([880, 10, 881]).dot_count() == 3
+  expect desktop([880, 10, 880], usual).dot_count() == 2
+  expect desktop([880, 10, 881], usual).dot_count() == 3
 }
 
 test "a wide slide's page is never joined" {
-  var strip = row([2000, 20], Options { ..usual, peek: 10 })
+  var strip = desktop([2000, 20], Options { ..usual, peek: 10 })
   expect strip.dot_count() == 3
   strip.next()
   expect picture(strip) == "a@-1000"
   strip.next()
   expect picture(strip) == "a@-1050 b@970"
-  expect row([500, 1001, 1], Options { peek: 10 }).dot_count() == 3
+  expect desktop([500, 1001, 1], Options { peek: 10 }).dot_count() == 3
 }
 
 test "the joined page isn't joined again" {
-  var strip = row([880, 10, 860, 10])
+  var strip = desktop([880, 10, 860, 10], usual)
   expect strip.dot_count() == 3
   strip.go_to_dot(1)
   expect picture(strip) == "a@-840 b@60 c@90 d@970"
@@ -119,14 +114,14 @@ test "the joined page isn't joined again" {
 
 test "pages that don't fit the view together stay apart, so that a lap shows each slide in full" {
   options = Options { peek: 10, glide_time: 0s }
-  expect row([500, 970, 30], options).dot_count() == 2
+  expect desktop([500, 970, 30], options).dot_count() == 2
 
-  var strip = row([500, 970, 31], options)
+  var strip = desktop([500, 970, 31], options)
   strip.next()
   expect picture(strip) == "a@-490 b@10 c@980"
   strip.next()
   expect picture(strip) == "b@-11 c@959"
-  expect row([500, 500, 10], Options {}).dot_count() == 2
+  expect desktop([500, 500, 10], Options {}).dot_count() == 2
 }
 
 type Card = Int where 1 <= it <= 45

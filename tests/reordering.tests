@@ -1,11 +1,7 @@
 // Which copy of the current slide a moving loop heads for, when its slides change order.
 
 import carousel { Carousel, Options }
-import ./helpers { keys, lettered, picture, summary }
-
-fn the_loop(advance_every: Duration? = none) -> Carousel {
-  Carousel(lettered([1000; 10]), 1000, Options { loops: true, advance_every })
-}
+import ./helpers { desktop, keys, lettered, picture, rest_on_slide, summary }
 
 // Puts the slides in the order of these one-letter ids, and drops the rest.
 fn reorder(edit strip: Carousel, ids: Str) {
@@ -14,7 +10,7 @@ fn reorder(edit strip: Carousel, ids: Str) {
 }
 
 test "sending a slide to the back doesn't turn a jump around" {
-  var strip = the_loop()
+  var strip = desktop([1000; 10], Options { loops: true })
   strip.go_to_dot(2)
   strip.tick(16ms)
   reorder(edit strip, "bcdefghija")
@@ -24,9 +20,8 @@ test "sending a slide to the back doesn't turn a jump around" {
 }
 
 test "bringing a slide to the front doesn't add a lap to a jump" {
-  var strip = the_loop()
-  strip.go_to_slide("j")
-  strip.tick(300ms)
+  var strip = desktop([1000; 10], Options { loops: true })
+  rest_on_slide(edit strip, "j")
   strip.go_to_dot(1)
   strip.tick(16ms)
   reorder(edit strip, "jabcdefghi")
@@ -34,7 +29,7 @@ test "bringing a slide to the front doesn't add a lap to a jump" {
 }
 
 test "sending a slide to the back doesn't turn an automatic advance around" {
-  var strip = the_loop(advance_every: 1s)
+  var strip = desktop([1000; 10], Options { loops: true, advance_every: 1s })
   strip.tick(1s)
   reorder(edit strip, "bcdefghija")
   expect strip.distance_left() == 1000
@@ -42,7 +37,7 @@ test "sending a slide to the back doesn't turn an automatic advance around" {
 
 test "the current copy is the nearest to where it was, and a tie takes the later" {
   (ids, dot, distance_left) = each(("abjdefghic", 9, -1000), ("abhdefgcij", 7, 7000))
-  var strip = the_loop()
+  var strip = desktop([1000; 10], Options { loops: true })
   strip.go_to_dot(2)
   if each(false, true) { strip.grab() }
   reorder(edit strip, ids)
@@ -50,7 +45,7 @@ test "the current copy is the nearest to where it was, and a tie takes the later
 }
 
 test "the held copy keeps its key, and the current slide's lap changes" {
-  var strip = the_loop()
+  var strip = desktop([1000; 10], Options { loops: true })
   strip.go_to_dot(2)
   reorder(edit strip, "bcdefghija")
   expect keys(strip) == "a0"
@@ -59,14 +54,14 @@ test "the held copy keeps its key, and the current slide's lap changes" {
 }
 
 test "a slide that takes over in a new order is the copy nearest to the removed one" {
-  var strip = the_loop()
+  var strip = desktop([1000; 10], Options { loops: true })
   strip.go_to_dot(2)
   reorder(edit strip, "bdefghija")
   expect summary(strip) == "d: a@0, dot 1 of 9" and strip.distance_left() == 2000
 }
 
 test "slides that arrive during a jump leave it bound for the same copy" {
-  var strip = the_loop()
+  var strip = desktop([1000; 10], Options { loops: true })
   strip.go_to_dot(8)
   strip.set_slides(lettered([1000; 26]))
   expect strip.distance_left() == -18_000

@@ -1,11 +1,11 @@
 // Where pages rest, with a peek or centering.
 
 import carousel { Carousel, Options }
-import ./helpers { keys, lettered, picture }
+import ./helpers { desktop, keys, lettered, picture, swipe }
 
 test "a centered loop starts with the end of the lap before in view" {
   options = Options { loops: true, gap: 20, centered: true }
-  var strip = Carousel(lettered([600, 700, 501]), 1000, options)
+  var strip = desktop([600, 700, 501], options)
   expect picture(strip) == "c@-321 a@200 b@820" and keys(strip) == "c-1 a0 b0"
   expect strip.frame().is_resting and strip.frame().preload.is_empty()
   strip.previous()
@@ -36,7 +36,7 @@ test "a row with ends goes no further than where its first and last pages rest" 
 
 test "a row that fits is one page, whatever the peek" {
   options = Options { loops: true, gap: 20, peek: 200, centered: true, glide_time: 0s }
-  var strip = Carousel(lettered([300, 400]), 1000, options)
+  var strip = desktop([300, 400], options)
   expect picture(strip) == "a@140 b@460" and strip.dot_count() == 1
   expect not strip.frame().has_previous and not strip.frame().has_next
   strip.resize(720)
@@ -74,9 +74,7 @@ test "a last slide's small overhang can be dragged into view" (centered: Bool) {
 test "a huge peek gives each slide a page, and a swipe ends at the nearest" {
   var strip = Carousel(lettered([10; 20]), 100, Options { peek: 2_147_483_647, glide_time: 0s })
   expect picture(strip) == "a@45 b@55 c@65 d@75 e@85 f@95" and strip.dot_count() == 20
-  strip.grab()
-  strip.drag(-74)
-  strip.release()
+  swipe(edit strip, -74)
   expect strip.current() == "h"
 }
 

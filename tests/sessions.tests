@@ -2,7 +2,7 @@
 
 import carousel { Carousel, Options }
 import ./calls { Call, Layout, Name, Pull, SlideWidth, Step, ViewWidth, perform }
-import ./helpers { lettered, picture }
+import ./helpers { lettered, picture, release_and_rest, rest_on_dot }
 import ./model { Model }
 import ./plain { PlainCarousel }
 
@@ -89,11 +89,6 @@ fn place_of(strip: Carousel) -> Int {
 }
 
 fn destination_of(strip: Carousel) -> Int { place_of(strip) + strip.distance_left() }
-
-fn settle(edit strip: Carousel) {
-  strip.release()
-  if not strip.frame().is_resting { strip.tick(100ms) }
-}
 
 fn expect_frame_matches_model(strip: Carousel) {
   row = model_of(strip)
@@ -247,7 +242,7 @@ test "left alone, automatic advance shows each slide that fits" (session: Sessio
 
 test "an arrow moves its own way, to the very next stop" (session: Session, is_next: Bool) {
   var strip = session.play()
-  settle(edit strip)
+  release_and_rest(edit strip)
   from = place_of(strip)
   is_enabled = if is_next { strip.frame().has_next } else { strip.frame().has_previous }
   if is_next { strip.next() } else { strip.previous() }
@@ -258,7 +253,7 @@ test "an arrow moves its own way, to the very next stop" (session: Session, is_n
 
 test "a swipe moves its own way, and coasts past no stop" (session: Session, distance: Pull) {
   var strip = session.play()
-  settle(edit strip)
+  release_and_rest(edit strip)
   from = place_of(strip)
   can_turn = if distance < 0 { strip.frame().has_next } else { strip.frame().has_previous }
   apply(edit strip, :drag(distance))
@@ -360,8 +355,7 @@ test "a glide only gets closer, and arrives on time" (session: Session) {
 test "at rest, the slide that takes over from a removed one is in view at once" (session: Session) {
   var start = Session { ..session, glides: true }.start()
   for dot in 0..start.dot_count() {
-    start.go_to_dot(dot)
-    start.tick(100ms)
+    rest_on_dot(edit start, dot)
     for step in session.steps.filter(step => step.is_edit()) {
       var strip = copy start
       apply(edit strip, step)

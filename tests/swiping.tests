@@ -1,13 +1,12 @@
 // Where a swipe ends when edits come during it.
 
 import carousel { Carousel, Options, Slide }
-import ./helpers { lettered, picture, summary }
+import ./helpers { desktop, lettered, picture, release_and_rest, rest_on_dot, summary }
 
 // Returns a row that's been grabbed at rest on its second page.
 fn grabbed_on_second_page(widths: [Int]) -> Carousel {
-  var strip = Carousel(lettered(widths), 1000)
-  strip.next()
-  strip.tick(300ms)
+  var strip = desktop(widths)
+  rest_on_dot(edit strip, 1)
   strip.grab()
   strip
 }
@@ -15,16 +14,11 @@ fn grabbed_on_second_page(widths: [Int]) -> Carousel {
 // The second page is the last, and has a at -200.
 fn four_cards() -> Carousel { grabbed_on_second_page([300; 4]) }
 
-fn settle(edit strip: Carousel) {
-  strip.release()
-  strip.tick(300ms)
-}
-
 test "a swipe against the end goes forward when more slides load" {
   var strip = four_cards()
   strip.drag(-250)
   strip.set_slides(lettered([300; 8]))
-  settle(edit strip)
+  release_and_rest(edit strip)
   expect summary(strip) == "d: d@0 e@300 f@600 g@900, dot 1 of 3"
 }
 
@@ -34,7 +28,7 @@ test "the row follows the pointer at once when the end has gone, and the swipe g
   strip.set_slides(lettered([300; 8]))
   strip.drag(-260)
   expect picture(strip) == "a@-210 b@90 c@390 d@690 e@990"
-  settle(edit strip)
+  release_and_rest(edit strip)
   expect summary(strip) == "d: d@0 e@300 f@600 g@900, dot 1 of 3"
 }
 
@@ -42,16 +36,16 @@ test "a swipe against the end goes forward when the view narrows" {
   var strip = four_cards()
   strip.drag(-250)
   strip.resize(700)
-  settle(edit strip)
+  release_and_rest(edit strip)
   expect summary(strip) == "d: b@-200 c@100 d@400, dot 1 of 2"
 }
 
 test "a swipe against the start goes backward when slides load in front" {
-  var strip = Carousel(lettered([300; 4]), 1000)
+  var strip = desktop([300; 4])
   strip.grab()
   strip.drag(300)
   strip.set_slides([Slide { id: "y", width: 300 }, Slide { id: "z", width: 300 }] + strip.slides)
-  settle(edit strip)
+  release_and_rest(edit strip)
   expect summary(strip) == "a: y@0 z@300 a@600 b@900, dot 0 of 2"
 }
 
@@ -59,7 +53,7 @@ test "a swipe stops on the page that new slides have just filled" {
   var strip = four_cards()
   strip.set_slides(lettered([300; 9]))
   strip.drag(each(-320, -750))
-  settle(edit strip)
+  release_and_rest(edit strip)
   expect summary(strip) == "d: d@0 e@300 f@600 g@900, dot 1 of 3"
 }
 
@@ -71,7 +65,7 @@ test "reaching a stop is a page turn only if edits moved it more than a tenth of
   strip.set_slides(lettered([300, 300, 300, width, 300, 300, 300, 300]))
   expect strip.distance_left() == distance_left
   strip.drag(-60)
-  settle(edit strip)
+  release_and_rest(edit strip)
   expect summary(strip) == end
 }
 
@@ -82,30 +76,28 @@ test "that tenth is of the view's width at release" {
   strip.resize(view)
   expect strip.distance_left() == 100
   strip.drag(-60)
-  settle(edit strip)
+  release_and_rest(edit strip)
   expect strip.current() == current
 }
 
 test "edits that move the stop add up, and can cancel out" {
   // Centering b moves its stop back by half of the room that it leaves.
   (widths, current) = each(([880, 760], "b"), ([760, 880], "a"))
-  var strip = Carousel(lettered([1000; 3]), 1000, Options { centered: true })
-  strip.next()
-  strip.tick(300ms)
+  var strip = desktop([1000; 3], Options { centered: true })
+  rest_on_dot(edit strip, 1)
   strip.grab()
   for width in widths { strip.set_slides(lettered([1000, width, 1000])) }
   strip.drag(70)
-  settle(edit strip)
+  release_and_rest(edit strip)
   expect strip.current() == current
 }
 
 test "a backward swipe stops on the page that slides in front have just filled" {
-  var strip = Carousel(lettered([300; 7]), 1000)
-  strip.go_to_dot(1)
-  strip.tick(300ms)
+  var strip = desktop([300; 7])
+  rest_on_dot(edit strip, 1)
   strip.grab()
   strip.insert(0, Slide { id: "z", width: 300 })
   strip.drag(200)
-  settle(edit strip)
+  release_and_rest(edit strip)
   expect summary(strip) == "d: c@0 d@300 e@600 f@900, dot 1 of 3"
 }

@@ -1,7 +1,9 @@
 // Slides that are wide enough to have several pages.
 
 import carousel { Carousel, Options, Slide }
-import ./helpers { bounded, gliding, keys, lettered, picture, summary }
+import ./helpers {
+  bounded, desktop, gliding, keys, lettered, picture, rest_on_dot, summary, swipe, wide_then_six,
+}
 
 fn phone(width: Int) -> Carousel {
   Carousel(lettered([375, width]), 375, Options { glide_time: 0s })
@@ -46,8 +48,7 @@ test "an edit keeps a wide slide's page, or else its last" {
 
 test "a slide that takes over gets the place of the removed one's page, and is on its first" {
   var strip = gliding([300, 300], loops: false)
-  strip.go_to_dot(2)
-  strip.tick(1s)
+  rest_on_dot(edit strip, 2)
   strip.remove("a")
   expect summary(strip) == "b: b@0, dot 0 of 3"
   strip.tick(1s)
@@ -58,9 +59,7 @@ test "a swipe lands on a wide slide's nearest page, and a shorter drag springs b
   (distance, dot) = each((39, 1), (40, 0), (-40, 2), (-149, 2), (-150, 3))
   var strip = bounded([500])
   strip.next()
-  strip.grab()
-  strip.drag(i32(distance))
-  strip.release()
+  swipe(edit strip, i32(distance))
   expect strip.dot() == dot
 }
 
@@ -81,22 +80,16 @@ test "the widest slide has a page for each unit of the narrowest view" {
   expect summary(strip) == "a: a@-2147483646, dot 2147483646 of 2147483647"
 }
 
-fn wide_then_six(options: Options) -> Carousel {
-  Carousel(lettered([5000, 1000, 1000, 1000, 1000, 1000, 1000]), 1000, options)
-}
-
 test "removing a wide slide on its last page leaves the next one at rest" {
-  var strip = wide_then_six(Options {})
-  strip.go_to_dot(4)
-  strip.tick(300ms)
+  var strip = desktop(wide_then_six)
+  rest_on_dot(edit strip, 4)
   strip.remove("a")
   expect summary(strip) == "b: b@0, dot 0 of 6" and strip.frame().is_resting
 }
 
 test "removing a wide slide during a drag leaves the next one where that page was" {
-  var strip = wide_then_six(Options { loops: true })
-  strip.go_to_dot(2)
-  strip.tick(300ms)
+  var strip = desktop(wide_then_six, Options { loops: true })
+  rest_on_dot(edit strip, 2)
   strip.grab()
   strip.drag(-100)
   strip.remove("a")
@@ -106,7 +99,7 @@ test "removing a wide slide during a drag leaves the next one where that page wa
 }
 
 test "removing a wide slide during a glide leaves the glide as it was" {
-  var strip = wide_then_six(Options { loops: true })
+  var strip = desktop(wide_then_six, Options { loops: true })
   strip.go_to_dot(2)
   strip.tick(150ms)
   strip.remove("a")
@@ -116,9 +109,8 @@ test "removing a wide slide during a glide leaves the glide as it was" {
 }
 
 test "when all the slides are replaced, the first gets the place of a wide slide's page" {
-  var strip = wide_then_six(Options { loops: true })
-  strip.go_to_dot(2)
-  strip.tick(300ms)
+  var strip = desktop(wide_then_six, Options { loops: true })
+  rest_on_dot(edit strip, 2)
   strip.set_slides(strip.slides.map(slide => Slide { id: "{slide.id}2", width: 1000 }))
   expect picture(strip) == "a2@0" and strip.frame().is_resting
 }
