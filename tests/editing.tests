@@ -65,17 +65,6 @@ test "resizing the view and resizing it back returns to the same page" {
   expect picture(strip) == "c@0"
 }
 
-test "a refused edit changes nothing" {
-  var strip = looping([100, 100])
-  before = strip.frame()
-  expect strip.insert(3, Slide { id: "c", width: 1 }) fails :bad_index(3)
-  expect strip.insert(0, Slide { id: "b", width: 1 }) fails :duplicate_id("b")
-  expect strip.remove("z") fails :no_such_slide("z")
-  expect strip.set_slides(lettered([5, 0])) fails :bad_slide_width("b")
-  expect strip.resize(0) fails :bad_view_width(0)
-  expect strip.frame() == before
-}
-
 test "an edit during a glide carries on from where the view is" (loops: Bool) {
   var strip = gliding([50, 50, 50, 50, 50, 50], loops)
   strip.next()

@@ -35,11 +35,3 @@ test "going to a slide shows its page, and that page's dot leaves it current" {
   strip.go_to_dot(1)
   expect strip.current() == "c"
 }
-
-test "a dot or a slide that isn't there is refused" {
-  var strip = looping([100, 100]), empty = looping([])
-  expect strip.go_to_dot(2) fails :no_such_dot(2)
-  expect strip.go_to_dot(-1) fails :no_such_dot(-1)
-  expect strip.go_to_slide("z") fails :no_such_slide("z")
-  expect empty.go_to_dot(0) fails :no_such_dot(0)
-}

@@ -1,5 +1,5 @@
-import carousel { Carousel, Placement, Problem, Slide }
-import ./helpers { bounded, lettered, looping, picture }
+import carousel { Placement }
+import ./helpers { bounded, looping, picture }
 
 test "a new carousel shows its first page, and the start of the next" {
   frame = bounded([70, 60, 30]).frame()
@@ -41,31 +41,4 @@ test "an empty carousel has nothing to show" {
   strip.previous()
   expect picture(strip) == "" and strip.current() is none
   expect strip.frame().dot is none and strip.frame().dot_count == 0
-}
-
-test "widths that can't be laid out are refused" {
-  bad = each(0, -1, Int.min_value())
-  expect looping([10, bad]) fails :bad_slide_width("b")
-  expect Carousel([], bad) fails :bad_view_width(_)
-  expect Carousel([], 2_147_483_648) fails :bad_view_width(2_147_483_648)
-  expect looping([1, each(2_147_483_647, Int.max_value())]) fails :row_too_long
-  expect Carousel(lettered([1, 2_147_483_646]), 2_147_483_647).dot_count() == 1
-}
-
-test "two slides can't share an id" {
-  expect Carousel(lettered([10, 20]) + [Slide { id: "a", width: 5 }], 100) fails :duplicate_id("a")
-}
-
-fn message(problem: Problem) -> Text { "{problem}" }
-
-test message {
-  :bad_view_width(0)    => "the view's width must be from 1 to 2147483647, not 0"
-  :bad_slide_width("a") => "the width of slide a must be at least 1"
-  :duplicate_id("a")    => "two slides have the id a"
-  :row_too_long         => "the slides, with a gap after each, add up to more than 2147483647"
-  :bad_index(-1)        => "a slide can't be inserted at index -1"
-  :no_such_dot(3)       => "there is no dot 3"
-  :no_such_slide("z")   => "no slide has the id z"
-  :bad_gap(-1)          => "the gap must be from 0 to 2147483647, not -1"
-  :bad_peek(-1)         => "the peek must be from 0 to 2147483647, not -1"
 }

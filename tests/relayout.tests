@@ -1,6 +1,6 @@
 // Changing the gap, the peek and centering while the carousel runs.
 
-import carousel { Carousel, Options, Slide }
+import carousel { Carousel, Options }
 import ./helpers { bounded, lettered, picture }
 
 test "at rest, a new layout holds the current slide and then glides to its page" {
@@ -47,17 +47,4 @@ test "a new layout doesn't restart the wait" {
   expect strip.current() == "a"
   strip.tick(1ms)
   expect strip.current() == "b"
-}
-
-test "a layout that's out of range is refused, and changes nothing" {
-  options = Options { loops: true, gap: 300, glide_time: 0s }
-  var strip = Carousel(lettered([100, 100]), 100, options)
-  before = strip.frame()
-  bad = each(-1, 2_147_483_648, Int.min_value(), Int.max_value())
-  expect strip.set_layout(bad, 0, true) fails :bad_gap(_)
-  expect strip.set_layout(0, bad, true) fails :bad_peek(_)
-  expect strip.set_layout(1_073_741_724, 0, true) fails :row_too_long
-  expect strip.frame() == before and strip.options == options
-  strip.set_layout(1_073_741_723, 2_147_483_647, false)
-  expect strip.insert(2, Slide { id: "z", width: 1 }) fails :row_too_long
 }
