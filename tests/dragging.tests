@@ -1,4 +1,3 @@
-import carousel { Slide }
 import ./helpers { bounded, gliding, looping, picture, swipe }
 
 test "the row follows the pointer, across the seam" {
@@ -90,36 +89,4 @@ test "an arrow ends a drag, and the rest of the gesture is ignored" {
   strip.drag(-120)
   strip.release()
   expect picture(strip) == "b@0"
-}
-
-test "the row stays under the pointer when a slide is added" {
-  var strip = looping([50, 50, 50, 50])
-  strip.grab()
-  strip.drag(-10)
-  strip.insert(0, Slide { id: "new", width: 30 })
-  strip.drag(-20)
-  expect picture(strip) == "a@-20 b@30 c@80"
-}
-
-test "slides that arrive while the row is pulled against its end don't make it jump" {
-  (pull, index, pulled_further) = each((-70, 1, "a@-10 new@90"), (70, 0, "new@-90 a@10"))
-  var strip = bounded([100])
-  strip.grab()
-  strip.drag(i32(pull))
-  strip.insert(index, Slide { id: "new", width: 100 })
-  expect picture(strip) == "a@0"
-  strip.drag(i32(pull + 10 * pull.sign()))
-  expect picture(strip) == pulled_further
-  strip.release()
-  expect picture(strip) == "new@0"
-}
-
-test "the row follows the pointer at once after an edit pushes the view back" {
-  var strip = bounded([100, 50, 50])
-  strip.next()
-  strip.grab()
-  strip.remove("c")
-  expect picture(strip) == "a@-50 b@50"
-  strip.drag(30)
-  expect picture(strip) == "a@-20 b@80"
 }

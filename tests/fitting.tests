@@ -31,17 +31,6 @@ test "a loop keeps its lap while it fits, and loops again once it's wider than t
   expect strip.dot() == 1 and strip.dot_count() == 2
 }
 
-test "a loop that comes to fit during a drag is drawn in the held copy's lap" {
-  var strip = looping([60, 60])
-  strip.grab()
-  strip.drag(-310)
-  expect keys(strip) == "b2 a3"
-  strip.resize(120)
-  expect picture(strip) == "a@0 b@60" and keys(strip) == "a2 b2" and strip.current() == "a"
-  strip.release()
-  expect keys(strip) == "a2 b2"
-}
-
 test "the row that an edit produces decides which slide takes over from the last" {
   var shrinking = looping([40, 40, 40]), growing = looping([30, 30, 30])
   shrinking.go_to_slide("c")

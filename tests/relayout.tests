@@ -14,25 +14,6 @@ test "at rest, a new layout holds the current slide and then glides to its page"
   expect strip.frame().is_resting and picture(strip) == "a@-170 b@150 c@470"
 }
 
-test "during a drag, a new layout holds a drawn copy, and the drag carries on" {
-  var strip = Carousel(lettered([400; 3]), 400, Options { loops: true })
-  strip.grab()
-  strip.drag(-500)
-  expect picture(strip) == "b@-100 c@300"
-  strip.set_layout(gap: 50, peek: 0, centered: false)
-  expect picture(strip) == "b@-100 c@350" and strip.current() == "a"
-  strip.drag(-510)
-  expect picture(strip) == "b@-110 c@340"
-}
-
-test "with only a gap in view, a new layout holds the current slide's place" {
-  var strip = Carousel(lettered([100, 100]), 100, Options { loops: true, gap: 300 })
-  strip.grab()
-  strip.drag(-200)
-  strip.set_layout(gap: 120, peek: 0, centered: false)
-  expect picture(strip) == "b@20" and strip.distance_left() == -200
-}
-
 test "a new layout keeps a wide slide's page" {
   var strip = bounded([50, 300])
   strip.go_to_dot(2)

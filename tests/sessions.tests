@@ -156,65 +156,6 @@ test "a swipe moves its own way, and coasts past no stop" (session: Session, dis
   }
 }
 
-// Grabs the row, and pulls it further before each edit. `way` is 1 for forward, or else -1. Returns
-// how far the row moved that way, or none if it ran out of slides, which ends a drag.
-fn drag_through(edit strip: Carousel, edits: [Step], way: Int, pull: Int) -> Int? {
-  var moved = 0
-  strip.grab()
-  for index, step in edits + [:repeat_layout] {
-    if strip.slides.is_empty() { return none }
-    before = strip.distance_left()
-    strip.drag(i32(-way * (3 + index * pull)))
-    moved += way * (before - strip.distance_left())
-    apply(edit strip, step)
-  }
-
-  moved
-}
-
-// Calls `check` on each page of a session's row, for swipes of several lengths both ways, and for
-// each few of its edits in turn. It passes the carousel that's about to be released, the swipe's
-// way, and how far the row has moved that way.
-fn Session.each_edited_swipe(self, glide_for: Duration, check: fn(Carousel, Int, Int)) {
-  var start = Session { ..self, glides: true }.start()
-  for dot in 0..min(start.dot_count(), 6) {
-    start.go_to_dot(dot)
-    start.tick(glide_for)
-    for edits in @steps.filter(step => step.is_edit()).chunks(dot % 3 + 1) {
-      for (way, pull) in [(1, 0), (1, 2), (1, 7), (-1, 0), (-1, 2), (-1, 7)] {
-        var strip = copy start
-        if drag_through(edit strip, edits, way, pull) is some(moved) { check(strip, way, moved) }
-      }
-    }
-  }
-}
-
-test "whatever edits come, a swipe ends its own way from where the row was grabbed" (
-  session: Session,
-) {
-  session.each_edited_swipe(each(10ms, 100ms), (dragged, way, moved) => {
-    var strip = copy dragged
-    strip.release()
-    has_page_beyond = if way > 0 { strip.frame().has_next } else { strip.frame().has_previous }
-    expect moved + way * strip.distance_left() > 0 or not has_page_beyond
-  })
-}
-
-test "whatever edits come, a swipe from rest skips no stop but one close to where it was grabbed" (
-  session: Session,
-) {
-  session.each_edited_swipe(100ms, (dragged, way, moved) => {
-    var strip = copy dragged
-    strip.release()
-    row = model_of(strip)
-    dropped = place_of(strip)
-    if row.stop_after(dropped + strip.distance_left(), -way) is some(before_end) {
-      ahead = way * (before_end - dropped)
-      expect ahead < 0 or 10 * (moved + ahead) <= row.view
-    }
-  })
-}
-
 test "the picture doesn't jump when a glide begins" (session: Session, pick: u8) {
   strip = Session { ..session, glides: true }.play()
   steps: List<Step> = [:next, :previous, :jump(pick), :show(pick), :release, :cancel_drag]

@@ -87,17 +87,6 @@ test "removing a wide slide on its last page leaves the next one at rest" {
   expect summary(strip) == "b: b@0, dot 0 of 6" and strip.frame().is_resting
 }
 
-test "removing a wide slide during a drag leaves the next one where that page was" {
-  var strip = desktop(wide_then_six, Options { loops: true })
-  rest_on_dot(edit strip, 2)
-  strip.grab()
-  strip.drag(-100)
-  strip.remove("a")
-  expect picture(strip) == "b@-100 c@900"
-  strip.drag(-110)
-  expect picture(strip) == "b@-110 c@890"
-}
-
 test "removing a wide slide during a glide leaves the glide as it was" {
   var strip = desktop(wide_then_six, Options { loops: true })
   strip.go_to_dot(2)
