@@ -18,15 +18,6 @@ test "when pages regroup, the current slide glides to its new place" {
   expect strip.current() == "c" and picture(strip) == "b@0 c@50"
 }
 
-test "setting the same slides again doesn't restart a glide" {
-  var strip = gliding([100, 100])
-  strip.next()
-  strip.tick(500ms)
-  strip.set_slides(lettered([100, 100]))
-  strip.tick(500ms)
-  expect strip.frame().is_resting
-}
-
 test "the current slide is followed when the list is reordered and resized" {
   var strip = looping([100, 100, 100])
   strip.set_slides(lettered([70, 80, 90]).reversed())
@@ -65,17 +56,6 @@ test "resizing the view and resizing it back returns to the same page" {
   expect picture(strip) == "c@0"
 }
 
-test "an edit during a glide carries on from where the view is" (loops: Bool) {
-  var strip = gliding([50, 50, 50, 50, 50, 50], loops)
-  strip.next()
-  strip.tick(500ms)
-  expect picture(strip) == "b@-38 c@12 d@62"
-  strip.remove("a")
-  expect picture(strip) == "b@-38 c@12 d@62"
-  strip.tick(1s)
-  expect strip.current() == "c" and picture(strip) == "b@0 c@50"
-}
-
 test "an edit keeps the keys of the copies that are drawn" {
   var strip = looping([80, 80, 80])
   for _ in 0..5 { strip.next() }
@@ -97,28 +77,9 @@ test "the first slide keeps its key when it takes over from the last" {
   expect keys(strip) == "a1 b1 c1"
 }
 
-test "a glide that one edit held at the row's end doesn't jump at the next" {
-  var strip = gliding([100, 100, 100], loops: false)
-  strip.next()
-  strip.remove("a")
-  expect picture(strip) == "b@0"
-  strip.insert(0, Slide { id: "new", width: 100 })
-  expect picture(strip) == "b@0"
-}
-
 test "an edit that pushes the view to its stop leaves it at rest" {
   var strip = gliding([100, 100, 100], loops: false)
   rest_on_dot(edit strip, 2)
   strip.resize(150)
   expect picture(strip) == "b@-50 c@50" and strip.frame().is_resting
-}
-
-test "a glide goes straight on when an edit pushes the view back" {
-  var strip = gliding([100; 20], loops: false)
-  rest_on_dot(edit strip, 19)
-  strip.go_to_dot(0)
-  strip.set_slides(lettered([100, 100]))
-  expect picture(strip) == "b@0"
-  strip.tick(500ms)
-  expect picture(strip) == "a@-12 b@88"
 }

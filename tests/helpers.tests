@@ -1,4 +1,4 @@
-// Helpers that make a carousel, bring it to rest, and describe what it shows.
+// Helpers that make a carousel, act on it, and describe what it shows.
 
 import carousel { Carousel, Options, Slide }
 
@@ -26,6 +26,12 @@ pub fn bounded(widths: [Int]) -> Carousel {
 // This one has a view of 100, and takes a second.
 pub fn gliding(widths: [Int], loops: Bool = true) -> Carousel {
   Carousel(lettered(widths), 100, Options { loops, glide_time: 1s })
+}
+
+// Puts the slides in the order of these one-letter ids, and drops the rest.
+pub fn reorder(edit strip: Carousel, ids: Str) {
+  kept = strip.slides.filter(slide => ids.contains(slide.id))
+  strip.set_slides(kept.sorted_by(slide => ids.find(slide.id[0]) else 0))
 }
 
 pub fn swipe(edit strip: Carousel, distance: i32) {

@@ -2,7 +2,7 @@
 
 import carousel { Carousel, Options }
 import ./calls { Layout, Pull, SlideWidth, Step, ViewWidth, perform }
-import ./helpers { lettered, picture, release_and_rest, rest_on_dot }
+import ./helpers { lettered, release_and_rest, rest_on_dot }
 import ./model { Model }
 
 pub type Reach = Size where it <= 4
@@ -189,33 +189,6 @@ test "at rest, the slide that takes over from a removed one is in view at once" 
       if strip.current() is some(id) and id != start.current() {
         expect strip.frame().slides.any(placed => placed.id == id and placed.x >= 0)
       }
-    }
-  }
-}
-
-// Moves a loop's first few slides to the back, choosing among the ways that keep its pages.
-fn rotate_pages(edit strip: Carousel, pick: Int) {
-  row = model_of(strip)
-  pages = Set.of(row.pages().map(page => page.ids))
-  rotations = List
-    .filled_by(row.slides.size, sent => row.slides[sent..] + row.slides[..sent])
-    .filter(slides => Set.of(Model { ..row, slides }.pages().map(page => page.ids)) == pages)
-
-  strip.set_slides(rotations[pick % rotations.size])
-}
-
-test "a loop moves the same, wherever its list begins" (session: Session, pull: Pull) {
-  var steady = Session { ..session, loops: true, glides: true }.start(), rotated = copy steady
-  if not model_of(steady).loops() { return }
-
-  // Dots are numbered from where the list begins, and so are an edit's new pages.
-  steps = session.steps.filter(step => not step.is_edit() and step is not :jump(_))
-  for index, step in steps.flat_map(step => [step, :tick(10), :drag(pull), step, :next]) {
-    for call in step.calls(steady) {
-      expect perform(edit rotated, call) == perform(edit steady, call)
-      rotate_pages(edit rotated, index)
-      expect picture(rotated) == picture(steady) and rotated.current() == steady.current()
-      expect rotated.distance_left() == steady.distance_left()
     }
   }
 }

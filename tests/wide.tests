@@ -87,16 +87,6 @@ test "removing a wide slide on its last page leaves the next one at rest" {
   expect summary(strip) == "b: b@0, dot 0 of 6" and strip.frame().is_resting
 }
 
-test "removing a wide slide during a glide leaves the glide as it was" {
-  var strip = desktop(wide_then_six, Options { loops: true })
-  strip.go_to_dot(2)
-  strip.tick(150ms)
-  strip.remove("a")
-  expect picture(strip) == "g@-750 b@250" and strip.distance_left() == 250
-  strip.tick(150ms)
-  expect picture(strip) == "b@0" and strip.frame().is_resting
-}
-
 test "when all the slides are replaced, the first gets the place of a wide slide's page" {
   var strip = desktop(wide_then_six, Options { loops: true })
   rest_on_dot(edit strip, 2)

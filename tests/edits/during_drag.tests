@@ -3,8 +3,8 @@
 import carousel { Carousel, Options, Slide }
 import ../calls { Step }
 import ../helpers {
-  bounded, desktop, keys, lettered, looping, picture, release_and_rest, rest_on_dot, summary,
-  wide_then_six,
+  bounded, desktop, keys, lettered, looping, picture, release_and_rest, reorder, rest_on_dot,
+  summary, wide_then_six,
 }
 import ../sessions { Session, apply, model_of, place_of }
 
@@ -149,6 +149,15 @@ test "the row follows the pointer at once after an edit pushes the view back" {
   expect picture(strip) == "a@-50 b@50"
   strip.drag(30)
   expect picture(strip) == "a@-20 b@80"
+}
+
+test "a reordered loop's current copy is the nearest to where it was, and a tie takes the later" {
+  (ids, dot, distance_left) = each(("abjdefghic", 9, -1000), ("abhdefgcij", 7, 7000))
+  var strip = desktop([1000; 10], Options { loops: true })
+  strip.go_to_dot(2)
+  strip.grab()
+  reorder(edit strip, ids)
+  expect summary(strip) == "c: a@0, dot {dot} of 10" and strip.distance_left() == distance_left
 }
 
 // ---- Where a swipe ends ----
