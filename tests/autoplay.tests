@@ -153,3 +153,12 @@ test "an edit that pushes the view to its stop doesn't put off the next advance"
   strip.remove("a")
   expect_advance_after(edit strip, 5s)
 }
+
+test "a new layout doesn't restart the wait" {
+  var strip = Carousel(lettered([60, 60]), 100, Options { advance_every: 1s, glide_time: 0s })
+  strip.tick(999ms)
+  strip.set_layout(gap: 10, peek: 20, centered: true)
+  expect strip.current() == "a"
+  strip.tick(1ms)
+  expect strip.current() == "b"
+}

@@ -14,6 +14,11 @@ pub fn desktop(widths: [Int], options: Options = Options {}) -> Carousel {
   Carousel(lettered(widths), 1000, options)
 }
 
+// Makes a row with ends, of a slide that fills a view of 375 and one of this width.
+pub fn phone(width: Int) -> Carousel {
+  Carousel(lettered([375, width]), 375, Options { glide_time: 0s })
+}
+
 // These two have a view of 100, and reach each stop at once.
 pub fn looping(widths: [Int]) -> Carousel {
   Carousel(lettered(widths), 100, Options { loops: true, glide_time: 0s })

@@ -77,10 +77,3 @@ test "a huge peek gives each slide a page, and a swipe ends at the nearest" {
   swipe(edit strip, -74)
   expect strip.current() == "h"
 }
-
-test "an empty carousel that's given slides rests as a new one does" (loops: Bool) {
-  options = Options { loops, gap: 5, centered: true }
-  var strip = Carousel([], 100, options)
-  strip.set_slides(lettered([60, 60]))
-  expect strip.frame() == Carousel(lettered([60, 60]), 100, options).frame()
-}

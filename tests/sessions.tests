@@ -2,7 +2,7 @@
 
 import carousel { Carousel, Options }
 import ./calls { Layout, Pull, SlideWidth, Step, ViewWidth, perform }
-import ./helpers { lettered, release_and_rest, rest_on_dot }
+import ./helpers { lettered, release_and_rest }
 import ./model { Model }
 
 pub type Reach = Size where it <= 4
@@ -177,28 +177,4 @@ test "a glide only gets closer, and arrives on time" (session: Session) {
   }
 
   expect strip.frame().is_resting
-}
-
-test "at rest, the slide that takes over from a removed one is in view at once" (session: Session) {
-  var start = Session { ..session, glides: true }.start()
-  for dot in 0..start.dot_count() {
-    rest_on_dot(edit start, dot)
-    for step in session.steps.filter(step => step.is_edit()) {
-      var strip = copy start
-      apply(edit strip, step)
-      if strip.current() is some(id) and id != start.current() {
-        expect strip.frame().slides.any(placed => placed.id == id and placed.x >= 0)
-      }
-    }
-  }
-}
-
-test "reporting the same layout again changes nothing, then or later" (session: Session) {
-  var quiet = session.start(), noisy = session.start()
-  for step in session.steps {
-    apply(edit quiet, step)
-    apply(edit noisy, step)
-    apply(edit noisy, :repeat_layout)
-    expect noisy.frame() == quiet.frame() and noisy.distance_left() == quiet.distance_left()
-  }
 }

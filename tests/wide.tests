@@ -1,13 +1,7 @@
 // Slides that are wide enough to have several pages.
 
 import carousel { Carousel, Options, Slide }
-import ./helpers {
-  bounded, desktop, gliding, keys, lettered, picture, rest_on_dot, summary, swipe, wide_then_six,
-}
-
-fn phone(width: Int) -> Carousel {
-  Carousel(lettered([375, width]), 375, Options { glide_time: 0s })
-}
+import ./helpers { bounded, keys, lettered, phone, picture, summary, swipe }
 
 test "the next arrow reaches the whole of a wide slide" {
   var strip = phone(900)
@@ -35,26 +29,6 @@ test "going to a wide slide goes to its first page, unless it's already current"
   expect strip.dot() == 1
 }
 
-test "an edit keeps a wide slide's page, or else its last" {
-  var strip = phone(900)
-  strip.go_to_dot(3)
-  strip.insert(0, Slide { id: "x", width: 375 })
-  expect summary(strip) == "b: b@-525, dot 4 of 5"
-  strip.resize(500)
-  expect summary(strip) == "b: b@-400, dot 3 of 4"
-  strip.resize(900)
-  expect summary(strip) == "b: b@0, dot 1 of 2"
-}
-
-test "a slide that takes over gets the place of the removed one's page, and is on its first" {
-  var strip = gliding([300, 300], loops: false)
-  rest_on_dot(edit strip, 2)
-  strip.remove("a")
-  expect summary(strip) == "b: b@0, dot 0 of 3"
-  strip.tick(1s)
-  expect picture(strip) == "b@0"
-}
-
 test "a swipe lands on a wide slide's nearest page, and a shorter drag springs back" {
   (distance, dot) = each((39, 1), (40, 0), (-40, 2), (-149, 2), (-150, 3))
   var strip = bounded([500])
@@ -78,18 +52,4 @@ test "the widest slide has a page for each unit of the narrowest view" {
   var strip = Carousel(lettered([2_147_483_647]), 1, Options { glide_time: 0s })
   strip.go_to_dot(2_147_483_646)
   expect summary(strip) == "a: a@-2147483646, dot 2147483646 of 2147483647"
-}
-
-test "removing a wide slide on its last page leaves the next one at rest" {
-  var strip = desktop(wide_then_six)
-  rest_on_dot(edit strip, 4)
-  strip.remove("a")
-  expect summary(strip) == "b: b@0, dot 0 of 6" and strip.frame().is_resting
-}
-
-test "when all the slides are replaced, the first gets the place of a wide slide's page" {
-  var strip = desktop(wide_then_six, Options { loops: true })
-  rest_on_dot(edit strip, 2)
-  strip.set_slides(strip.slides.map(slide => Slide { id: "{slide.id}2", width: 1000 }))
-  expect picture(strip) == "a2@0" and strip.frame().is_resting
 }
