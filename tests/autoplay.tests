@@ -1,5 +1,8 @@
+// Automatic advance, and what starts its wait over.
+
 import carousel { Carousel, Options, Slide }
-import ./helpers { lettered, looping }
+import ./helpers { keys, lettered, looping, picture }
+import ./sessions { Session, apply }
 
 fn playing(loops: Bool = true) -> Carousel {
   Carousel(lettered([100, 100, 100]), 100, Options { loops, advance_every: 5s, glide_time: 1s })
@@ -161,4 +164,30 @@ test "a new layout doesn't restart the wait" {
   expect strip.current() == "a"
   strip.tick(1ms)
   expect strip.current() == "b"
+}
+
+test "each of a wide slide's pages gets a whole wait" {
+  options = Options { loops: true, glide_time: 0s, advance_every: 1s }
+  var strip = Carousel([Slide { id: "b", width: 900 }], 375, options)
+  for (elapsed, x) in [(1000ms, -262), (999ms, -262), (1ms, -525), (1000ms, 0)] {
+    strip.tick(elapsed)
+    expect picture(strip) == "b@{x}"
+  }
+
+  expect keys(strip) == "b1" and strip.dot() == 0
+}
+
+test "left alone, automatic advance shows each slide that fits" (session: Session) {
+  var strip = session.play(), seen = Set<Text>()
+  apply(edit strip, :walk_away)
+  if not session.loops and strip.dot_count() > 0 { strip.go_to_dot(0) }
+  for _ in 0..2 * strip.dot_count() {
+    for placed in strip.frame().slides {
+      if placed.is_fully_visible { seen.add(placed.id) }
+    }
+
+    strip.tick(1h)
+  }
+
+  expect strip.slides.all(slide => seen.has(slide.id) == (slide.width <= strip.view_width()))
 }

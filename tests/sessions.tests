@@ -1,8 +1,9 @@
-// Generated sessions, in which any call can follow any other.
+// The machinery for generated sessions, in which any call can follow any other. A test in any file
+// can take a Session as its parameter.
 
 import carousel { Carousel, Options }
-import ./calls { Layout, Pull, SlideWidth, Step, ViewWidth, perform }
-import ./helpers { lettered, release_and_rest }
+import ./calls { Layout, SlideWidth, Step, ViewWidth, perform }
+import ./helpers { lettered }
 import ./model { Model }
 
 pub type Reach = Size where it <= 4
@@ -109,72 +110,4 @@ pub fn expect_frame_matches_model(strip: Carousel) {
     expect strip.distance_left() == 0 and listed == wanted
     expect frame.slides.any(placed => placed.id == strip.current())
   }
-}
-
-test "left alone, automatic advance shows each slide that fits" (session: Session) {
-  var strip = session.play(), seen = Set<Text>()
-  apply(edit strip, :walk_away)
-  if not session.loops and strip.dot_count() > 0 { strip.go_to_dot(0) }
-  for _ in 0..2 * strip.dot_count() {
-    for placed in strip.frame().slides {
-      if placed.is_fully_visible { seen.add(placed.id) }
-    }
-
-    strip.tick(1h)
-  }
-
-  expect strip.slides.all(slide => seen.has(slide.id) == (slide.width <= strip.view_width()))
-}
-
-test "an arrow moves its own way, to the very next stop" (session: Session, is_next: Bool) {
-  var strip = session.play()
-  release_and_rest(edit strip)
-  from = place_of(strip)
-  is_enabled = if is_next { strip.frame().has_next } else { strip.frame().has_previous }
-  if is_next { strip.next() } else { strip.previous() }
-  to = destination_of(strip)
-  expect (to - from).sign() == if not is_enabled { 0 } else if is_next { 1 } else { -1 }
-  expect model_of(strip).stops_between(from, to) == 0
-}
-
-test "a swipe moves its own way, and coasts past no stop" (session: Session, distance: Pull) {
-  var strip = session.play()
-  release_and_rest(edit strip)
-  from = place_of(strip)
-  can_turn = if distance < 0 { strip.frame().has_next } else { strip.frame().has_previous }
-  apply(edit strip, :drag(distance))
-  dropped = place_of(strip)
-  strip.release()
-  to = destination_of(strip)
-  if distance.abs() < 3 {
-    // It springs back, apart from any whole laps that it was dragged.
-    length = model_of(strip).length()
-    expect to == if length == 0 { from } else { from + (dropped - from) / length * length }
-  } else {
-    if can_turn { expect (to - from).sign() == -Int(distance).sign() }
-    expect model_of(strip).stops_between(dropped, to) == 0
-  }
-}
-
-test "the picture doesn't jump when a glide begins" (session: Session, pick: u8) {
-  strip = Session { ..session, glides: true }.play()
-  steps: List<Step> = [:next, :previous, :jump(pick), :show(pick), :release, :cancel_drag]
-  for step in steps {
-    var moved = copy strip
-    apply(edit moved, step)
-    expect moved.frame().slides == strip.frame().slides
-  }
-}
-
-test "a glide only gets closer, and arrives on time" (session: Session) {
-  var strip = session.play()
-  strip.set_pointing(true)
-  strip.release()
-  for _ in 0..10 {
-    before = strip.distance_left()
-    strip.tick(10ms)
-    expect min(before, 0) <= strip.distance_left() <= max(before, 0)
-  }
-
-  expect strip.frame().is_resting
 }

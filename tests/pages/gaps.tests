@@ -1,7 +1,7 @@
 // The space between slides.
 
 import carousel { Carousel, Options }
-import ./helpers { keys, lettered, picture }
+import ../helpers { keys, lettered, picture }
 
 test "a page counts the gaps between its slides, and none outside" {
   var strip = Carousel(lettered([384; 7]), 1200, Options { gap: 24, glide_time: 0s })

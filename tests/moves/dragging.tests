@@ -1,4 +1,8 @@
-import ./helpers { bounded, gliding, looping, picture, swipe }
+// Drags and swipes, while nothing is edited.
+
+import ../calls { Pull }
+import ../helpers { bounded, gliding, looping, picture, release_and_rest, swipe }
+import ../sessions { Session, apply, destination_of, model_of, place_of }
 
 test "the row follows the pointer, across the seam" {
   var strip = looping([100, 100, 100])
@@ -89,4 +93,31 @@ test "an arrow ends a drag, and the rest of the gesture is ignored" {
   strip.drag(-120)
   strip.release()
   expect picture(strip) == "b@0"
+}
+
+test "a swipe lands on a wide slide's nearest page, and a shorter drag springs back" {
+  (distance, dot) = each((39, 1), (40, 0), (-40, 2), (-149, 2), (-150, 3))
+  var strip = bounded([500])
+  strip.next()
+  swipe(edit strip, i32(distance))
+  expect strip.dot() == dot
+}
+
+test "a swipe moves its own way, and coasts past no stop" (session: Session, distance: Pull) {
+  var strip = session.play()
+  release_and_rest(edit strip)
+  from = place_of(strip)
+  can_turn = if distance < 0 { strip.frame().has_next } else { strip.frame().has_previous }
+  apply(edit strip, :drag(distance))
+  dropped = place_of(strip)
+  strip.release()
+  to = destination_of(strip)
+  if distance.abs() < 3 {
+    // It springs back, apart from any whole laps that it was dragged.
+    length = model_of(strip).length()
+    expect to == if length == 0 { from } else { from + (dropped - from) / length * length }
+  } else {
+    if can_turn { expect (to - from).sign() == -Int(distance).sign() }
+    expect model_of(strip).stops_between(dropped, to) == 0
+  }
 }

@@ -1,5 +1,8 @@
+// Where a new carousel starts, and what the arrows do.
+
 import carousel { Placement }
-import ./helpers { bounded, looping, picture }
+import ../helpers { bounded, looping, picture, release_and_rest }
+import ../sessions { Session, destination_of, model_of, place_of }
 
 test "a new carousel shows its first page, and the start of the next" {
   frame = bounded([70, 60, 30]).frame()
@@ -41,4 +44,15 @@ test "an empty carousel has nothing to show" {
   strip.previous()
   expect picture(strip) == "" and strip.current() is none
   expect strip.frame().dot is none and strip.frame().dot_count == 0
+}
+
+test "an arrow moves its own way, to the very next stop" (session: Session, is_next: Bool) {
+  var strip = session.play()
+  release_and_rest(edit strip)
+  from = place_of(strip)
+  is_enabled = if is_next { strip.frame().has_next } else { strip.frame().has_previous }
+  if is_next { strip.next() } else { strip.previous() }
+  to = destination_of(strip)
+  expect (to - from).sign() == if not is_enabled { 0 } else if is_next { 1 } else { -1 }
+  expect model_of(strip).stops_between(from, to) == 0
 }

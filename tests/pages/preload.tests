@@ -1,5 +1,7 @@
+// Which slides to preload.
+
 import carousel { Carousel, Options }
-import ./helpers { bounded, gliding, lettered, looping }
+import ../helpers { bounded, gliding, lettered, looping }
 
 test "the next page is preloaded, and then the previous one" {
   expect looping([100, 100, 100, 100]).frame().preload == ["b", "d"]

@@ -1,7 +1,7 @@
 // Loops whose slides all fit in the view.
 
 import carousel { Carousel, Options }
-import ./helpers { lettered, picture }
+import ../helpers { lettered, picture }
 
 test "a loop that fits is drawn once, and has nowhere to go" {
   var strip = Carousel(lettered([300, 400]), 1200, Options { loops: true })

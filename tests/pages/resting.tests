@@ -1,7 +1,7 @@
 // Where pages rest, with a peek or centering.
 
 import carousel { Carousel, Options }
-import ./helpers { desktop, keys, lettered, picture, swipe }
+import ../helpers { desktop, keys, lettered, picture, swipe }
 
 test "a centered loop starts with the end of the lap before in view" {
   options = Options { loops: true, gap: 20, centered: true }

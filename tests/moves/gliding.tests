@@ -1,4 +1,8 @@
-import ./helpers { gliding, picture }
+// How the view moves to a stop.
+
+import ../calls { Step }
+import ../helpers { gliding, picture }
+import ../sessions { Session, apply }
 
 test "the dot changes at once, and the view eases after it" {
   var strip = gliding([80, 80, 80])
@@ -42,4 +46,27 @@ test "a burst of presses doesn't spin the row through whole laps" {
   before = strip.frame().slides
   for _ in 0..1000 { strip.next() }
   expect strip.dot() == 1 and strip.distance_left() == 80 and strip.frame().slides == before
+}
+
+test "the picture doesn't jump when a glide begins" (session: Session, pick: u8) {
+  strip = Session { ..session, glides: true }.play()
+  steps: List<Step> = [:next, :previous, :jump(pick), :show(pick), :release, :cancel_drag]
+  for step in steps {
+    var moved = copy strip
+    apply(edit moved, step)
+    expect moved.frame().slides == strip.frame().slides
+  }
+}
+
+test "a glide only gets closer, and arrives on time" (session: Session) {
+  var strip = session.play()
+  strip.set_pointing(true)
+  strip.release()
+  for _ in 0..10 {
+    before = strip.distance_left()
+    strip.tick(10ms)
+    expect min(before, 0) <= strip.distance_left() <= max(before, 0)
+  }
+
+  expect strip.frame().is_resting
 }

@@ -1,8 +1,8 @@
 // Joining the last two pages of a row with ends, when the last barely moves the row.
 
 import carousel { Carousel, Options, Slide }
-import ./helpers { desktop, lettered, picture, rest_on_slide }
-import ./model { Model }
+import ../helpers { desktop, lettered, picture, rest_on_slide }
+import ../model { Model }
 
 const usual = Options { gap: 20, peek: 60, glide_time: 0s }
 

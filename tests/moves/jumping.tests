@@ -1,4 +1,6 @@
-import ./helpers { gliding, looping, picture }
+// Going to a dot or a slide.
+
+import ../helpers { gliding, looping, phone, picture }
 
 test "the last dot is one step back on a loop, and the whole way forward otherwise" (loops: Bool) {
   var strip = gliding([100, 100, 100, 100, 100], loops)
@@ -34,4 +36,14 @@ test "going to a slide shows its page, and that page's dot leaves it current" {
   expect strip.dot() == 1 and picture(strip) == "b@0 c@40"
   strip.go_to_dot(1)
   expect strip.current() == "c"
+}
+
+test "going to a wide slide goes to its first page, unless it's already current" {
+  var strip = phone(900)
+  strip.go_to_dot(3)
+  strip.go_to_slide("b")
+  expect strip.dot() == 3
+  strip.go_to_slide("a")
+  strip.go_to_slide("b")
+  expect strip.dot() == 1
 }
