@@ -59,6 +59,16 @@ test "an edit keeps a wide slide's page, or else its last" {
   expect summary(strip) == "b: b@0, dot 1 of 2"
 }
 
+test "a resize keeps a wide slide's page number, and not the part that was in view" {
+  var strip = desktop([5000])
+  rest_on_dot(edit strip, 4)
+  expect picture(strip) == "a@-4000"
+  strip.resize(400)
+  expect summary(strip) == "a: a@-4000, dot 4 of 13"
+  strip.tick(300ms)
+  expect picture(strip) == "a@-1533" and strip.frame().is_resting
+}
+
 test "a new layout keeps a wide slide's page" {
   var strip = bounded([50, 300])
   strip.go_to_dot(2)

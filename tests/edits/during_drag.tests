@@ -4,9 +4,20 @@ import carousel { Carousel, Options, Slide }
 import ../calls { Step }
 import ../helpers {
   bounded, desktop, keys, lettered, looping, picture, release_and_rest, reorder, rest_on_dot,
-  summary, wide_then_six,
+  rest_on_slide, summary, wide_then_six,
 }
 import ../sessions { Session, apply, model_of, place_of }
+
+// Returns a row that's been grabbed at rest on its second page.
+fn grabbed_on_second_page(widths: [Int]) -> Carousel {
+  var strip = desktop(widths)
+  rest_on_dot(edit strip, 1)
+  strip.grab()
+  strip
+}
+
+// The second page is the last, and has a at -200.
+fn four_cards() -> Carousel { grabbed_on_second_page([300; 4]) }
 
 // ---- What's held still ----
 
@@ -160,18 +171,45 @@ test "a reordered loop's current copy is the nearest to where it was, and a tie 
   expect summary(strip) == "c: a@0, dot {dot} of 10" and strip.distance_left() == distance_left
 }
 
-// ---- Where a swipe ends ----
-
-// Returns a row that's been grabbed at rest on its second page.
-fn grabbed_on_second_page(widths: [Int]) -> Carousel {
-  var strip = desktop(widths)
-  rest_on_dot(edit strip, 1)
+test "an empty list ends a drag and forgets the current slide" {
+  var strip = desktop([1000; 4], Options { loops: true, advance_every: 1s })
+  rest_on_slide(edit strip, "d")
   strip.grab()
-  strip
+  strip.drag(-100)
+  strip.set_slides([])
+  strip.set_slides(lettered([1000; 4]))
+  reloaded = strip.frame()
+  expect summary(strip) == "a: a@0, dot 0 of 4"
+  expect reloaded.is_resting and reloaded.autoplay is :running
+  strip.drag(-500)
+  expect strip.frame() == reloaded
+  strip.tick(1s)
+  expect strip.current() == "b"
 }
 
-// The second page is the last, and has a at -200.
-fn four_cards() -> Carousel { grabbed_on_second_page([300; 4]) }
+test "a canceled drag goes to the current page's new stop" {
+  var strip = four_cards()
+  strip.drag(-250)
+  strip.set_slides(lettered([300; 8]))
+  strip.cancel_drag()
+  expect picture(strip) == "a@-200 b@100 c@400 d@700" and strip.distance_left() == 700
+  strip.tick(300ms)
+  expect summary(strip) == "d: d@0 e@300 f@600 g@900, dot 1 of 3" and strip.frame().is_resting
+}
+
+test "the nearest copy is measured from a removed wide slide's left edge" {
+  var strip = desktop(wide_then_six, Options { loops: true })
+  rest_on_dot(edit strip, 4)
+  strip.grab()
+  strip.drag(-100)
+  reorder(edit strip, "cdefgb")
+  expect summary(strip) == "b: g@-100 b@900, dot 5 of 6" and strip.distance_left() == -5100
+  strip.cancel_drag()
+  strip.tick(300ms)
+  expect picture(strip) == "b@0" and keys(strip) == "b-1" and strip.frame().is_resting
+}
+
+// ---- Where a swipe ends ----
 
 test "a swipe against the end goes forward when more slides load" {
   var strip = four_cards()

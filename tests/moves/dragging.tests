@@ -1,7 +1,7 @@
 // Drags and swipes, while nothing is edited.
 
 import ../calls { Pull }
-import ../helpers { bounded, gliding, looping, picture, release_and_rest, swipe }
+import ../helpers { bounded, desktop, gliding, looping, picture, release_and_rest, swipe }
 import ../sessions { Session, apply, destination_of, model_of, place_of }
 
 test "the row follows the pointer, across the seam" {
@@ -49,6 +49,18 @@ test "two quick swipes turn two pages" {
   strip.tick(each(0s, 100ms, 900ms))
   swipe(edit strip, -40)
   expect strip.dot() == 2
+}
+
+test "a swipe that catches a glide counts from where the row is, so quick ones can turn fewer" {
+  (pause, dot, distance_left) = each((48ms, 2, 748), (80ms, 3, 1393))
+  var strip = desktop([1000; 10])
+  swipe(edit strip, -100)
+  for _ in 0..2 {
+    strip.tick(pause)
+    swipe(edit strip, -100)
+  }
+
+  expect strip.dot() == dot and strip.distance_left() == distance_left
 }
 
 test "a tap holds a glide, which then carries on" {

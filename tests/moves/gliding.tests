@@ -1,7 +1,8 @@
 // How the view moves to a stop.
 
+import carousel { Options }
 import ../calls { Step }
-import ../helpers { gliding, picture }
+import ../helpers { desktop, gliding, keys, picture, summary }
 import ../sessions { Session, apply }
 
 test "the dot changes at once, and the view eases after it" {
@@ -46,6 +47,13 @@ test "a burst of presses doesn't spin the row through whole laps" {
   before = strip.frame().slides
   for _ in 0..1000 { strip.next() }
   expect strip.dot() == 1 and strip.distance_left() == 80 and strip.frame().slides == before
+}
+
+test "presses that add up to a whole lap before the next tick don't move the row" {
+  var strip = desktop([1000, 1000], Options { loops: true })
+  strip.next()
+  strip.next()
+  expect summary(strip) == "a: a@0, dot 0 of 2" and keys(strip) == "a0" and strip.frame().is_resting
 }
 
 test "the picture doesn't jump when a glide begins" (session: Session, pick: u8) {

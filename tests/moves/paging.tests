@@ -1,7 +1,7 @@
 // Where a new carousel starts, and what the arrows do.
 
-import carousel { Placement }
-import ../helpers { bounded, looping, picture, release_and_rest }
+import carousel { Options, Placement }
+import ../helpers { bounded, desktop, looping, picture, release_and_rest, rest_on_dot, summary }
 import ../sessions { Session, destination_of, model_of, place_of }
 
 test "a new carousel shows its first page, and the start of the next" {
@@ -55,4 +55,12 @@ test "an arrow moves its own way, to the very next stop" (session: Session, is_n
   to = destination_of(strip)
   expect (to - from).sign() == if not is_enabled { 0 } else if is_next { 1 } else { -1 }
   expect model_of(strip).stops_between(from, to) == 0
+}
+
+test "an arrow turns to a loop's last page, though that barely moves the row" {
+  var strip = desktop([860, 50, 860], Options { loops: true, gap: 20, peek: 60 })
+  rest_on_dot(edit strip, 1)
+  expect summary(strip) == "b: a@-820 b@60 c@130, dot 1 of 3"
+  strip.next()
+  expect strip.current() == "c" and strip.dot() == 2 and strip.distance_left() == 70
 }
