@@ -125,7 +125,9 @@ pub type Carousel {
   // Whatever happens, a slide that has just become current or been let go gets a whole wait.
   claim if @viewer != Viewer {} { @waited == 0s }
   claim every pub method {
-    if @current() != old @current() or ((old self).is_held() and not @is_held()) { @waited == 0s }
+    if @current() != old @current() or ((old self).must_yield() and not @must_yield()) {
+      @waited == 0s
+    }
   }
   claim every pub method except [tick] { @waited == old @waited or @waited == 0s }
 

@@ -16,11 +16,11 @@ pub fn is_shown_within_a_lap(edit strip: Carousel, index: Size, point: Size) -> 
   strip.cancel_drag()
   count = strip.dot_count()
   for presses in 0..count {
-    invariant strip.has_layout_of(old strip) and not strip.is_dragged()
+    invariant strip.is_unedited_since(old strip) and not strip.is_dragged()
     invariant strip.presses_to(goal) < count - presses
     invariant strip.wraps() or (strip.dot() is some(dot) and dot <= goal)
 
-    settle(edit strip)
+    finish_glide(edit strip)
     if shows(strip, index, point) { return true }
     prove strip.dot() != goal
     press_next(edit strip)
@@ -29,9 +29,9 @@ pub fn is_shown_within_a_lap(edit strip: Carousel, index: Size, point: Size) -> 
   false
 }
 
-fn settle(edit strip: Carousel) {
+fn finish_glide(edit strip: Carousel) {
   proved require not strip.is_dragged()
-  claim strip.has_layout_of(old strip) and strip.dot() == old strip.dot()
+  claim strip.is_unedited_since(old strip) and strip.dot() == old strip.dot()
   claim strip.is_at_rest()
 
   if not strip.frame().is_resting { strip.tick(strip.options.glide_time) }
@@ -39,7 +39,7 @@ fn settle(edit strip: Carousel) {
 
 fn press_next(edit strip: Carousel) {
   proved require not strip.is_dragged()
-  claim strip.has_layout_of(old strip) and not strip.is_dragged()
+  claim strip.is_unedited_since(old strip) and not strip.is_dragged()
   claim if old strip.dot() is some(dot) {
     strip.dot()
       == if dot + 1 < strip.dot_count() { dot + 1 } else if strip.wraps() { 0 } else { dot }

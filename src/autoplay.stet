@@ -40,7 +40,7 @@ fn Carousel.note_viewer(edit self, viewer: Viewer) {
 export fn Carousel.autoplay(self) -> Autoplay {
   claim (result is :running)
     == (@options.advance_every is not none
-      and not @is_held()
+      and not @must_yield()
       and @dot() is some(dot)
       and (dot + 1 < @dot_count() or (@wraps() and dot > 0)))
 
@@ -64,7 +64,7 @@ export fn Carousel.tick(edit self, elapsed: Span) {
   spec is_due =
     counts and (old @options).advance_every is some(interval) and old @waited + elapsed >= interval
 
-  claim if (old self).is_held() {
+  claim if (old self).must_yield() {
     @current() == old @current() and @destination() == (old self).destination()
   }
 

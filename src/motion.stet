@@ -84,10 +84,10 @@ pub proof fn time_closes_in(motion: Motion, elapsed: Duration, rest: Offset) {
   claim min(was, rest) <= motion.after(elapsed).offset(rest) <= max(was, rest)
 
   if motion is :gliding(early) and motion.after(elapsed) is :gliding(late) {
-    gap = early.travel.abs()
-    scales_less(early, late, gap, gap)
-    scales_less(early, late, early.scaled(gap), late.scaled(gap))
-    scales_less(early, late, early.scaled(early.scaled(gap)), late.scaled(late.scaled(gap)))
+    travel = early.travel.abs()
+    scales_less(early, late, travel, travel)
+    scales_less(early, late, early.scaled(travel), late.scaled(travel))
+    scales_less(early, late, early.scaled(early.scaled(travel)), late.scaled(late.scaled(travel)))
   }
 }
 

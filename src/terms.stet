@@ -79,7 +79,7 @@ spec fn Carousel.x_of_section(self) -> Int {
 
 // Whether an edit has left the current slide's copy where it was on screen, or put the one that
 // took over where its page was, as far as the row's ends allow. Without glides, a view that isn't
-// held is at its stop at once.
+// dragged is at its stop at once.
 spec fn Carousel.stays_in_place(self, before: Carousel) -> Bool {
   if not @wraps() and @lap != before.lap { return false }
   if @is_dragged() or @options.glide_time > 0s {
@@ -237,7 +237,7 @@ spec fn Carousel.sets_off_from(self, before: Carousel) -> Bool {
 
 // Whether nothing has changed but where the view is, which page is current, and the wait.
 spec fn Carousel.only_moves(self, before: Carousel) -> Bool {
-  @has_layout_of(before) and @viewer == before.viewer
+  @is_unedited_since(before) and @viewer == before.viewer
 }
 
 // Whether the view is bound for the current page's stop, with a whole wait to come. If that stop
@@ -314,7 +314,8 @@ spec fn Carousel.ends_past_grab(self, before: Carousel) -> Bool {
 pub spec fn Carousel.is_at_rest(self) -> Bool { @motion is :resting }
 pub spec fn Carousel.is_dragged(self) -> Bool { @motion is :dragging(_) }
 
-spec fn Carousel.is_held(self) -> Bool {
+// Whether automatic advance has to yield to the viewer.
+spec fn Carousel.must_yield(self) -> Bool {
   @viewer.is_pointing or @viewer.is_focused or @viewer.has_paused or @is_dragged()
 }
 
@@ -422,8 +423,9 @@ spec fn Carousel.rests_by_layout(self) -> Bool {
   @track.rests_at(page, @x_of(page.first, @lap))
 }
 
-pub spec fn Carousel.has_layout_of(self, other: Carousel) -> Bool {
-  @slides == other.slides and identical(@track, other.track) and @options == other.options
+// Whether the slides, the view's width and the options are all as they were.
+pub spec fn Carousel.is_unedited_since(self, before: Carousel) -> Bool {
+  @slides == before.slides and identical(@track, before.track) and @options == before.options
 }
 
 // How many presses of the next arrow would reach a dot, if the row looped.

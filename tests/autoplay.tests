@@ -16,10 +16,11 @@ fn expect_advance_after(edit strip: Carousel, wait: Duration) {
   expect strip.dot() != before
 }
 
-type Hold = pointed_at | focused | paused | dragging
+// The ways in which a viewer stops automatic advance.
+type Interruption = pointed_at | focused | paused | dragging
 
-fn set_hold(edit strip: Carousel, hold: Hold, is_on: Bool) {
-  match hold {
+fn set_interruption(edit strip: Carousel, interruption: Interruption, is_on: Bool) {
+  match interruption {
     :pointed_at => strip.set_pointing(is_on)
     :focused => strip.set_focused(is_on)
     :paused => strip.set_paused(is_on)
@@ -42,7 +43,7 @@ test "each page rests for the whole interval after its glide" {
   }
 }
 
-test "a long gap between ticks skips no page" {
+test "a long time between ticks skips no page" {
   var strip = playing()
   strip.tick(24h)
   strip.tick(24h)
@@ -50,29 +51,29 @@ test "a long gap between ticks skips no page" {
 }
 
 test "it yields to the viewer, and then waits a whole interval" {
-  hold = each(Hold.all)
+  interruption = each(Interruption.all)
   var strip = playing()
   strip.tick(4s)
-  set_hold(edit strip, hold, true)
+  set_interruption(edit strip, interruption, true)
   strip.tick(24h)
-  expect strip.dot() == 0 and strip.frame().autoplay.name == hold.name
-  set_hold(edit strip, hold, false)
+  expect strip.dot() == 0 and strip.frame().autoplay.name == interruption.name
+  set_interruption(edit strip, interruption, false)
   expect_advance_after(edit strip, 5s)
 }
 
-test "ending one hold doesn't end another" (kept: Hold, ended: Hold) {
+test "ending one interruption doesn't end another" (kept: Interruption, ended: Interruption) {
   var strip = playing()
-  set_hold(edit strip, kept, true)
-  set_hold(edit strip, ended, true)
-  set_hold(edit strip, ended, false)
+  set_interruption(edit strip, kept, true)
+  set_interruption(edit strip, ended, true)
+  set_interruption(edit strip, ended, false)
   strip.tick(24h)
   expect strip.dot() == if kept == ended { 1 } else { 0 }
 }
 
-test "saying again that nobody is there doesn't restart the wait" (hold: Hold) {
+test "saying again that nobody is there doesn't restart the wait" (interruption: Interruption) {
   var strip = playing()
   strip.tick(4s)
-  set_hold(edit strip, hold, false)
+  set_interruption(edit strip, interruption, false)
   expect_advance_after(edit strip, 1s)
 }
 
@@ -106,7 +107,7 @@ test "it advances under a host that reports everything again on every frame" {
     expect strip.dot() == 0
     strip.resize(100)
     strip.set_slides(lettered([100, 100, 100]))
-    for hold in Hold.all { set_hold(edit strip, hold, false) }
+    for interruption in Interruption.all { set_interruption(edit strip, interruption, false) }
     strip.tick(100ms)
   }
 
@@ -120,23 +121,23 @@ test "a new width doesn't restart the wait" {
   expect_advance_after(edit strip, 1s)
 }
 
-test "a hold leaves the current slide alone, though it isn't its page's first" {
-  hold = each(Hold.all)
+test "an interruption leaves the current slide alone, though it isn't its page's first" {
+  interruption = each(Interruption.all)
   var strip = looping([50, 50, 100])
   strip.go_to_slide("b")
   for is_on in [true, false] {
-    set_hold(edit strip, hold, is_on)
+    set_interruption(edit strip, interruption, is_on)
     expect strip.current() == "b"
   }
 }
 
-test "of several holds, the one that's reported is the first in Autoplay's list" {
-  holds: List<Hold> = [:paused, :dragging, :focused, :pointed_at]
+test "of several interruptions, the one that's reported is the first in Autoplay's list" {
+  interruptions: List<Interruption> = [:paused, :dragging, :focused, :pointed_at]
   var strip = playing()
-  for hold in holds { set_hold(edit strip, hold, true) }
-  for hold in holds {
-    expect strip.frame().autoplay.name == hold.name
-    set_hold(edit strip, hold, false)
+  for interruption in interruptions { set_interruption(edit strip, interruption, true) }
+  for interruption in interruptions {
+    expect strip.frame().autoplay.name == interruption.name
+    set_interruption(edit strip, interruption, false)
   }
 }
 
@@ -145,7 +146,7 @@ test "saying that nobody is there doesn't restart the wait at the end of a row e
   strip.tick(4s)
   strip.resize(300)
   expect strip.autoplay() == :finished
-  set_hold(edit strip, each(Hold.all), false)
+  set_interruption(edit strip, each(Interruption.all), false)
   strip.resize(100)
   expect_advance_after(edit strip, 1s)
 }

@@ -100,7 +100,7 @@ pub type Blunder =
   | overlap_slides
   | peek_too_far
 
-// Returns the calls that a step stands for, given what the carousel holds now.
+// Returns the calls that a step stands for, given the carousel as it is now.
 pub fn Step.calls(self, strip: Carousel) -> List<Call> {
   slides = strip.slides
   options = strip.options

@@ -42,7 +42,7 @@ fn Session.play_beside_plain(self) {
 
 test "every call matches the plain carousel" (session: Session) { session.play_beside_plain() }
 
-// In most generated sessions something holds the carousel, so the wait seldom gets going.
+// In most generated sessions the viewer stops automatic advance, so the wait seldom gets going.
 test "steps partway through a wait match the plain carousel" (session: Session) {
   var steps = List<Step>()
   for step in session.steps { steps += [:walk_away, :tick(100), :tick(30), step] }

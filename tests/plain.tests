@@ -5,7 +5,7 @@ import carousel { Autoplay, Frame, Options, Placement, Problem, Slide }
 import ./calls { Call }
 import ./model { Model }
 
-type Movement = still | gliding(Int, Duration) | held(Int, Int)
+type Movement = still | gliding(Int, Duration) | dragged(Int, Int)
 
 pub type PlainCarousel {
   pub readonly row: Model,
@@ -50,14 +50,16 @@ pub fn PlainCarousel.perform(edit self, call: Call) -> Problem? {
       @current = id
     }
     :tick(elapsed) => @tick(elapsed)
-    :grab => if slides.size > 0 and @movement is not :held(_, _) { @movement = :held(@place(), 0) }
-    :drag(distance) => if @movement is :held(from, _) {
+    :grab => if slides.size > 0 and @movement is not :dragged(_, _) {
+      @movement = :dragged(@place(), 0)
+    }
+    :drag(distance) => if @movement is :dragged(from, _) {
       place = @place()
-      @movement = :held(from, distance)
+      @movement = :dragged(from, distance)
       @dragged_by += @place() - place
     }
-    :release => if @movement is :held(_, distance) { @release(distance) }
-    :cancel_drag => if @movement is :held(_, _) { @go_to_stop(@destination()) }
+    :release => if @movement is :dragged(_, distance) { @release(distance) }
+    :cancel_drag => if @movement is :dragged(_, _) { @go_to_stop(@destination()) }
     :set_pointing(is_pointing) => @is_pointing = is_pointing
     :set_focused(is_focused) => @is_focused = is_focused
     :set_paused(is_paused) => @is_paused = is_paused
@@ -70,8 +72,8 @@ pub fn PlainCarousel.perform(edit self, call: Call) -> Problem? {
     }
   }
 
-  if @is_pointing or @is_focused or @is_paused or @movement is :held(_, _) { @waited = 0s }
-  if @movement is not :held(_, _) {
+  if @is_pointing or @is_focused or @is_paused or @movement is :dragged(_, _) { @waited = 0s }
+  if @movement is not :dragged(_, _) {
     @dragged_by = 0
     @stop_moved_by = 0
     @has_lost_current = false
@@ -118,11 +120,14 @@ pub fn PlainCarousel.place(self) -> Int {
   @row.within_ends(match @movement {
     :still => @destination()
     :gliding(from, left) => {
-      var gap = from - @destination()
-      for _ in 0..3 { gap = gap * left.ms() / @row.options.glide_time.ms() }
-      @destination() + gap
+      var from_stop = from - @destination()
+      for _ in 0..3 {
+        from_stop = from_stop * left.ms() / @row.options.glide_time.ms()
+      }
+
+      @destination() + from_stop
     }
-    :held(from, distance) => from - distance
+    :dragged(from, distance) => from - distance
   })
 }
 
@@ -223,10 +228,10 @@ fn PlainCarousel.change_row(edit self, row: Model) {
 
   wanted = before.place() + shift
   place = @row.within_ends(wanted)
-  if @movement is :held(from, distance) {
+  if @movement is :dragged(from, distance) {
     @stop_moved_by += (@destination() - place) - (before.destination() - before.place())
-    @movement = :held(from + shift, distance)
-    if @place() != wanted { @movement = :held(place + distance, distance) }
+    @movement = :dragged(from + shift, distance)
+    if @place() != wanted { @movement = :dragged(place + distance, distance) }
   } else if @destination() - place != before.destination() - before.place() {
     @glide_from(place)
   } else if @movement is :gliding(from, left) {
@@ -275,7 +280,7 @@ fn PlainCarousel.autoplay(self) -> Autoplay {
   reasons: List<(Autoplay, Bool)> = [
     (:off, @row.options.advance_every is none),
     (:paused, @is_paused),
-    (:dragging, @movement is :held(_, _)),
+    (:dragging, @movement is :dragged(_, _)),
     (:focused, @is_focused),
     (:pointed_at, @is_pointing),
     (:finished, not @can_turn(1)),

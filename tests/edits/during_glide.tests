@@ -53,7 +53,7 @@ test "a glide starts over only if its remaining distance changed" {
   expect strip.frame().is_resting
 }
 
-test "a glide that one edit held at the row's end doesn't jump at the next" {
+test "a glide that one edit stopped at the row's end doesn't jump at the next" {
   var strip = gliding([100, 100, 100], loops: false)
   strip.next()
   strip.remove("a")

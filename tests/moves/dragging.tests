@@ -63,7 +63,7 @@ test "a swipe that catches a glide counts from where the row is, so quick ones c
   expect strip.dot() == dot and strip.distance_left() == distance_left
 }
 
-test "a tap holds a glide, which then carries on" {
+test "a tap catches a glide, which then carries on" {
   var strip = gliding([100, 100])
   strip.next()
   strip.tick(500ms)
