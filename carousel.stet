@@ -9,14 +9,13 @@ must only panic explicitly
 
 part src/autoplay, src/dragging, src/editing, src/lemmas, src/terms
 
+import ./src/bounds { Offset, Position, Width, horizon, max_drawn_lap, max_laps_apart, max_length }
 import ./src/input { are_valid, check_slides, checked_view, have_own_ids }
 import ./src/layout { Layout }
-import ./src/motion { Drag, Motion, Offset, glide, time_closes_in }
+import ./src/motion { Drag, Motion, glide, time_closes_in }
 import ./src/preload { slides_to_preload }
 import ./src/sections { section_at, section_start }
-import ./src/track {
-  Direction, Position, Route, Tile, Track, Width, horizon, max_length, page_shows,
-}
+import ./src/track { Direction, Route, Tile, Track, page_shows }
 
 pub type Slide = input.Slide
 pub type Problem = input.Problem
@@ -100,7 +99,8 @@ pub type Carousel {
   }
   claim if @motion is :gliding(moving) { moving.total == @options.glide_time }
   claim if @motion is :gliding(_) { is_on_track(@motion, @track, @current_index, @section) }
-  // However edits move a drag, the pointer can still come back from past an end.
+  // However edits move a drag, the pointer can still come back from past an end. The margins are
+  // the range of its distance, which is an i32.
   claim if @motion is :dragging(drag) and not @track.loops {
     from = @track.edges[@current_index] + drag.from
     @track.earliest - max_length - 1 <= from <= @track.farthest + max_length
@@ -208,7 +208,7 @@ export fn Carousel.frame(self) -> Frame {
 fn Carousel.placements(self) -> List<Placement> {
   claim every placed in result {
     @is_true_copy(placed)
-      and (placed.lap - @lap).abs() <= if @track.loops { 18 * max_length } else { 0 }
+      and (placed.lap - @lap).abs() <= if @track.loops { max_drawn_lap } else { 0 }
   }
 
   claim every later in 0..result.size {

@@ -131,7 +131,7 @@ fn Carousel.lap_among(
   }
 
   claim if held is some(placed) and track.loops and reorders(@slides, slides) {
-    (placed.lap - result).abs() <= 20 * max_length
+    (placed.lap - result).abs() <= max_laps_apart
       and is_nearest_lap(result, index, -@offset(), placed, slides, track)
   } else {
     result == usual_lap
@@ -243,7 +243,7 @@ fn Carousel.rearrange(
     @motion is not :resting
       and slides.any(slide => slide.id == placed.id)
       and placed.x.abs() <= max_length
-      and (placed.lap - lap).abs() <= if @track.loops or track.loops { 20 * max_length } else { 0 }
+      and (placed.lap - lap).abs() <= if @track.loops or track.loops { max_laps_apart } else { 0 }
   }
 
   claim @slides == old slides and identical(@track, old track) and @current_index == current_index

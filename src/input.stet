@@ -1,6 +1,6 @@
 // What callers pass in, and why it may be refused.
 
-import ./track { Length, Width, max_length }
+import ./bounds { Length, Width, max_length }
 
 // The id says which slide this is when the list changes. Every length is a whole number of one
 // unit, such as pixels.

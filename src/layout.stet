@@ -1,6 +1,6 @@
 // How much of the view a page may take, and where in the view it rests.
 
-import ./track { Length, Width, max_length }
+import ./bounds { Length, Width, max_length }
 
 pub data Layout { gap: Length = 0, peek: Length = 0, centered: Bool = false }
 

@@ -1,9 +1,6 @@
 // How the view moves over time.
 
-import ./track { Position, max_length }
-
-// How far the view's left edge is past the current slide's.
-pub type Offset = Int where -12 * max_length <= it <= 12 * max_length
+import ./bounds { Offset, Position }
 
 pub type Motion = resting | gliding(Glide) | dragging(Drag)
 

@@ -1,6 +1,7 @@
 // Choosing the slides to load before they come into view.
 
-import ./track { Page, Position, Track }
+import ./bounds { Position }
+import ./track { Page, Track }
 
 // Returns the slides that aren't in view at a position, but would be on the current page or within
 // `reach` pages of it, nearest page first. A drag or a long glide takes the view away from that

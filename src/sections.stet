@@ -1,7 +1,7 @@
 // Dividing a wide slide into sections, each of which is as wide as the view and has its own page.
 // They may overlap. Any other slide is one section.
 
-import ./track { Length, Width }
+import ./bounds { Length, Width }
 
 // An overhang of up to a tenth of the view is too little to be worth a page.
 pub fn section_count(width: Width, view: Width) -> Width {

@@ -3,24 +3,11 @@
 // A position is a distance from the first slide's left edge. The view's position is that of its own
 // left edge.
 
+import ./bounds {
+  Length, Position, Stop, Width, horizon, max_distance_left, max_laps_apart, max_length, max_x,
+}
 import ./layout { Layout }
 import ./sections { section_at, section_count, section_start, sections_adjoin }
-
-// The widest row or view, which is the most that a 32-bit screen coordinate holds.
-pub const max_length = 2_147_483_647
-
-pub type Width = Int where 1 <= it <= max_length
-pub type Length = Int where 0 <= it <= max_length
-
-// Where a page rests in its own lap. It's negative if the view then starts before the first slide.
-pub type Stop = Int where -max_length <= it <= max_length
-
-// On a loop, a position may be in an earlier or later lap. Callers count from the lap that they're
-// on, so they stay well within this range.
-pub type Position = Int where -16 * max_length <= it <= 16 * max_length
-
-// A view that's this far from the current slide is much further than a pointer could drag it back.
-pub const horizon = 8 * max_length
 
 pub type Direction = forward | backward
 
@@ -209,8 +196,8 @@ pub fn Track.confine(self, position: Position) -> Position {
 // row with ends has only one lap, so it skips to the tile's.
 pub fn Track.position_with(self, tile: Tile) -> (Position, Int) {
   proved require tile.slide < @slide_count()
-    and tile.lap.abs() <= 20 * max_length
-    and tile.x.abs() <= 14 * max_length
+    and tile.lap.abs() <= max_laps_apart
+    and tile.x.abs() <= max_x
   claim tile.x == (tile.lap - result.1) * @length() + @edges[tile.slide] - result.0
   claim if @loops { result.0.abs() < horizon + @length() } else { result.1 == tile.lap }
   claim if @loops and result.1 != 0 {
@@ -231,7 +218,7 @@ pub fn Track.nearest_lap(self, slide: Size, x: Position, tile: Tile) -> Int {
 
   spec found = tile.x + result * @length() + @edges[slide] - @edges[tile.slide]
 
-  claim -@length() < 2 * (found - x) <= @length() and result.abs() <= 19 * max_length
+  claim -@length() < 2 * (found - x) <= @length() and result.abs() <= max_laps_apart
 
   x_in_lap_0 = tile.x + @edges[slide] - @edges[tile.slide]
   (2 * (x - x_in_lap_0) + @length()).floor_div(2 * @length())
@@ -355,7 +342,7 @@ fn Track.page_behind(self, position: Position) -> Size {
 
 // Returns the route that carries on to the page beside this route's, if there is one.
 pub fn Track.extend(self, route: Route, direction: Direction) -> Route? {
-  proved require route.page < @page_count() and route.distance.abs() <= 15 * max_length
+  proved require route.page < @page_count() and route.distance.abs() <= max_distance_left
   claim result?.page == @neighbor(route.page, direction)
   claim if result is some(found) {
     step = found.distance - route.distance
@@ -450,7 +437,7 @@ fn Track.first_tile(self, position: Position) -> Tile {
 }
 
 fn Track.tile_after(self, tile: Tile) -> Tile {
-  proved require tile.slide < @slide_count() and tile.x < @view and tile.lap <= 20 * max_length
+  proved require tile.slide < @slide_count() and tile.x < @view and tile.lap <= max_laps_apart
 
   x = tile.x + @width_of(tile.slide) + @layout.gap
   if tile.slide == @slide_count() - 1 {
