@@ -1,15 +1,16 @@
-// The geometry of a row of slides: where each one lies, and how they group into pages.
+// The geometry of a row of slides: where each one lies, and which page it's on. The rest of this
+// module is in track/.
 //
 // A position is a distance from the first slide's left edge. The view's position is that of its own
 // left edge.
+
+part track/grouping, track/routes, track/tiles
 
 import ./bounds {
   Length, Position, Stop, Width, horizon, max_distance_left, max_laps_apart, max_length, max_x,
 }
 import ./layout { Layout }
 import ./sections { section_at, section_count, section_start, sections_adjoin }
-
-pub type Direction = forward | backward
 
 // A run of slides that fit on a page together, or one that's too wide for that. A group has a page
 // for each section of its first slide.
@@ -30,12 +31,6 @@ pub data Page {
   // How far along the row the view's left edge rests while it shows this page.
   stop: Stop,
 }
-
-// A way to a page's stop. A positive distance is forward.
-pub data Route { page: Size, distance: Position }
-
-// One appearance of a slide in the view. `x` is measured from the view's left edge.
-pub data Tile { slide: Size, lap: Int, x: Int }
 
 pub type Track {
   // Slide i and the gap after it lie between edges[i] and edges[i + 1].
@@ -114,66 +109,6 @@ fn span(edges: [Length], gap: Length, first: Size, end: Size) -> Int {
   edges[end] - gap - edges[first]
 }
 
-// Gives each group as many whole slides as there's room for, and at least one.
-fn group_slides(edges: [Length], layout: Layout, view: Width, loops: Bool) -> List<Group> {
-  proved require are_edges(edges, layout.gap)
-  claim divides(result, edges.size - 1)
-  claim every group in result { shows_in_full(group, edges, layout.gap, view) }
-  claim every group in result { is_full(group, edges, layout, view) }
-  claim every group in result { rests_by_layout(group, edges, layout, view, loops) }
-  claim rest_in_order(result, edges, layout.gap, view)
-
-  count = edges.size - 1
-  room = layout.room(view, row_fits: edges[count] - layout.gap <= view)
-  var groups = List<Group>(), first = 0
-  while first < count {
-    decreases count - first
-
-    var end = first + 1
-    while end < count and span(edges, layout.gap, first, end + 1) <= room { end += 1 }
-    spare = view - span(edges, layout.gap, first, end)
-    is_at_end = not loops and first > 0 and end == count
-    groups.push(Group { first, end, stop: edges[first] - layout.inset(spare, is_at_end) })
-    first = end
-  }
-
-  groups
-}
-
-// Joins the last two pages of a row with ends, if the last rests by the view's right edge and moves
-// the row by at most a tenth of the view.
-fn join_last_pages(edit groups: List<Group>, edges: [Length], layout: Layout, view: Width) {
-  proved require are_edges(edges, layout.gap) and divides(groups, edges.size - 1)
-
-  [.., before, last] = groups else return
-  if not layout.rests_by_edge(view - span(edges, layout.gap, last.first, last.end)) { return }
-  if 10 * (last.stop - before.stop) > view { return }
-
-  // A page that's wider than the view would cut off a slide. This also leaves a wide slide's alone.
-  spare = view - span(edges, layout.gap, before.first, last.end)
-  if spare < 0 { return }
-
-  stop = edges[before.first] - layout.inset(spare, is_at_end: true)
-  groups.truncate(groups.size - 2)
-  groups.push(Group { first: before.first, end: last.end, stop })
-}
-
-fn number_pages(groups: [Group], edges: [Length], gap: Length, view: Width) -> List<Length> {
-  proved require are_edges(edges, gap) and divides(groups, edges.size - 1)
-  claim numbers_pages(result, groups, edges, gap, view)
-
-  var first_pages: List<Length> = [0]
-  for index, group in groups {
-    invariant numbers_pages(first_pages, groups[..index], edges, gap, view)
-    invariant if index < groups.size { first_pages[index] <= edges[groups[index].first] }
-
-    width = span(edges, gap, group.first, group.first + 1)
-    first_pages.push(first_pages[index] + section_count(width, view))
-  }
-
-  first_pages
-}
-
 pub fn Track.slide_count(self) -> Size { @edges.size - 1 }
 
 // The length of the slides with a gap after each, which on a loop is one lap.
@@ -188,47 +123,6 @@ pub fn Track.width_of(self, slide: Size) -> Width {
 // Returns the nearest position that the view can take. Only a row with ends limits it.
 pub fn Track.confine(self, position: Position) -> Position {
   if @loops { position } else { position.clamp(@earliest, @farthest) }
-}
-
-// Returns the position at which a tile has its x, less any laps that had to be skipped, and how
-// many those are. A drag can go a billion laps around a tiny loop, and if an edit then makes the
-// laps long, no position could count them all. So those that lie beyond `horizon` are skipped. A
-// row with ends has only one lap, so it skips to the tile's.
-pub fn Track.position_with(self, tile: Tile) -> (Position, Int) {
-  proved require tile.slide < @slide_count()
-    and tile.lap.abs() <= max_laps_apart
-    and tile.x.abs() <= max_x
-  claim tile.x == (tile.lap - result.1) * @length() + @edges[tile.slide] - result.0
-  claim if @loops { result.0.abs() < horizon + @length() } else { result.1 == tile.lap }
-  claim if @loops and result.1 != 0 {
-    result.0.abs() >= horizon and (tile.lap != 0 or (@edges[tile.slide] - tile.x).abs() > horizon)
-  }
-
-  if not @loops { return (@edges[tile.slide] - tile.x, tile.lap) }
-  exact = i128(tile.lap) * @length() + @edges[tile.slide] - tile.x
-  skipped = (exact - exact.clamp(-horizon, horizon)) / @length()
-  (Int(exact - skipped * @length()), Int(skipped))
-}
-
-// Returns the lap of the copy of a slide that's nearest to an x on a loop, given where a tile of
-// lap 0 is. A tie takes the later.
-pub fn Track.nearest_lap(self, slide: Size, x: Position, tile: Tile) -> Int {
-  proved require slide < @slide_count() and tile.slide < @slide_count()
-  proved require tile.x.abs() <= max_length
-
-  spec found = tile.x + result * @length() + @edges[slide] - @edges[tile.slide]
-
-  claim -@length() < 2 * (found - x) <= @length() and result.abs() <= max_laps_apart
-
-  x_in_lap_0 = tile.x + @edges[slide] - @edges[tile.slide]
-  (2 * (x - x_in_lap_0) + @length()).floor_div(2 * @length())
-}
-
-fn Track.slide_at(self, position: Position) -> Size {
-  proved require @slide_count() > 0
-
-  within_lap = position.floor_mod(@length())
-  @edges.partition_point(edge => edge <= within_lap) - 1
 }
 
 pub fn Track.sections_of(self, slide: Size) -> Width {
@@ -276,175 +170,6 @@ fn Track.group_with_page(self, page: Size) -> Size {
   // Until the first wide slide, groups and pages are the same, so most rows need no search.
   if @first_pages.get(page) == page { return page }
   @first_pages.partition_point(first => first <= page) - 1
-}
-
-// Returns the page beside this one, or none if there's no other page that way.
-pub fn Track.neighbor(self, page: Size, direction: Direction) -> Size? {
-  proved require page < @page_count()
-
-  last = @page_count() - 1
-  wraps = @loops and last > 0
-  match direction {
-    :forward => if page < last { page + 1 } else if wraps { 0 } else { none }
-    :backward => if page > 0 { page - 1 } else if wraps { last } else { none }
-  }
-}
-
-// Returns the shortest route from a position to a page. If both ways around a loop are equally
-// long, it goes forward.
-pub fn Track.route_to(self, page: Size, from: Position) -> Route {
-  proved require page < @page_count() and @confine(from) == from
-  claim result.page == page and @is_stop(page, from + result.distance)
-  claim if @loops { -@length() < 2 * result.distance <= @length() }
-
-  direct = @page(page).stop - from
-  if not @loops { return Route { page, distance: direct } }
-  ahead = direct.floor_mod(@length())
-  behind = @length() - ahead
-  Route { page, distance: if ahead <= behind { ahead } else { -behind } }
-}
-
-// Returns the route to whichever stop is nearest.
-pub fn Track.route_to_nearest(self, from: Position) -> Route {
-  proved require @slide_count() > 0 and @confine(from) == from
-  claim @is_stop(result.page, from + result.distance) and result.distance.abs() < @length()
-
-  // The position lies between the stops of the pages on each side.
-  claim if @neighbor(result.page, :forward) is not none {
-    0 < result.distance + @step_after(result.page) < @length()
-  }
-
-  claim if @neighbor(result.page, :backward) is some(before) {
-    0 < @step_after(before) - result.distance < @length()
-  }
-
-  behind = @route_to(@page_behind(from), from)
-  proof steps_fit_a_lap(self, behind.page)
-  proof goes_straight_or_around(self, behind, from)
-  next_page = @neighbor(behind.page, :forward) else return behind
-  ahead = @route_to(next_page, from)
-  proof steps_fit_a_lap(self, ahead.page)
-  proof goes_straight_or_around(self, ahead, from)
-  if ahead.distance.abs() <= behind.distance.abs() { ahead } else { behind }
-}
-
-// Returns the last page that rests at or before a position.
-fn Track.page_behind(self, position: Position) -> Size {
-  proved require @slide_count() > 0
-  claim result < @page_count()
-  claim 0 <= @in_first_lap(position) - @page(result).stop < @step_after(result)
-
-  within_lap = @earliest + (position - @earliest).floor_mod(@length())
-  at = @groups.partition_point(group => group.stop <= within_lap) - 1
-  group = @groups[at]
-  @first_pages[at] + section_at(@width_of(group.first), @view, within_lap - group.stop)
-}
-
-// Returns the route that carries on to the page beside this route's, if there is one.
-pub fn Track.extend(self, route: Route, direction: Direction) -> Route? {
-  proved require route.page < @page_count() and route.distance.abs() <= max_distance_left
-  claim result?.page == @neighbor(route.page, direction)
-  claim if result is some(found) {
-    step = found.distance - route.distance
-    0 < (if direction is :forward { step } else { -step }) < @length()
-      and @is_stop(found.page, @page(route.page).stop + step)
-      and step.abs() == @step_after(if direction is :forward { route.page } else { found.page })
-  }
-
-  page = try @neighbor(route.page, direction)
-  proof stops_ascend(self, min(page, route.page), max(page, route.page))
-  across_seam = match direction {
-    :forward => if page < route.page { @length() } else { 0 }
-    :backward => if page > route.page { -@length() } else { 0 }
-  }
-
-  step = @page(page).stop - @page(route.page).stop + across_seam
-  Route { page, distance: route.distance + step }
-}
-
-// Returns what's in view at a position, from left to right.
-pub fn Track.tiles(self, position: Position) -> List<Tile> {
-  proved require @slide_count() > 0 and @confine(position) == position
-
-  // Each tile is where its slide lies in the row, and some of it can be seen.
-  claim every tile in result { @is_in_view(tile, position) }
-
-  // Only gaps are left blank, unless a row with ends runs out.
-  claim if result.last() is some(last) {
-    @is_leftmost(result[0]) and @is_rightmost(last)
-  } else {
-    @shows_only_a_gap(position)
-  }
-
-  claim every later in 0..result.size {
-    every earlier in 0..later { result[earlier].x < result[later].x }
-  }
-
-  claim every index in 1..result.size { @adjoins(result[index - 1], result[index]) }
-
-  // Only the slide at the view's left edge can appear again, at its right.
-  claim result.size <= @slide_count() + 1
-  claim if @length() - @layout.gap <= @view {
-    result.size == @slide_count() and every index, tile in result { tile.slide == index }
-  }
-
-  // No slide of this lap that starts in view is left out.
-  claim every index in 0..@slide_count() {
-    if 0 <= @edges[index] - position < @view { has_tile(result, index, @edges[index] - position) }
-  }
-
-  claim every index in 0..@slide_count() {
-    if 0 <= position - @edges[index] < @width_of(index) {
-      result.size > 0 and result[0].slide == index and result[0].x == @edges[index] - position
-    }
-  }
-
-  first = @first_tile(position)
-  if first.x >= @view { return [] }
-  var tile = first, tiles: List<Tile> = [first]
-  loop {
-    invariant tiles.last() == tile and tiles[0] == first
-    invariant first.lap <= tile.lap <= first.lap + 1
-    invariant tiles.size
-      == 1 + tile.slide - first.slide + if tile.lap == first.lap { 0 } else { @slide_count() }
-
-    invariant every placed in tiles { @is_in_view(placed, position) }
-    invariant every index in 0..@slide_count() {
-      if 0 <= @edges[index] - position <= tile.x {
-        has_tile(tiles, index, @edges[index] - position)
-      }
-    }
-
-    decreases @view - tile.x
-
-    next = @tile_after(tile)
-    if next.x >= @view or (next.slide == 0 and not @loops) { return tiles }
-    tile = next
-    tiles.push(tile)
-  }
-}
-
-// Returns the first tile that ends past the view's left edge. After a wide gap, it may start past
-// the right edge too.
-fn Track.first_tile(self, position: Position) -> Tile {
-  proved require @slide_count() > 0 and @confine(position) == position
-
-  if position < 0 and not @loops { return Tile { slide: 0, lap: 0, x: -position } }
-  slide = @slide_at(position)
-  within_lap = position.floor_mod(@length())
-  tile = Tile { slide, lap: position.floor_div(@length()), x: @edges[slide] - within_lap }
-  if tile.x + @width_of(slide) > 0 { tile } else { @tile_after(tile) }
-}
-
-fn Track.tile_after(self, tile: Tile) -> Tile {
-  proved require tile.slide < @slide_count() and tile.x < @view and tile.lap <= max_laps_apart
-
-  x = tile.x + @width_of(tile.slide) + @layout.gap
-  if tile.slide == @slide_count() - 1 {
-    Tile { slide: 0, lap: tile.lap + 1, x }
-  } else {
-    Tile { slide: tile.slide + 1, lap: tile.lap, x }
-  }
 }
 
 proof fn stops_ascend(row: Track, earlier: Size, later: Size) {
