@@ -7,7 +7,8 @@ pub module
 
 must only panic explicitly
 
-part src/autoplay, src/dragging, src/editing, src/lemmas, src/terms
+part src/autoplay, src/dragging, src/editing, src/lemmas
+part src/terms/state, src/terms/moves, src/terms/edits, src/terms/autoplay, src/terms/frames
 
 import ./src/bounds { Offset, Position, Width, horizon, max_drawn_lap, max_laps_apart, max_length }
 import ./src/input { are_valid, check_slides, checked_view, have_own_ids }

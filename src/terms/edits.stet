@@ -1,0 +1,199 @@
+// Terms for what an edit does.
+
+part of carousel
+
+// ---- Which slide is current ----
+
+// Whether an edit has kept the current slide, along with its page, its key and its wait.
+spec fn Carousel.keeps_current(self, before: Carousel) -> Bool {
+  @current() == before.current()
+    and @is_on_section(before.section)
+    and @keeps_lap(before.lap, before)
+    and @waited == before.waited
+}
+
+// Whether an edit has made the right one of the old slides current, in the right lap, if any is
+// left.
+spec fn Carousel.follows_heir(self, before: Carousel) -> Bool {
+  every index, slide in before.slides {
+    if before.is_heir(index, @slides, @wraps()) {
+      crosses_seam = @wraps() and index < before.current_index
+      @current() == slide.id and @keeps_lap(before.lap + if crosses_seam { 1 } else { 0 }, before)
+    }
+  }
+}
+
+// Whether the slide at an index is the one to be current once the slides are replaced. It's the
+// first that's left, going on from the current slide, and then around if the new row loops, or else
+// back.
+spec fn Carousel.is_heir(self, index: Size, slides: [Slide], loops: Bool) -> Bool {
+  index < @slides.size
+    and slides.any(slide => slide.id == @slides[index].id)
+    and every other, rival in @slides {
+      if @rank_as_heir(other, loops) < @rank_as_heir(index, loops) {
+        not slides.any(slide => slide.id == rival.id)
+      }
+    }
+}
+
+spec fn Carousel.rank_as_heir(self, index: Size, loops: Bool) -> Int {
+  if index >= @current_index { return index - @current_index }
+  if loops { @slides.size - @current_index + index } else { @slides.size - 1 - index }
+}
+
+// Whether the current slide is on this one of its pages, or on its last if it has no such page.
+spec fn Carousel.is_on_section(self, section: Int) -> Bool {
+  @slides.is_empty() or @section == min(section, @track.sections_of(@current_index) - 1)
+}
+
+// Whether a map has the index of each of these slides by its id, and nothing else.
+spec fn is_index_of(indexes: Map<Str, Size>, slides: [Slide]) -> Bool {
+  (every id, index in indexes { index < slides.size and slides[index].id == id })
+    and every slide in slides { indexes.has(slide.id) }
+}
+
+// ---- Which copy is held still ----
+
+// Whether an edit has held the right copy still, given those that were drawn, and hasn't ended a
+// drag.
+spec fn Carousel.holds_picture(self, before: Carousel, drawn: [Placement]) -> Bool {
+  if before.slides.is_empty() or @slides.is_empty() { return true }
+  @is_dragged() == before.is_dragged()
+    and if before.motion is not :resting and drawn.any(placed => @has_slide_of(placed)) {
+      every placed in drawn {
+        if @is_to_hold(placed, before, drawn) { @keeps_copy(placed) }
+      }
+    } else {
+      @stays_in_place(before) or @may_have_skipped_laps(before)
+    }
+}
+
+// Whether an edit during a drag or a glide has kept one of the copies that were drawn, if it could.
+spec fn Carousel.keeps_something_seen(self, before: Carousel, drawn: [Placement]) -> Bool {
+  if before.motion is not :resting and drawn.any(placed => @has_slide_of(placed)) {
+    drawn.any(placed => @keeps_copy(placed))
+  }
+}
+
+// Whether a drawn copy survives an edit, and is the current slide's or else the leftmost that does.
+spec fn Carousel.is_to_hold(self, placed: Placement, before: Carousel, drawn: [Placement]) -> Bool {
+  @has_slide_of(placed)
+    and (before.is_current_copy(placed) or every rival in drawn {
+      if @has_slide_of(rival) { not before.is_current_copy(rival) and placed.x <= rival.x }
+    })
+}
+
+spec fn Carousel.is_current_copy(self, placed: Placement) -> Bool {
+  placed.index == @current_index and placed.lap == @lap
+}
+
+spec fn Carousel.has_slide_of(self, placed: Placement) -> Bool {
+  @slides.any(slide => slide.id == placed.id)
+}
+
+// Whether a copy that was drawn before an edit still has its id, lap and x.
+spec fn Carousel.keeps_copy(self, placed: Placement) -> Bool {
+  any index, slide in @slides {
+    slide.id == placed.id and @has_copy_at(index, placed.lap, placed.x)
+  }
+}
+
+// Whether an edit has left the current slide's copy where it was on screen, or put the one that
+// took over where its page was, as far as the row's ends allow. Without glides, a view that isn't
+// dragged is at its stop at once.
+spec fn Carousel.stays_in_place(self, before: Carousel) -> Bool {
+  if not @wraps() and @lap != before.lap { return false }
+  if @is_dragged() or @options.glide_time > 0s {
+    x = if @current() == before.current() {
+      before.x_of(before.current_index, before.lap)
+    } else {
+      before.x_of_section()
+    }
+
+    @has_copy_at(@current_index, @lap, x)
+  } else {
+    @place() == @destination()
+  }
+}
+
+// Where on screen the current page of a wide slide begins, or else the current slide.
+spec fn Carousel.x_of_section(self) -> Int {
+  slide = @slides.get(@current_index) else return 0
+  @x_of(@current_index, @lap) + section_start(slide.width, @track.view, @section)
+}
+
+// Whether a copy of a slide is at an x, or as near to it as the row's ends allow.
+spec fn Carousel.has_copy_at(self, index: Size, lap: Int, x: Int) -> Bool {
+  at_start = @track.edges[index] - @track.earliest
+  at_end = @track.edges[index] - @track.farthest
+  @x_of(index, lap) == if @wraps() { x } else { min(max(x, at_end), at_start) }
+}
+
+// ---- Which lap the current slide is in ----
+
+// Whether an edit has left the current slide in this lap, unless it had a reason not to.
+spec fn Carousel.is_in_lap(self, lap: Int, before: Carousel) -> Bool {
+  @lap == lap or @may_have_skipped_laps(before) or @may_have_joined_laps(before)
+}
+
+// The same, except that a reordered loop may head for another copy.
+spec fn Carousel.keeps_lap(self, lap: Int, before: Carousel) -> Bool {
+  @is_in_lap(lap, before) or @has_reordered_loop(before)
+}
+
+// Whether an edit has left a moving view so far from the current slide that laps aren't counted.
+spec fn Carousel.may_have_skipped_laps(self, before: Carousel) -> Bool {
+  before.motion is not :resting and @position().abs() >= horizon
+}
+
+// Whether an edit to a moving loop has given it ends, which puts every slide in the held copy's
+// lap.
+spec fn Carousel.may_have_joined_laps(self, before: Carousel) -> Bool {
+  before.motion is not :resting and before.wraps() and not @wraps()
+}
+
+// Whether an edit has changed the order of a moving loop's slides.
+spec fn Carousel.has_reordered_loop(self, before: Carousel) -> Bool {
+  before.motion is not :resting and @wraps() and reorders(before.slides, @slides)
+}
+
+// Whether two slides that are in both lists have changed order.
+spec fn reorders(before: [Slide], after: [Slide]) -> Bool {
+  opaque
+
+  any later in 0..before.size {
+    any earlier in 0..later { comes_before(before[later].id, before[earlier].id, after) }
+  }
+}
+
+spec fn comes_before(first: Str, second: Str, slides: [Slide]) -> Bool {
+  any later in 0..slides.size {
+    any earlier in 0..later { slides[earlier].id == first and slides[later].id == second }
+  }
+}
+
+// Whether such an edit, if it had a drawn copy to hold, has left the current copy within half a lap
+// of where the one before was on screen. A tie takes the later.
+spec fn Carousel.takes_nearest_copy(self, before: Carousel, drawn: [Placement]) -> Bool {
+  if @has_reordered_loop(before) and drawn.any(placed => @has_slide_of(placed)) {
+    shift = before.offset() - @offset()
+    -@track.length() < 2 * shift <= @track.length() or @may_have_skipped_laps(before)
+  }
+}
+
+// Whether a lap has the copy of a slide that's nearest to an x, when another copy is so placed.
+spec fn is_nearest_lap(
+  lap: Int,
+  index: Size,
+  x: Int,
+  placed: Placement,
+  slides: [Slide],
+  row: Track,
+) -> Bool {
+  opaque
+
+  measures(row, slides) and index < slides.size and every at, slide in slides {
+    found = placed.x + (lap - placed.lap) * row.length() + row.edges[index] - row.edges[at]
+    if slide.id == placed.id { -row.length() < 2 * (found - x) <= row.length() }
+  }
+}
