@@ -13,8 +13,8 @@ export fn Carousel.set_slides(edit self, take slides: List<Slide>) fails Problem
   claim if (old slides).any(slide => slide.id == old @current()) { @keeps_current(old self) }
   claim if succeeds { @follows_heir(old self) }
   claim if @current() != old @current() { @is_on_section(0) }
-  claim @holds_picture(old self, (old self).placements())
-  claim @keeps_something_seen(old self, (old self).placements())
+  claim @holds_right_copy(old self, (old self).placements())
+  claim @holds_some_copy(old self, (old self).placements())
   claim @takes_nearest_copy(old self, (old self).placements())
 
   check_slides(slides, @options.gap)
@@ -35,8 +35,7 @@ export fn Carousel.insert(edit self, index: Int, take slide: Slide) fails Proble
   claim succeeds == (0 <= index <= old @slides.size and are_valid(wanted, @options.gap))
   claim if succeeds { @slides == wanted } else { identical(self, old self) }
   claim if old @slides.size > 0 { @keeps_current(old self) }
-  claim @holds_picture(old self, (old self).placements())
-  claim @keeps_something_seen(old self, (old self).placements())
+  claim @holds_right_copy(old self, (old self).placements())
 
   if not (0 <= index <= @slides.size) { fail :bad_index(index) }
   var slides = copy @slides
@@ -56,8 +55,7 @@ export fn Carousel.remove(edit self, id: Str) fails Problem {
   claim if old @current() != id { @keeps_current(old self) }
   claim if succeeds { @follows_heir(old self) }
   claim if @current() != old @current() { @is_on_section(0) }
-  claim @holds_picture(old self, (old self).placements())
-  claim @keeps_something_seen(old self, (old self).placements())
+  claim @holds_right_copy(old self, (old self).placements())
 
   var slides = copy @slides
   _ = slides.remove(@index_of(id))
@@ -69,8 +67,7 @@ export fn Carousel.resize(edit self, view_width: Int) fails Problem {
   claim succeeds == (1 <= view_width <= max_length)
   claim if succeeds { @view_width() == view_width } else { identical(self, old self) }
   claim @keeps_current(old self)
-  claim @holds_picture(old self, (old self).placements())
-  claim @keeps_something_seen(old self, (old self).placements())
+  claim @holds_right_copy(old self, (old self).placements())
 
   track = lay_out(@slides, checked_view(view_width), @options)
   @rearrange(@slides, @options, track, @current_index, @lap, @copy_to_hold(@placements()))
@@ -89,8 +86,7 @@ export fn Carousel.set_layout(edit self, gap: Int, peek: Int, centered: Bool) fa
 
   claim if @options == old @options { identical(self, old self) }
   claim @keeps_current(old self)
-  claim @holds_picture(old self, (old self).placements())
-  claim @keeps_something_seen(old self, (old self).placements())
+  claim @holds_right_copy(old self, (old self).placements())
 
   options = Options {
     ..@options,
@@ -255,7 +251,7 @@ fn Carousel.rearrange(
   }
 
   claim @slack() == 0 or @slack() == (old self).slack()
-  claim @is_in_lap(lap, old self)
+  claim @lap == lap or @may_have_skipped_laps(old self) or @may_have_joined_laps(old self)
   claim if @slides.size > 0 { @is_dragged() == (old self).is_dragged() }
   claim if @is_dragged() { @dragged_by() == (old self).dragged_by() }
   claim if held is some(placed) { @keeps_copy(placed) }

@@ -56,7 +56,7 @@ spec fn is_index_of(indexes: Map<Str, Size>, slides: [Slide]) -> Bool {
 
 // Whether an edit has held the right copy still, given those that were drawn, and hasn't ended a
 // drag.
-spec fn Carousel.holds_picture(self, before: Carousel, drawn: [Placement]) -> Bool {
+spec fn Carousel.holds_right_copy(self, before: Carousel, drawn: [Placement]) -> Bool {
   if before.slides.is_empty() or @slides.is_empty() { return true }
   @is_dragged() == before.is_dragged()
     and if before.motion is not :resting and drawn.any(placed => @has_slide_of(placed)) {
@@ -68,8 +68,10 @@ spec fn Carousel.holds_picture(self, before: Carousel, drawn: [Placement]) -> Bo
     }
 }
 
-// Whether an edit during a drag or a glide has kept one of the copies that were drawn, if it could.
-spec fn Carousel.keeps_something_seen(self, before: Carousel, drawn: [Placement]) -> Bool {
+// Whether an edit during a drag or a glide has kept any drawn copy at all, if one survives. This
+// follows from `holds_right_copy`, so it's claimed only once, to catch a slip in `is_to_hold` that
+// chose nothing.
+spec fn Carousel.holds_some_copy(self, before: Carousel, drawn: [Placement]) -> Bool {
   if before.motion is not :resting and drawn.any(placed => @has_slide_of(placed)) {
     drawn.any(placed => @keeps_copy(placed))
   }
@@ -131,14 +133,12 @@ spec fn Carousel.has_copy_at(self, index: Size, lap: Int, x: Int) -> Bool {
 
 // ---- Which lap the current slide is in ----
 
-// Whether an edit has left the current slide in this lap, unless it had a reason not to.
-spec fn Carousel.is_in_lap(self, lap: Int, before: Carousel) -> Bool {
-  @lap == lap or @may_have_skipped_laps(before) or @may_have_joined_laps(before)
-}
-
-// The same, except that a reordered loop may head for another copy.
+// Whether an edit has left the current slide in this lap, or had one of three reasons not to.
 spec fn Carousel.keeps_lap(self, lap: Int, before: Carousel) -> Bool {
-  @is_in_lap(lap, before) or @has_reordered_loop(before)
+  @lap == lap
+    or @may_have_skipped_laps(before)
+    or @may_have_joined_laps(before)
+    or @has_reordered_loop(before)
 }
 
 // Whether an edit has left a moving view so far from the current slide that laps aren't counted.
