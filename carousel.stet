@@ -103,8 +103,8 @@ pub type Carousel {
   // However edits move a drag, the pointer can still come back from past an end. The margins are
   // the range of its distance, which is an i32.
   claim if @motion is :dragging(drag) and not @track.loops {
-    from = @track.edges[@current_index] + drag.from
-    @track.earliest - max_length - 1 <= from <= @track.farthest + max_length
+    origin = @track.edges[@current_index] + drag.origin
+    @track.earliest - max_length - 1 <= origin <= @track.farthest + max_length
   }
   // The row never sticks, unless the pointer itself has pulled it against an end.
   claim every pub method except [drag] {

@@ -8,8 +8,9 @@ export fn Carousel.grab(edit self) {
   claim @current() == old @current() and @destination() == (old self).destination()
 
   if @slides.is_empty() or @motion is :dragging(_) { return }
+  offset = @offset()
   @motion =
-    :dragging(Drag { grabbed: @offset(), from: @offset(), distance_to_stop: @distance_left() })
+    :dragging(Drag { grabbed_at: offset, origin: offset, stop_ahead_at_grab: @distance_left() })
 }
 
 // Reports how far the pointer is to the right of where it went down, so a negative distance pulls
@@ -44,32 +45,33 @@ export fn Carousel.cancel_drag(edit self) {
   if @motion is :dragging(_) { @move_to(@current_index, @section, @distance_left()) }
 }
 
-// A swipe ends at the nearest stop. But it should get somewhere, so it goes one further if that's
-// the current page's stop, or isn't past where the row was grabbed.
+// A swipe ends at the nearest stop. But it should get somewhere, so it goes one further if that
+// isn't past where the row was grabbed, or if it's the current page's stop and edits haven't made
+// that a new one.
 fn Carousel.route_after_swipe(self, drag: Drag) -> Route {
   proved require @slides.size > 0
   claim @track.is_stop(result.page, @position() + result.distance)
   claim result.distance.abs() < @track.length()
-  claim if drag.distance < 0 and drag.grabbed <= @offset() {
-    @offset() + result.distance > drag.grabbed or @track.neighbor(result.page, :forward) is none
+  claim if drag.distance < 0 and drag.grabbed_at <= @offset() {
+    @offset() + result.distance > drag.grabbed_at or @track.neighbor(result.page, :forward) is none
   }
 
-  claim if drag.distance > 0 and drag.grabbed >= @offset() {
-    @offset() + result.distance < drag.grabbed or @track.neighbor(result.page, :backward) is none
+  claim if drag.distance > 0 and drag.grabbed_at >= @offset() {
+    @offset() + result.distance < drag.grabbed_at or @track.neighbor(result.page, :backward) is none
   }
 
   direction: Direction = if drag.distance < 0 { :forward } else { :backward }
   nearest = @track.route_to_nearest(@position())
-  gain = i128(@offset()) + nearest.distance - drag.grabbed
+  gain = i128(@offset()) + nearest.distance - drag.grabbed_at
   is_past_grab = if direction is :forward { gain > 0 } else { gain < 0 }
-  is_same_page = nearest.distance == @distance_left() and not @has_new_stop(drag, direction)
-  if is_past_grab and not is_same_page { return nearest }
+  is_current_stop = nearest.distance == @distance_left()
+  if is_past_grab and (not is_current_stop or @has_new_stop(drag, direction)) { return nearest }
   @track.extend(nearest, direction) else nearest
 }
 
 // Whether edits during a drag have made reaching the current page's stop count as a page turn. They
-// have if its slide only just took over, or if they've moved it over a tenth of the view that way.
+// have if they removed the current slide, or moved its stop over a tenth of the view that way.
 fn Carousel.has_new_stop(self, drag: Drag, direction: Direction) -> Bool {
-  shift = i128(@rest_offset()) - drag.grabbed - drag.distance_to_stop
-  drag.has_lost_current or 10 * (if direction is :forward { shift } else { -shift }) > @track.view
+  moved = drag.stop_moved_by(@rest_offset())
+  drag.has_lost_current or 10 * (if direction is :forward { moved } else { -moved }) > @track.view
 }

@@ -294,13 +294,13 @@ fn Carousel.rearrange(
   distance = track.page(track.page_of(current_index, section)).stop - position
   if edit @motion is :dragging(drag) {
     offset = position - track.edges[current_index]
-    drag.grabbed =
-      drag.grabbed.checked_add(offset - old_offset) else panic("no drag moves the row by 2^63")
+    drag.grabbed_at =
+      drag.grabbed_at.checked_add(offset - old_offset) else panic("no drag moves the row by 2^63")
 
     // If an end has just pushed the view or let it go, the drag carries on from there, so that the
     // row doesn't stick or jump.
     slack = if track.confine(wanted + old_slack) == wanted { old_slack } else { 0 }
-    drag.from = offset + slack + drag.distance
+    drag.origin = offset + slack + drag.distance
     if has_lost_current { drag.has_lost_current = true }
   } else if distance != old_distance {
     @motion = glide(distance, @options.glide_time)

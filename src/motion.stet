@@ -7,19 +7,28 @@ pub type Motion = resting | gliding(Glide) | dragging(Drag)
 // `travel` is how far ahead the stop was when the glide began.
 pub data Glide { travel: Position, left: Duration, total: Duration } where 0s < left <= total
 
+// A drag lasts from the grab until the release. Its places are measured from the current slide.
 pub data Drag {
-  // Where the row was grabbed, measured like an Offset. Edits move it along with the view, and
-  // enough of them could take it any distance from the current slide.
-  grabbed: Int,
-  // What the pointer's distance counts from. That's the same place, until an edit lets go of an end
-  // that the pointer was pulling against.
-  from: Offset,
-  // How far the pointer has moved to the right since it grabbed the row.
+  // Where the view was at the grab. An edit moves this along with the view, so that the two stay as
+  // far apart. Enough edits could take it any distance from the current slide.
+  grabbed_at: Int,
+  // Where the view would be if `distance` were 0. It's `grabbed_at`, until an edit lets go of an
+  // end that the pointer was pulling against.
+  origin: Offset,
+  // How far the pointer has moved to the right since the grab.
   distance: i32 = 0,
-  // How far ahead the current page's stop was then.
-  distance_to_stop: Int,
-  // Whether an edit has removed the current slide since then.
+  // How far the current page's stop was ahead of `grabbed_at` at the grab. This never changes.
+  stop_ahead_at_grab: Int,
+  // Whether an edit has removed the current slide since the grab.
   has_lost_current: Bool = false,
+}
+
+// Returns how far forward edits have moved the current page's stop on screen since the grab, given
+// where that stop is now. The pointer moves neither the stop nor `grabbed_at`, so any change in the
+// distance between them came from edits.
+pub fn Drag.stop_moved_by(self, stop: Offset) -> i128 {
+  stop_ahead_now = i128(stop) - @grabbed_at
+  stop_ahead_now - @stop_ahead_at_grab
 }
 
 // Starts a glide to a stop that's this far ahead.
@@ -40,7 +49,7 @@ pub fn Motion.offset(self, rest: Offset) -> Int {
   match self {
     :resting => rest
     :gliding(moving) => rest - moving.distance_left()
-    :dragging(drag) => drag.from - drag.distance
+    :dragging(drag) => drag.origin - drag.distance
   }
 }
 

@@ -61,7 +61,7 @@ spec fn Carousel.has_closed_in(self, before: Carousel) -> Bool {
 
 // How far forward the row has moved since it was grabbed.
 spec fn Carousel.dragged_by(self) -> Int {
-  if @motion is :dragging(drag) { @offset() - drag.grabbed } else { 0 }
+  if @motion is :dragging(drag) { @offset() - drag.grabbed_at } else { 0 }
 }
 
 // Whether the row has gone the pointer's way or stood still, and just that has counted as movement.
