@@ -7,10 +7,12 @@ pub module
 
 must only panic explicitly
 
-part src/autoplay, src/dragging, src/editing, src/lemmas
+part src/autoplay, src/dragging, src/editing, src/rearranging, src/lemmas
 part src/terms/state, src/terms/moves, src/terms/edits, src/terms/autoplay, src/terms/frames
 
-import ./src/bounds { Offset, Position, Width, horizon, max_drawn_lap, max_laps_apart, max_length }
+import ./src/bounds {
+  Offset, Position, Width, horizon, max_drawn_lap, max_laps_apart, max_length, max_position,
+}
 import ./src/input { are_valid, check_slides, checked_view, have_own_ids }
 import ./src/layout { Layout }
 import ./src/motion { Drag, Motion, glide, time_closes_in }
@@ -94,7 +96,7 @@ pub type Carousel {
   claim obeys(@track, @options)
   claim @current_index < max(@slides.size, 1)
   claim if @slides.is_empty() {
-    @motion is :resting
+    @motion is :resting and @waited == 0s
   } else {
     @section < @track.sections_of(@current_index)
   }

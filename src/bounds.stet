@@ -35,7 +35,7 @@ pub const max_x = max_offset + max_pull
 pub const max_distance_left = max_x + max_length
 
 // An arrow goes on from that stop by less than a lap.
-const max_position = max_distance_left + max_length
+pub const max_position = max_distance_left + max_length
 
 // A place on the track, or a distance along it. On a loop, a position may be in an earlier or later
 // lap. Callers count from the lap that they're on.

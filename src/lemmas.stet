@@ -22,21 +22,17 @@ proof fn shows_page_at_rest(strip: Carousel, drawn: [Placement]) {
   }
 }
 
-// On a loop, where the held copy is settles where the current slide's is.
-proof fn finds_nearest_copy(strip: Carousel, before: Carousel, lap: Int, held: Placement?) {
-  claim if held is some(placed)
-      and strip.wraps()
-      and strip.lap == lap
-      and strip.keeps_copy(placed)
-      and is_nearest_lap(
-        lap,
-        strip.current_index,
-        -before.offset(),
-        placed,
-        strip.slides,
-        strip.track,
-      ) {
-    -strip.track.length() < 2 * (before.offset() - strip.offset()) <= strip.track.length()
+// An edit that has the held tile in its place has kept the drawn copy that the tile stands for.
+proof fn keeps_copy_of_tile(strip: Carousel, before: Carousel, held: Held) {
+  require if held.is_in_moving_view {
+    held.tile.slide < strip.slides.size
+      and strip.has_copy_at(held.tile.slide, before.lap + held.tile.lap, held.tile.x)
+  }
+
+  claim every placed: Placement {
+    if held.is_in_moving_view and before.is_tile_of(placed, held.tile, strip.slides) {
+      strip.keeps_copy(placed)
+    }
   }
 }
 

@@ -46,12 +46,6 @@ spec fn Carousel.is_on_section(self, section: Int) -> Bool {
   @slides.is_empty() or @section == min(section, @track.sections_of(@current_index) - 1)
 }
 
-// Whether a map has the index of each of these slides by its id, and nothing else.
-spec fn is_index_of(indexes: Map<Str, Size>, slides: [Slide]) -> Bool {
-  (every id, index in indexes { index < slides.size and slides[index].id == id })
-    and every slide in slides { indexes.has(slide.id) }
-}
-
 // ---- Which copy is held still ----
 
 // Whether an edit has held the right copy still, given those that were drawn, and hasn't ended a
@@ -59,9 +53,9 @@ spec fn is_index_of(indexes: Map<Str, Size>, slides: [Slide]) -> Bool {
 spec fn Carousel.holds_right_copy(self, before: Carousel, drawn: [Placement]) -> Bool {
   if before.slides.is_empty() or @slides.is_empty() { return true }
   @is_dragged() == before.is_dragged()
-    and if before.motion is not :resting and drawn.any(placed => @has_slide_of(placed)) {
+    and if before.watches_survivor(drawn, @slides) {
       every placed in drawn {
-        if @is_to_hold(placed, before, drawn) { @keeps_copy(placed) }
+        if before.should_hold(placed, drawn, @slides) { @keeps_copy(placed) }
       }
     } else {
       @stays_in_place(before) or @may_have_skipped_laps(before)
@@ -69,28 +63,31 @@ spec fn Carousel.holds_right_copy(self, before: Carousel, drawn: [Placement]) ->
 }
 
 // Whether an edit during a drag or a glide has kept any drawn copy at all, if one survives. This
-// follows from `holds_right_copy`, so it's claimed only once, to catch a slip in `is_to_hold` that
+// follows from `holds_right_copy`, so it's claimed only once, to catch a slip in `should_hold` that
 // chose nothing.
 spec fn Carousel.holds_some_copy(self, before: Carousel, drawn: [Placement]) -> Bool {
-  if before.motion is not :resting and drawn.any(placed => @has_slide_of(placed)) {
-    drawn.any(placed => @keeps_copy(placed))
-  }
+  if before.watches_survivor(drawn, @slides) { drawn.any(placed => @keeps_copy(placed)) }
 }
 
-// Whether a drawn copy survives an edit, and is the current slide's or else the leftmost that does.
-spec fn Carousel.is_to_hold(self, placed: Placement, before: Carousel, drawn: [Placement]) -> Bool {
-  @has_slide_of(placed)
-    and (before.is_current_copy(placed) or every rival in drawn {
-      if @has_slide_of(rival) { not before.is_current_copy(rival) and placed.x <= rival.x }
+// Whether there's a drag or a glide, and one of the drawn copies survives in a new list.
+spec fn Carousel.watches_survivor(self, drawn: [Placement], slides: [Slide]) -> Bool {
+  @motion is not :resting and drawn.any(placed => survives(placed, slides))
+}
+
+// Whether a drawn copy survives, and is the current slide's or else the leftmost that does.
+spec fn Carousel.should_hold(self, placed: Placement, drawn: [Placement], slides: [Slide]) -> Bool {
+  survives(placed, slides)
+    and (@is_current_copy(placed) or every rival in drawn {
+      if survives(rival, slides) { not @is_current_copy(rival) and placed.x <= rival.x }
     })
+}
+
+spec fn survives(placed: Placement, slides: [Slide]) -> Bool {
+  slides.any(slide => slide.id == placed.id)
 }
 
 spec fn Carousel.is_current_copy(self, placed: Placement) -> Bool {
   placed.index == @current_index and placed.lap == @lap
-}
-
-spec fn Carousel.has_slide_of(self, placed: Placement) -> Bool {
-  @slides.any(slide => slide.id == placed.id)
 }
 
 // Whether a copy that was drawn before an edit still has its id, lap and x.
@@ -175,25 +172,40 @@ spec fn comes_before(first: Str, second: Str, slides: [Slide]) -> Bool {
 // Whether such an edit, if it had a drawn copy to hold, has left the current copy within half a lap
 // of where the one before was on screen. A tie takes the later.
 spec fn Carousel.takes_nearest_copy(self, before: Carousel, drawn: [Placement]) -> Bool {
-  if @has_reordered_loop(before) and drawn.any(placed => @has_slide_of(placed)) {
+  if @has_reordered_loop(before) and before.watches_survivor(drawn, @slides) {
     shift = before.offset() - @offset()
     -@track.length() < 2 * shift <= @track.length() or @may_have_skipped_laps(before)
   }
 }
 
-// Whether a lap has the copy of a slide that's nearest to an x, when another copy is so placed.
-spec fn is_nearest_lap(
-  lap: Int,
-  index: Size,
-  x: Int,
-  placed: Placement,
-  slides: [Slide],
-  row: Track,
-) -> Bool {
-  opaque
+// Whether a lap has the copy of a slide that's nearest to an x, when another copy is at a tile.
+spec fn is_nearest_lap(lap: Int, index: Size, x: Int, tile: Tile, row: Track) -> Bool {
+  if index >= row.slide_count() or tile.slide >= row.slide_count() { return false }
+  found = tile.x + (lap - tile.lap) * row.length() + row.edges[index] - row.edges[tile.slide]
+  -row.length() < 2 * (found - x) <= row.length()
+}
 
-  measures(row, slides) and index < slides.size and every at, slide in slides {
-    found = placed.x + (lap - placed.lap) * row.length() + row.edges[index] - row.edges[at]
-    if slide.id == placed.id { -row.length() < 2 * (found - x) <= row.length() }
-  }
+// ---- What the steps of an edit pass on ----
+
+// Whether a map has the index of each of these slides by its id, and nothing else.
+spec fn is_index_of(indexes: Map<Str, Size>, slides: [Slide]) -> Bool {
+  (every id, index in indexes { index < slides.size and slides[index].id == id })
+    and every slide in slides { indexes.has(slide.id) }
+}
+
+// Whether these indexes lead from each slide of one list to the same slide in another.
+spec fn NewIndexes.lead(self, before: [Slide], after: [Slide]) -> Bool {
+  if self is :by_id(by_id) { is_index_of(by_id, after) } else { before == after }
+}
+
+// Whether a track has this slide and section, and can have this lap.
+spec fn Current.is_in(self, row: Track) -> Bool {
+  @index < row.slide_count()
+    and @section < row.sections_of(@index)
+    and (@lap == 0 or (@lap == 1 and row.loops))
+}
+
+// Whether a tile stands for a drawn copy in a new list.
+spec fn Carousel.is_tile_of(self, placed: Placement, tile: Tile, slides: [Slide]) -> Bool {
+  slides.get(tile.slide)?.id == placed.id and tile.lap == placed.lap - @lap and tile.x == placed.x
 }
