@@ -27,8 +27,8 @@ const max_offset = horizon + 2 * max_length + max_pull
 // How far the view's left edge is past the current slide's.
 pub type Offset = Int where -max_offset <= it <= max_offset
 
-// How far the current slide, or one of its pages, can be from the view. The pointer can take the
-// view another pull from the drag's origin.
+// How far the current slide can be from the view, which the pointer can take another pull from the
+// drag's origin. What `max_pull` rounds up by leaves room for any page of that slide too.
 pub const max_x = max_offset + max_pull
 
 // How far the current page's stop can be from the view. It's within a row's length of its slide.

@@ -169,8 +169,8 @@ spec fn comes_before(first: Str, second: Str, slides: [Slide]) -> Bool {
   }
 }
 
-// Whether such an edit, if it had a drawn copy to hold, has left the current copy within half a lap
-// of where the one before was on screen. A tie takes the later.
+// Whether an edit that reordered a moving loop, and had a drawn copy to hold, has left the current
+// copy within half a lap of where the one before was on screen. A tie takes the later.
 spec fn Carousel.takes_nearest_copy(self, before: Carousel, drawn: [Placement]) -> Bool {
   if @has_reordered_loop(before) and before.watches_survivor(drawn, @slides) {
     shift = before.offset() - @offset()
