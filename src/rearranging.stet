@@ -192,6 +192,9 @@ fn Carousel.choose_held(self, row: NewRow, indexes: NewIndexes, current: Current
     var survivors = @placements()
     survivors.retain(placed => indexes.has(placed.id))
     if @current_or_leftmost(survivors) is some(placed) {
+      // Naming the survivor saves the prover a long search.
+      prove drawn.has(placed) and survives(placed, row.slides)
+
       slide = indexes.of(placed.id, placed.index)
       tile = Tile { slide, lap: placed.lap - @lap, x: placed.x }
       return Held { tile, is_in_moving_view: true }
