@@ -48,6 +48,7 @@ An edit is a change to the slides, the view's width or the layout. A loop whose 
 - An empty carousel that's given slides is at rest on their first page, as a new one is.
 
 ### Automatic advance
+- Pointing, focus and a pause affect nothing else.
 - It only counts time at rest, and a tick turns at most one page, however long it was.
 - Its wait starts over after pointing, focus, a pause, a drag, a page turn, a jump or the removal of the current slide. No other edit restarts it, and nor does a report that nobody is there.
 - On a row with ends, it stops at the last page, and carries on if more pages are added.
