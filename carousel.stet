@@ -102,11 +102,9 @@ pub type Carousel {
   }
   claim if @motion is :gliding(moving) { moving.total == @options.glide_time }
   claim if @motion is :gliding(_) { is_on_track(@motion, @track, @current_index, @section) }
-  // However edits move a drag, the pointer can still come back from past an end. The margins are
-  // the range of its distance, which is an i32.
+  // However edits move a drag, the pointer can still come back from past an end.
   claim if @motion is :dragging(drag) and not @track.loops {
-    origin = @track.edges[@current_index] + drag.origin
-    @track.earliest - max_length - 1 <= origin <= @track.farthest + max_length
+    can_pull_back(drag, @track, @current_index)
   }
   // The row never sticks, unless the pointer itself has pulled it against an end.
   claim every pub method except [drag] {

@@ -306,6 +306,10 @@ fn Carousel.carry_motion(self, track: Track, current: Current, wanted: Position)
     :resting => not @is_dragged() and (@options.glide_time == 0s or stop == track.confine(wanted))
   }
 
+  claim if result is :dragging(drag) and not track.loops {
+    can_pull_back(drag, track, current.index)
+  }
+
   position = track.confine(wanted)
   if @motion is :dragging(drag) {
     // If an end has just pushed the view or let it go, the drag carries on from there, so that the

@@ -64,6 +64,13 @@ spec fn Carousel.dragged_by(self) -> Int {
   if @motion is :dragging(drag) { @offset() - drag.grabbed_at } else { 0 }
 }
 
+// Whether some distance of the pointer's, which is an i32, would put the view within the row's
+// ends.
+spec fn can_pull_back(drag: Drag, row: Track, current: Size) -> Bool {
+  edge = row.edges.get(current) else return false
+  row.earliest - max_length - 1 <= edge + drag.origin <= row.farthest + max_length
+}
+
 // Whether the row has gone the pointer's way or stood still, and just that has counted as movement.
 spec fn Carousel.follows_pointer(self, before: Carousel) -> Bool {
   :dragging(was) = before.motion else return true
